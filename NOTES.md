@@ -1,0 +1,19 @@
+# Notes
+
+## Open questions
+- **Whose required checks survive a merge?** Both vacancies'. A check that only the removed vacancy had is added to the end of the survivor's steps, for all of its candidates.
+- **Which assessments are equivalent?** Those of the same step in the shared catalog, and those that the coordinator declares equivalent for one merge. Nothing can stand in for a required check.
+- **What if someone with an offer lacks a step after a merge?** The offer keeps its opening, but can't be accepted until they pass. Someone who had already accepted keeps their offer too, but isn't shown as hired until they pass.
+- **What if one office passed a candidate and another failed them?** The failure stands until a coordinator voids it.
+- **What if both vacancies have made an offer to one person?** The merge is refused until one is declined or withdrawn.
+- **Do merged openings add up?** The offices may have advertised the same posts or different ones, so the coordinator has to give the number.
+- **Who runs a merged vacancy?** The survivor's office. The other office no longer sees the candidates.
+- **When are two applicants the same person?** When they gave the same email address or phone number. Names aren't compared.
+
+## Rules that must always hold
+1. A candidate has at most one application per vacancy.
+2. Nobody is hired without passing every required check, and a merge never lets anyone skip one.
+3. A merge loses nobody's completed steps, and places each candidate at the first step that they still lack.
+4. Outstanding and accepted offers together never exceed the openings.
+5. A vacancy with an outstanding offer isn't removed until that offer is settled or carried over.
+6. A panel member sees only the candidates assigned to them, and only a coordinator sees who is competing for whom.
