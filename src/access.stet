@@ -1,22 +1,83 @@
 // Who is calling, and which rows they may reach. A statement can only take a table from one of
 // these functions, so a handler can't forget whose rows it's reading.
 
+import json { Json }
 import keys
-import sql
+import sql { Row }
 import server/auth
-import server/http { Staff }
+import server/db { Tx }
+import server/http { SignedIn }
+import server/row
 import server/row_ids { Id }
 import server/tables
+import server/verbs
 
+pub type Writable<T> = sql.Writable<T, sql.Everyone>
+
+// ## Callers
+
+// In order of rank, since the library knows a role by its number.
+pub type Role = panel_member | recruiter | coordinator
+pub Role is Json
+pub Role is Row
+
+// A migration adds this account, which is a coordinator.
+pub const admin_id = 1
+
+// Recruiters have an office, and nobody else does.
+data Identity is Row { id: Int, role: Role, office_id: OfficeId? }
+
+// The admin's token is a setting. Every other is stored, as its hash.
 pub fn sign_in(request: http.SignInRequest, admin_token: keys.Key) -> auth.SignIn<Text> {
   proof = auth.verify_key("ADMIN_TOKEN", request.bearer(), admin_token) catch e {
     return auth.key_unavailable(e)
   }
 
-  auth.by_proof_lookup(proof, _ => :found("1", 1))
+  if proof is not none {
+    return auth.by_proof_lookup(proof, _ => :found("{admin_id}", Int(Role.coordinator)))
+  }
+
+  auth.by_hash(request.bearer(), hash => {
+    owner = Accounts.whole().find_by_token<Identity>("token_hash", hash) else return :unknown
+    :found("{owner.id}", Int(owner.role))
+  })
 }
 
-// ## Offices
+// Anyone who has an account.
+pub check User { identity: Identity }
+
+fn find_user(by: SignedIn<Text>, edit tx: Tx) -> User {
+  id = by.id.to_int() else panic("sign_in names a caller by their account's number")
+  User { identity: row.required(tx.find<Identity>(Accounts.rows(), id)) }
+}
+
+pub User is verbs.Caller<Text> {
+  checks = ["account"]
+  fn admit(take by: SignedIn<Text>, _given: (), edit tx: Tx) -> User { find_user(by, edit tx) }
+}
+
+// A recruiter, or a coordinator, who may do a recruiter's work for any office.
+pub check Recruiter { pub user: User }
+
+pub Recruiter is verbs.Caller<Text> {
+  checks = ["account", "recruiter"]
+  role = Int(Role.recruiter)
+  fn admit(take by: SignedIn<Text>, _given: (), edit tx: Tx) -> Recruiter {
+    Recruiter { user: find_user(by, edit tx) }
+  }
+}
+
+pub check Coordinator { pub recruiter: Recruiter }
+
+pub Coordinator is verbs.Caller<Text> {
+  checks = ["account", "recruiter", "coordinator"]
+  role = Int(Role.coordinator)
+  fn admit(take by: SignedIn<Text>, _given: (), edit tx: Tx) -> Coordinator {
+    Coordinator { recruiter: Recruiter { user: find_user(by, edit tx) } }
+  }
+}
+
+// ## Offices and accounts
 
 pub type Offices {}
 pub type OfficeId = Id<Offices>
@@ -27,4 +88,22 @@ pub Offices is row_ids.Table {
   fn column() -> row_ids.Column { Offices.whole().ids_in("id") }
 }
 
-pub fn offices(_: Staff<Text>) -> sql.Writable<Offices, sql.Everyone> { Offices.rows() }
+pub fn Recruiter.offices(self) -> sql.Rows<Offices> { Offices.rows().read_only() }
+pub fn Coordinator.offices(self) -> Writable<Offices> { Offices.rows() }
+
+pub type Accounts {}
+pub type AccountId = Id<Accounts>
+
+// A role is checked before the request's transaction begins, so it mustn't change.
+Accounts is tables.Shared {
+  name = "account"
+  fixed = ["role", "office_id"]
+}
+
+pub Accounts is row_ids.Table {
+  Key = Int
+  fn column() -> row_ids.Column { Accounts.whole().ids_in("id") }
+}
+
+pub fn Recruiter.accounts(self) -> sql.Rows<Accounts> { Accounts.rows().read_only() }
+pub fn Coordinator.accounts(self) -> Writable<Accounts> { Accounts.rows() }

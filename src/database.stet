@@ -14,5 +14,18 @@ pub Migrations is db.Schema {
       "create_office",
       "create table office (id bigserial primary key, name text not null unique)",
     ),
+    db.step(
+      "create_account",
+      """
+        create table account (
+          id bigserial primary key,
+          name text not null,
+          role text not null check (role in ('panel_member', 'recruiter', 'coordinator')),
+          office_id bigint references office,
+          token_hash bytea unique,
+          check ((role = 'recruiter') = (office_id is not null)));
+        insert into account (name, role) values ('admin', 'coordinator')
+        """,
+    ),
   ]
 }

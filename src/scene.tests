@@ -20,12 +20,29 @@ pub fn with_token(name: Str, token: Str) -> TestClient {
   as_user(name).with_header("authorization", "Bearer {token}")
 }
 
-pub fn coordinator() -> TestClient { with_token("admin", admin_token) }
+pub fn admin() -> TestClient { with_token("admin", admin_token) }
 
 pub fn is_conflict(reply: Reply, code: Str) -> Bool {
   reply.status() == 409 and reply.text_at("code") == code
 }
 
 pub fn new_office(name: Str) -> Int {
-  coordinator().post("/offices", json.object().put("name", name).finish()).int_at("id")
+  admin().post("/offices", json.object().put("name", name).finish()).int_at("id")
+}
+
+pub data Person { id: Int, client: TestClient }
+
+fn new_account(name: Str, body: Str) -> Person {
+  id = admin().post("/accounts", body).int_at("id")
+  token = admin().post("/accounts/{id}/token", "").text_at("token")
+  Person { id, client: with_token(name, token) }
+}
+
+pub fn new_recruiter(name: Str, office: Int) -> TestClient {
+  body = json.object().put("name", name).put("role", "recruiter").put("office_id", office)
+  new_account(name, body.finish()).client
+}
+
+pub fn new_panel_member(name: Str) -> Person {
+  new_account(name, json.object().put("name", name).put("role", "panel_member").finish())
 }

@@ -1,0 +1,48 @@
+import keys
+import server/scenarios
+import ./scene {
+  admin, is_conflict, new_office, new_panel_member, new_recruiter, test_keys, with_server,
+  with_token,
+}
+
+with scenarios
+with Keys, keys.KeyChecks = test_keys()
+
+test "only a coordinator adds accounts and hands out tokens" {
+  with_server(() => {
+    (rita, pat) = (new_recruiter("rita", new_office("North")), new_panel_member("pat"))
+    for client in [rita, pat.client] {
+      expect client.post("/accounts", `{"name":"me","role":"coordinator"}`).status() == 403
+      expect client.post("/accounts/{pat.id}/token", "").status() == 403
+      expect client.delete("/accounts/{pat.id}/token").status() == 403
+    }
+
+    expect rita.get("/accounts").int_at("items.size") == 3
+    expect rita.get("/offices").text_at("items.0.name") == "North"
+    expect pat.client.get("/accounts").status() == 403
+  })
+}
+
+test "a token stops working once it's replaced or revoked" {
+  with_server(() => {
+    first = new_recruiter("rita", new_office("North"))
+    second = with_token("rita", admin().post("/accounts/2/token", "").text_at("token"))
+    expect first.get("/offices").status() == 401 and second.get("/offices").status() == 200
+    expect admin().delete("/accounts/2/token").status() == 204
+    expect second.get("/offices").status() == 401
+    expect is_conflict(admin().delete("/accounts/1/token"), "is_admin")
+    expect admin().delete("/accounts/9/token").status() == 404
+  })
+}
+
+test "recruiters, and only recruiters, belong to an office" {
+  with_server(() => {
+    for body in [
+      `{"name":"a","role":"recruiter"}`,
+      `{"name":"a","role":"recruiter","office_id":9}`,
+      `{"name":"a","role":"panel_member","office_id":9}`,
+    ] {
+      expect admin().post("/accounts", body).status() == 400
+    }
+  })
+}
