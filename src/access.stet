@@ -107,3 +107,15 @@ pub Accounts is row_ids.Table {
 
 pub fn Recruiter.accounts(self) -> sql.Rows<Accounts> { Accounts.rows().read_only() }
 pub fn Coordinator.accounts(self) -> Writable<Accounts> { Accounts.rows() }
+
+// ## The catalog of steps
+
+pub type Catalog {}
+
+Catalog is tables.Shared {
+  name = "step"
+  fixed = ["name", "is_required_check"]
+}
+
+pub fn Recruiter.catalog(self) -> sql.Rows<Catalog> { Catalog.rows().read_only() }
+pub fn Coordinator.catalog(self) -> Writable<Catalog> { Catalog.rows() }

@@ -27,5 +27,9 @@ pub Migrations is db.Schema {
         insert into account (name, role) values ('admin', 'coordinator')
         """,
     ),
+    db.step(
+      "create_step",
+      "create table step (name text primary key, is_required_check boolean not null)",
+    ),
   ]
 }

@@ -11,12 +11,14 @@ import server/db { Db }
 import server/http
 import ./access
 import ./accounts
+import ./catalog
 import ./database
 import ./offices
 
 fn add_routes(edit router: http.Router<Text>) {
   offices.add_routes(edit router)
   accounts.add_routes(edit router)
+  catalog.add_routes(edit router)
   router.health("/healthz", () => true)
 }
 
