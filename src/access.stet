@@ -1,6 +1,7 @@
 // Who is calling, and which rows they may reach. A statement can only take a table from one of
 // these functions, so a handler can't forget whose rows it's reading.
 
+import error
 import json { Json }
 import keys
 import sql { Row }
@@ -11,6 +12,7 @@ import server/row
 import server/row_ids { Id }
 import server/tables
 import server/verbs
+import ./rules/vacancy { Vacancy }
 
 pub type Writable<T> = sql.Writable<T, sql.Everyone>
 
@@ -119,3 +121,31 @@ Catalog is tables.Shared {
 
 pub fn Recruiter.catalog(self) -> sql.Rows<Catalog> { Catalog.rows().read_only() }
 pub fn Coordinator.catalog(self) -> Writable<Catalog> { Catalog.rows() }
+
+// ## Vacancies
+
+pub type Vacancies {}
+pub type VacancyId = Id<Vacancies>
+Vacancies is tables.Shared { name = "vacancy" }
+
+pub Vacancies is row_ids.Table {
+  Key = Int
+  fn column() -> row_ids.Column { Vacancies.whole().ids_in("id") }
+}
+
+pub fn Recruiter.vacancies(self) -> Writable<Vacancies> {
+  if @user.identity.role is :coordinator { return Vacancies.rows() }
+  Vacancies.rows().restrict_to("office_id = {@user.identity.office_id}")
+}
+
+// A vacancy whose row this transaction has locked. Every write to a vacancy or its candidates goes
+// through one, so whatever is read of them after the lock is still true at the commit.
+pub check Locked { pub vacancy: Vacancy }
+
+pub fn Recruiter.lock(self, edit tx: Tx, id: VacancyId) -> Locked {
+  Locked { vacancy: error.found(tx.find_for_update<Vacancy>(@vacancies(), id)) }
+}
+
+pub fn Locked.save(self, edit tx: Tx, changed: Vacancy) {
+  tx.save(Vacancies.rows(), @vacancy, changed)
+}

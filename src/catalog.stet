@@ -23,3 +23,8 @@ fn add_step(coordinator: Coordinator, edit tx: Tx, new: Step) -> Created<Step> {
     """)
   Created(added else fail error.conflict("a step already has that name", code: "name_taken"))
 }
+
+pub fn find_step(edit tx: Tx, recruiter: Recruiter, name: Str) -> Step {
+  found = tx.one<Step>("select * from {recruiter.catalog()} where name = {name}")
+  error.check_field("steps", found, "has a step that isn't in the catalog")
+}

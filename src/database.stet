@@ -31,5 +31,20 @@ pub Migrations is db.Schema {
       "create_step",
       "create table step (name text primary key, is_required_check boolean not null)",
     ),
+    db.step(
+      "create_vacancy",
+      """
+        create table vacancy (
+          id bigserial primary key,
+          office_id bigint not null references office,
+          title text not null,
+          openings bigint not null check (openings >= 1),
+          steps jsonb not null,
+          state text not null default 'open' check (state in ('open', 'cancelled', 'merged')),
+          merged_into bigint references vacancy check (merged_into <> id),
+          check ((state = 'merged') = (merged_into is not null)));
+        create index vacancy_by_office on vacancy (office_id, id)
+        """,
+    ),
   ]
 }

@@ -14,11 +14,13 @@ import ./accounts
 import ./catalog
 import ./database
 import ./offices
+import ./vacancies
 
 fn add_routes(edit router: http.Router<Text>) {
   offices.add_routes(edit router)
   accounts.add_routes(edit router)
   catalog.add_routes(edit router)
+  vacancies.add_routes(edit router)
   router.health("/healthz", () => true)
 }
 
@@ -37,9 +39,9 @@ fn main() {
   // Check the settings first, since a migration can't be undone.
   http_config.validate(host)
 
-  // Transactions behave as if they ran one at a time, across all copies of the server. So what a
-  // handler has checked is still true when it commits.
-  var opened = db.open_from_settings(db.all_serializable())
+  // Writers take turns by locking a vacancy (access.Locked). A long merge would keep losing to
+  // other offices' short writes if transactions were serializable instead.
+  var opened = db.open_from_settings(db.all_read_committed())
   opened.migrate<database.Migrations>()
 
   cores.each(config.core_count(port), _ => {

@@ -46,3 +46,35 @@ pub fn new_recruiter(name: Str, office: Int) -> TestClient {
 pub fn new_panel_member(name: Str) -> Person {
   new_account(name, json.object().put("name", name).put("role", "panel_member").finish())
 }
+
+// An office, and its recruiter.
+pub data Office { id: Int, client: TestClient }
+
+pub fn staffed_office(name: Str) -> Office {
+  id = new_office(name)
+  Office { id, client: new_recruiter("{name} recruiter", id) }
+}
+
+pub fn fill_catalog() {
+  for name in ["screening", "essay", "exam", "interview", "safeguarding", "medical"] {
+    is_check = name == "safeguarding" or name == "medical"
+    body = json.object().put("name", name).put("is_required_check", is_check)
+    expect admin().post("/steps", body.finish()).status() == 201
+  }
+}
+
+pub fn with_two_offices(scene: fn(Office, Office)) {
+  with_server(() => {
+    fill_catalog()
+    scene(staffed_office("North"), staffed_office("South"))
+  })
+}
+
+pub fn Office.try_advertise(self, steps: [Str], openings: Int = 1) -> Reply {
+  body = json.object().put("office_id", @id).put("title", "Nurse").put("openings", openings)
+  @client.post("/vacancies", body.put("steps", steps).finish())
+}
+
+pub fn Office.advertise(self, steps: [Str], openings: Int = 1) -> Int {
+  @try_advertise(steps, openings).int_at("id")
+}

@@ -1,0 +1,79 @@
+// Recruiters manage their own office's vacancies.
+import error
+import json { Json }
+import server/db { Page, Tx }
+import server/http { Created }
+import server/row
+import server/verbs { Verbs }
+import ./access { OfficeId, Recruiter, VacancyId }
+import ./catalog
+import ./inputs { Label, Paging }
+import ./offices
+import ./rules/steps { StepName }
+import ./rules/vacancy { Openings, State, Vacancy }
+
+pub fn add_routes(edit router: http.Router<Text>) {
+  router.query("GET /vacancies", list_vacancies)
+  router.query("GET /vacancies/:id", show_vacancy)
+  router.change("POST /vacancies", add_vacancy)
+  router.change("PATCH /vacancies/:id", change_vacancy)
+  router.change("POST /vacancies/:id/cancel", cancel_vacancy)
+}
+
+data Filter is http.Query { state: State? = none }
+
+fn list_vacancies(
+  recruiter: Recruiter,
+  edit tx: Tx,
+  filter: Filter,
+  paging: Paging,
+) -> Page<Vacancy> {
+  var rows = recruiter.vacancies()
+  if filter.state is some(state) { rows = rows.where("state = {state}") }
+  tx.page<Vacancy>(rows, "id", paging.page())
+}
+
+fn show_vacancy(recruiter: Recruiter, edit tx: Tx, id: VacancyId) -> Vacancy {
+  error.found(tx.find<Vacancy>(recruiter.vacancies(), id))
+}
+
+type StepNames = List<StepName>
+  where 1 <= it.size <= 50 and Set.of(it).size == it.size, "must name 1 to 50 different steps"
+
+data NewVacancy is Json { office_id: OfficeId, title: Label, openings: Openings, steps: StepNames }
+
+fn add_vacancy(recruiter: Recruiter, edit tx: Tx, new: NewVacancy) -> Created<Vacancy> {
+  offices.check_exists(edit tx, recruiter, new.office_id)
+  process = json.AsText(new.steps.map(name => catalog.find_step(edit tx, recruiter, name)))
+  Created(row.required(tx.execute_one<Vacancy>("""
+    insert into {recruiter.vacancies()} (office_id, title, openings, steps)
+    values ({new.office_id}, {new.title}, {new.openings}, {process}) returning *
+    """)))
+}
+
+data Details is Json { title: Label, openings: Openings }
+
+fn change_vacancy(
+  recruiter: Recruiter,
+  edit tx: Tx,
+  id: VacancyId,
+  patch: http.Patch<Details>,
+) -> Vacancy {
+  locked = recruiter.lock(edit tx, id)
+  var changed = locked.vacancy
+  details = patch.applied_to(Details { title: changed.title, openings: changed.openings })
+  changed.check_open()
+  changed.openings = details.openings
+  changed.title = details.title
+  locked.save(edit tx, changed)
+  changed
+}
+
+fn cancel_vacancy(recruiter: Recruiter, edit tx: Tx, id: VacancyId) -> Vacancy {
+  locked = recruiter.lock(edit tx, id)
+  var changed = locked.vacancy
+  changed.check_open()
+  changed.state = :cancelled
+  locked.save(edit tx, changed)
+  changed
+}
