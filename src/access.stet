@@ -149,3 +149,44 @@ pub fn Recruiter.lock(self, edit tx: Tx, id: VacancyId) -> Locked {
 pub fn Locked.save(self, edit tx: Tx, changed: Vacancy) {
   tx.save(Vacancies.rows(), @vacancy, changed)
 }
+
+// ## Applications
+
+pub type Applications {}
+pub type ApplicationId = Id<Applications>
+Applications is tables.Shared { name = "application" }
+
+pub Applications is row_ids.Table {
+  Key = Int
+  fn column() -> row_ids.Column { Applications.whole().ids_in("id") }
+}
+
+pub fn User.applications(self) -> sql.Rows<Applications> {
+  Applications.rows().read_only().where(match @identity.role {
+    :coordinator => "true"
+    :recruiter => """
+      vacancy_id in (
+        select vacancy.id from {Vacancies.rows()} where vacancy.office_id = {@identity.office_id})
+      """
+    :panel_member => "false"
+  })
+}
+
+pub fn Locked.applications(self) -> Writable<Applications> {
+  Applications.rows().where("vacancy_id = {@vacancy.id}")
+}
+
+// Fails with 404 unless the user can see the application.
+pub fn User.lock_vacancy_of(self, edit tx: Tx, id: ApplicationId) -> Locked {
+  loop {
+    wanted = @vacancy_of(edit tx, id)
+    found = row.required(tx.find_for_update<Vacancy>(Vacancies.rows(), wanted))
+
+    // While this waited for the lock, a merge may have moved the application.
+    if @vacancy_of(edit tx, id) == wanted { return Locked { vacancy: found } }
+  }
+}
+
+fn User.vacancy_of(self, edit tx: Tx, id: ApplicationId) -> VacancyId {
+  error.found(tx.one<VacancyId>("select vacancy_id from {@applications()} where id = {id}"))
+}

@@ -46,5 +46,18 @@ pub Migrations is db.Schema {
         create index vacancy_by_office on vacancy (office_id, id)
         """,
     ),
+    db.step(
+      "create_application",
+      """
+        create table application (
+          id bigserial primary key,
+          vacancy_id bigint not null references vacancy,
+          name text not null,
+          contact text not null,
+          is_withdrawn boolean not null default false,
+          constraint one_application_per_vacancy unique (contact, vacancy_id));
+        create index application_by_vacancy on application (vacancy_id, id)
+        """,
+    ),
   ]
 }

@@ -11,6 +11,7 @@ import server/db { Db }
 import server/http
 import ./access
 import ./accounts
+import ./applications
 import ./catalog
 import ./database
 import ./offices
@@ -21,6 +22,7 @@ fn add_routes(edit router: http.Router<Text>) {
   accounts.add_routes(edit router)
   catalog.add_routes(edit router)
   vacancies.add_routes(edit router)
+  applications.add_routes(edit router)
   router.health("/healthz", () => true)
 }
 

@@ -78,3 +78,13 @@ pub fn Office.try_advertise(self, steps: [Str], openings: Int = 1) -> Reply {
 pub fn Office.advertise(self, steps: [Str], openings: Int = 1) -> Int {
   @try_advertise(steps, openings).int_at("id")
 }
+
+pub fn candidate(name: Str) -> Text {
+  json.object().put("name", name).put("contact", "{name}@example.org").finish()
+}
+
+pub fn Office.try_apply(self, job: Int, name: Str) -> Reply {
+  @client.post("/vacancies/{job}/applications", candidate(name))
+}
+
+pub fn Office.apply(self, job: Int, name: Str) -> Int { @try_apply(job, name).int_at("id") }

@@ -1,0 +1,57 @@
+import keys
+import tasks
+import server/scenarios
+import ./scene { admin, is_conflict, test_keys, with_two_offices }
+
+with scenarios
+with Keys, keys.KeyChecks = test_keys()
+
+test "applying again gives the same application, even after withdrawing" {
+  with_two_offices((north, _) => {
+    job = north.advertise(["interview"])
+    id = north.apply(job, "amina")
+    expect north.apply(job, "AMINA") == id
+    expect north.client.post("/applications/{id}/withdraw", "").json_at("is_withdrawn") == "true"
+    expect north.apply(job, "amina") == id
+    expect north.client.get("/applications/{id}").json_at("is_withdrawn") == "false"
+    expect north.apply(north.advertise(["interview"]), "amina") != id
+    expect north.client.get("/applications?vacancy_id={job}").int_at("items.size") == 1
+  })
+}
+
+test "applications that arrive together become one" {
+  with_two_offices((north, _) => {
+    job = north.advertise(["interview"])
+    expect Set.of(tasks.map_index(4, _ => north.apply(job, "amina"))).size == 1
+  })
+}
+
+test "a recruiter reaches only their own office's candidates" {
+  with_two_offices((north, south) => {
+    job = north.advertise(["interview"])
+    id = north.apply(job, "amina")
+    expect south.client.get("/applications").int_at("items.size") == 0
+    expect south.client.get("/applications/{id}").status() == 404
+    expect south.client.post("/applications/{id}/withdraw", "").status() == 404
+    expect south.try_apply(job, "bilal").status() == 404
+  })
+}
+
+test "a cancelled vacancy takes no applications" {
+  with_two_offices((north, _) => {
+    job = north.advertise(["interview"])
+    _ = north.client.post("/vacancies/{job}/cancel", "")
+    expect is_conflict(north.try_apply(job, "amina"), "vacancy_removed")
+  })
+}
+
+test "a coordinator corrects a contact, but not into a second application" {
+  with_two_offices((north, _) => {
+    job = north.advertise(["interview"])
+    _ = north.apply(job, "bilal")
+    path = "/applications/{north.apply(job, "amnia")}/candidate"
+    expect north.client.put(path, scene.candidate("amina")).status() == 403
+    expect admin().put(path, scene.candidate("amina")).text_at("contact") == "amina@example.org"
+    expect is_conflict(admin().put(path, scene.candidate("bilal")), "already_applied")
+  })
+}

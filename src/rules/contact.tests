@@ -1,0 +1,24 @@
+fn spelled(typed: Str) -> Text? { Contact.read(typed)?.spelling }
+
+expect spelled(" Amina@Example.ORG ") == "amina@example.org"
+expect spelled("JOSE\u{301}@example.org") == "josé@example.org"
+expect spelled("+977 (1) 555-01.23") == "+97715550123"
+expect spelled("+44 (0)20 7946 0000") == "+442079460000"
+
+test "anything else is refused" {
+  for typed in ["", "amina", "@b.org", "a@", "a@b@c", "a b@c.org", "a@b.org.", "a\u{200b}@b.org"] {
+    expect spelled(typed) is none
+  }
+
+  for typed in ["+", "+123456", "+1234567890123456", "015550123", "+0015550123", "+1555012x"] {
+    expect spelled(typed) is none
+  }
+
+  expect spelled("{"a".repeat(250)}@b.org") is none
+}
+
+test "a contact that's shown can be sent back" (mailbox: Text, number: u32) {
+  for typed in ["{mailbox}@example.org", "+1 {number}"] {
+    if spelled(typed) is some(once) { expect spelled(once) == once }
+  }
+}
