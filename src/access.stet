@@ -27,7 +27,7 @@ pub Role is Row
 pub const admin_id = 1
 
 // Recruiters have an office, and nobody else does.
-data Identity is Row { id: Int, role: Role, office_id: OfficeId? }
+data Identity is Row { id: AccountId, role: Role, office_id: OfficeId? }
 
 // The admin's token is a setting. Every other is stored, as its hash.
 pub fn sign_in(request: http.SignInRequest, admin_token: keys.Key) -> auth.SignIn<Text> {
@@ -47,6 +47,8 @@ pub fn sign_in(request: http.SignInRequest, admin_token: keys.Key) -> auth.SignI
 
 // Anyone who has an account.
 pub check User { identity: Identity }
+
+pub fn User.id(self) -> AccountId { @identity.id }
 
 fn find_user(by: SignedIn<Text>, edit tx: Tx) -> User {
   id = by.id.to_int() else panic("sign_in names a caller by their account's number")
@@ -172,6 +174,13 @@ pub fn User.applications(self) -> sql.Rows<Applications> {
   })
 }
 
+// The vacancies that the user's candidates applied to.
+pub fn User.vacancies(self) -> sql.Rows<Vacancies> {
+  Vacancies.rows()
+    .read_only()
+    .where("exists (select 1 from {@applications()} where application.vacancy_id = vacancy.id)")
+}
+
 pub fn Locked.applications(self) -> Writable<Applications> {
   Applications.rows().where("vacancy_id = {@vacancy.id}")
 }
@@ -189,4 +198,30 @@ pub fn User.lock_vacancy_of(self, edit tx: Tx, id: ApplicationId) -> Locked {
 
 fn User.vacancy_of(self, edit tx: Tx, id: ApplicationId) -> VacancyId {
   error.found(tx.one<VacancyId>("select vacancy_id from {@applications()} where id = {id}"))
+}
+
+// ## What belongs to an application
+// Whoever can see an application sees these too.
+
+pub type Assessments {}
+pub type AssessmentId = Id<Assessments>
+
+Assessments is tables.Shared {
+  name = "assessment"
+  fixed = ["step", "outcome"]
+}
+
+pub Assessments is row_ids.Table {
+  Key = Int
+  fn column() -> row_ids.Column { Assessments.whole().ids_in("id") }
+}
+
+pub fn User.assessments(self) -> sql.Rows<Assessments> {
+  Assessments.rows()
+    .read_only()
+    .where("application_id in (select application.id from {@applications()})")
+}
+
+pub fn Locked.assessments(self) -> Writable<Assessments> {
+  Assessments.rows().where("application_id in (select application.id from {@applications()})")
 }

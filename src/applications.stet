@@ -1,14 +1,17 @@
 // Recruiters enter and withdraw applications.
 import error
+import format
 import json { Json }
 import server/db { Page, Tx }
 import server/http
 import server/row
 import server/verbs { Verbs }
-import ./access { ApplicationId, Coordinator, Recruiter, User, VacancyId }
+import ./access { ApplicationId, Coordinator, Locked, Recruiter, User, VacancyId }
 import ./inputs { Label, Paging }
-import ./rules/application { Application }
+import ./rules/application { Application, Standing }
+import ./rules/assessment { Assessment }
 import ./rules/contact { Contact }
+import ./rules/vacancy { Vacancy }
 
 pub fn add_routes(edit router: http.Router<Text>) {
   router.query("GET /applications", list_applications)
@@ -18,23 +21,58 @@ pub fn add_routes(edit router: http.Router<Text>) {
   router.change("POST /applications/:id/withdraw", withdraw)
 }
 
-data Filter is http.Query { vacancy_id: VacancyId? = none }
+// ## Loading
 
-fn list_applications(user: User, edit tx: Tx, filter: Filter, paging: Paging) -> Page<Application> {
-  var rows = user.applications()
-  if filter.vacancy_id is some(id) { rows = rows.where("vacancy_id = {id}") }
-  tx.page<Application>(rows, "id", paging.page())
+// Fills in what other tables hold for these rows.
+pub fn with_details(edit tx: Tx, user: User, rows: [Application]) -> List<Application> {
+  var by_id = Map.of(rows, each => (each.id, each))
+  ids = by_id.keys()
+  assessments = tx.all<Assessment>(
+    "select * from {user.assessments()} where application_id = any({ids}) order by id"
+  )
+  for each in take assessments { by_id[each.application_id].assessments.push(each) }
+  by_id.values()
 }
 
-fn show_application(user: User, edit tx: Tx, id: ApplicationId) -> Application {
-  error.found(tx.find<Application>(user.applications(), id))
+// Locks the application's vacancy, and returns the application as it then is.
+pub fn lock(edit tx: Tx, user: User, id: ApplicationId) -> (Locked, Application) {
+  locked = user.lock_vacancy_of(edit tx, id)
+  found = row.required(tx.find<Application>(locked.applications(), id))
+  (locked, with_details(edit tx, user, [found])[0])
+}
+
+data View is Json { application: format.Flat<Application>, standing: Standing }
+
+fn views(edit tx: Tx, user: User, rows: [Application]) -> List<View> {
+  ids = rows.map(each => each.vacancy_id)
+  vacancies = tx.all<Vacancy>("select * from {user.vacancies()} where id = any({ids})")
+  processes = Map.of(vacancies, each => (each.id, each.steps.value))
+  with_details(edit tx, user, rows).map(each => {
+    View { application: format.Flat(each), standing: each.standing(processes[each.vacancy_id]) }
+  })
+}
+
+// ## Handlers
+
+data Filter is http.Query { vacancy_id: VacancyId? = none }
+
+fn list_applications(user: User, edit tx: Tx, filter: Filter, paging: Paging) -> Page<View> {
+  var rows = user.applications()
+  if filter.vacancy_id is some(id) { rows = rows.where("vacancy_id = {id}") }
+  page = tx.page<Application>(rows, "id", paging.page())
+  Page { items: views(edit tx, user, page.items), next: page.next }
+}
+
+fn show_application(user: User, edit tx: Tx, id: ApplicationId) -> View {
+  found = error.found(tx.find<Application>(user.applications(), id))
+  views(edit tx, user, [found])[0]
 }
 
 data Candidate is Json { name: Label, contact: Contact }
 
 // Someone who applies again gets the application that they already have, even if they'd withdrawn
 // it, so that applying again never clears a result.
-fn apply(recruiter: Recruiter, edit tx: Tx, id: VacancyId, candidate: Candidate) -> Application {
+fn apply(recruiter: Recruiter, edit tx: Tx, id: VacancyId, candidate: Candidate) -> View {
   locked = recruiter.lock(edit tx, id)
   locked.vacancy.check_open()
   added = row.required(tx.execute_one<ApplicationId>("""
@@ -51,7 +89,7 @@ fn correct_candidate(
   edit tx: Tx,
   id: ApplicationId,
   candidate: Candidate,
-) -> Application {
+) -> View {
   user = coordinator.recruiter.user
   locked = user.lock_vacancy_of(edit tx, id)
   locked.vacancy.check_open()
@@ -69,7 +107,7 @@ fn correct_candidate(
   show_application(user, edit tx, id)
 }
 
-fn withdraw(recruiter: Recruiter, edit tx: Tx, id: ApplicationId) -> Application {
+fn withdraw(recruiter: Recruiter, edit tx: Tx, id: ApplicationId) -> View {
   locked = recruiter.user.lock_vacancy_of(edit tx, id)
   locked.vacancy.check_open()
   tx.must_change("update {locked.applications()} set is_withdrawn = true where id = {id}")

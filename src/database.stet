@@ -59,5 +59,21 @@ pub Migrations is db.Schema {
         create index application_by_vacancy on application (vacancy_id, id)
         """,
     ),
+    db.step(
+      "create_assessment",
+      """
+        create table assessment (
+          id bigserial primary key,
+          application_id bigint not null references application,
+          taken_for bigint not null references vacancy,
+          step text not null references step,
+          outcome text not null check (outcome in ('passed', 'failed')),
+          notes text not null,
+          assessor_id bigint not null references account,
+          recorded_at timestamptz not null default now(),
+          voided_by bigint references account);
+        create index assessment_by_application on assessment (application_id)
+        """,
+    ),
   ]
 }

@@ -12,6 +12,7 @@ import server/http
 import ./access
 import ./accounts
 import ./applications
+import ./assessments
 import ./catalog
 import ./database
 import ./offices
@@ -23,6 +24,7 @@ fn add_routes(edit router: http.Router<Text>) {
   catalog.add_routes(edit router)
   vacancies.add_routes(edit router)
   applications.add_routes(edit router)
+  assessments.add_routes(edit router)
   router.health("/healthz", () => true)
 }
 

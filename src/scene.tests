@@ -88,3 +88,19 @@ pub fn Office.try_apply(self, job: Int, name: Str) -> Reply {
 }
 
 pub fn Office.apply(self, job: Int, name: Str) -> Int { @try_apply(job, name).int_at("id") }
+
+pub fn record(client: TestClient, id: Int, step: Str, outcome: Str = "passed") -> Reply {
+  body = json.object().put("step", step).put("outcome", outcome).finish()
+  client.post("/applications/{id}/assessments", body)
+}
+
+pub fn pass(id: Int, steps: [Str]) {
+  for step in steps { expect record(admin(), id, step).status() == 201 }
+}
+
+// As in "in_progress at interview", or "ready".
+pub fn standing(id: Int) -> Text {
+  shown = json.parse(admin().get("/applications/{id}").json_at("standing"))
+  status = shown.at("status").text()
+  if shown.at("next_step").opt_text() is some(step) { "{status} at {step}" } else { status }
+}

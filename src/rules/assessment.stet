@@ -1,0 +1,55 @@
+// What a candidate's assessments add up to.
+import json { Json }
+import sql { Row }
+import ../access { AccountId, ApplicationId, AssessmentId, VacancyId }
+import ./steps { Step, StepName }
+
+pub type Outcome = passed | failed
+pub Outcome is Json
+pub Outcome is Row
+
+pub data Assessment is Json, Row {
+  id: AssessmentId,
+  application_id: ApplicationId,
+  taken_for: VacancyId,
+  step: StepName,
+  outcome: Outcome,
+  notes: Text,
+  assessor_id: AccountId,
+  recorded_at: Moment,
+  voided_by: AccountId?,
+}
+
+pub fn Assessment.counts_for(self, step: Step) -> Bool { @voided_by is none and @step == step.name }
+
+pub fn has_failed(assessments: [Assessment], step: Step) -> Bool {
+  assessments.any(each => each.counts_for(step) and each.outcome is :failed)
+}
+
+pub fn has_completed(assessments: [Assessment], step: Step) -> Bool {
+  claim if step.is_required_check { result == is_cleared(assessments, step) }
+
+  assessments.any(each => each.counts_for(step) and each.outcome is :passed)
+    and not has_failed(assessments, step)
+}
+
+// They passed this very check, and no failure of it stands.
+pub spec fn is_cleared(assessments: [Assessment], required: Step) -> Bool {
+  (any each in assessments { is_result_of(each, required, :passed) })
+    and every each in assessments { not is_result_of(each, required, :failed) }
+}
+
+spec fn is_result_of(taken: Assessment, step: Step, outcome: Outcome) -> Bool {
+  taken.step == step.name and taken.outcome == outcome and taken.voided_by is none
+}
+
+// Returns the position of the first step that the candidate still lacks.
+pub fn first_lacking(assessments: [Assessment], process: [Step]) -> Size? {
+  claim if result is some(at) {
+    at < process.size and not has_completed(assessments, process[at])
+  }
+
+  claim every at in 0..(result else process.size) { has_completed(assessments, process[at]) }
+
+  process.find_where(step => not has_completed(assessments, step))
+}
