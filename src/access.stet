@@ -170,7 +170,11 @@ pub fn User.applications(self) -> sql.Rows<Applications> {
       vacancy_id in (
         select vacancy.id from {Vacancies.rows()} where vacancy.office_id = {@identity.office_id})
       """
-    :panel_member => "false"
+    :panel_member => """
+      id in (
+        select assignment.application_id from {Assignments.rows()}
+        where assignment.member_id = {@identity.id})
+      """
   })
 }
 
@@ -224,4 +228,17 @@ pub fn User.assessments(self) -> sql.Rows<Assessments> {
 
 pub fn Locked.assessments(self) -> Writable<Assessments> {
   Assessments.rows().where("application_id in (select application.id from {@applications()})")
+}
+
+pub type Assignments {}
+Assignments is tables.Shared { name = "assignment" }
+
+pub fn User.assignments(self) -> sql.Rows<Assignments> {
+  Assignments.rows()
+    .read_only()
+    .where("application_id in (select application.id from {@applications()})")
+}
+
+pub fn Locked.assignments(self) -> Writable<Assignments> {
+  Assignments.rows().where("application_id in (select application.id from {@applications()})")
 }

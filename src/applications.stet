@@ -2,11 +2,12 @@
 import error
 import format
 import json { Json }
+import sql
 import server/db { Page, Tx }
 import server/http
 import server/row
 import server/verbs { Verbs }
-import ./access { ApplicationId, Coordinator, Locked, Recruiter, User, VacancyId }
+import ./access { AccountId, ApplicationId, Coordinator, Locked, Recruiter, User, VacancyId }
 import ./inputs { Label, Paging }
 import ./rules/application { Application, Standing }
 import ./rules/assessment { Assessment }
@@ -23,6 +24,8 @@ pub fn add_routes(edit router: http.Router<Text>) {
 
 // ## Loading
 
+data Assignment is sql.Row { application_id: ApplicationId, member_id: AccountId }
+
 // Fills in what other tables hold for these rows.
 pub fn with_details(edit tx: Tx, user: User, rows: [Application]) -> List<Application> {
   var by_id = Map.of(rows, each => (each.id, each))
@@ -31,6 +34,12 @@ pub fn with_details(edit tx: Tx, user: User, rows: [Application]) -> List<Applic
     "select * from {user.assessments()} where application_id = any({ids}) order by id"
   )
   for each in take assessments { by_id[each.application_id].assessments.push(each) }
+
+  assignments = tx.all<Assignment>(
+    "select * from {user.assignments()} where application_id = any({ids}) order by member_id"
+  )
+  for each in assignments { by_id[each.application_id].panel.push(each.member_id) }
+
   by_id.values()
 }
 

@@ -75,5 +75,15 @@ pub Migrations is db.Schema {
         create index assessment_by_application on assessment (application_id)
         """,
     ),
+    db.step(
+      "create_assignment",
+      """
+        create table assignment (
+          application_id bigint not null references application,
+          member_id bigint not null references account,
+          primary key (application_id, member_id));
+        create index assignment_by_member on assignment (member_id, application_id)
+        """,
+    ),
   ]
 }

@@ -16,6 +16,7 @@ import ./assessments
 import ./catalog
 import ./database
 import ./offices
+import ./panels
 import ./vacancies
 
 fn add_routes(edit router: http.Router<Text>) {
@@ -25,6 +26,7 @@ fn add_routes(edit router: http.Router<Text>) {
   vacancies.add_routes(edit router)
   applications.add_routes(edit router)
   assessments.add_routes(edit router)
+  panels.add_routes(edit router)
   router.health("/healthz", () => true)
 }
 

@@ -3,7 +3,7 @@ import error
 import json { Json }
 import sql { Row }
 import server/row_ids
-import ../access { ApplicationId, VacancyId }
+import ../access { AccountId, ApplicationId, VacancyId }
 import ./assessment { Assessment, first_lacking, has_failed, is_cleared }
 import ./contact { Contact }
 import ./steps { Step, StepName }
@@ -15,9 +15,13 @@ pub data Application is Json, row_ids.Searchable {
   contact: Contact,
   is_withdrawn: Bool,
   assessments: List<Assessment> = [],
+  panel: List<AccountId> = [],
 }
 
-pub Application is Row { skip assessments }
+pub Application is Row {
+  skip assessments
+  skip panel
+}
 
 pub type Status = withdrawn | failed | in_progress | ready
 pub Status is Json
