@@ -242,3 +242,22 @@ pub fn User.assignments(self) -> sql.Rows<Assignments> {
 pub fn Locked.assignments(self) -> Writable<Assignments> {
   Assignments.rows().where("application_id in (select application.id from {@applications()})")
 }
+
+pub type Offers {}
+pub type OfferId = Id<Offers>
+Offers is tables.Shared { name = "offer" }
+
+pub Offers is row_ids.Table {
+  Key = Int
+  fn column() -> row_ids.Column { Offers.whole().ids_in("id") }
+}
+
+pub fn User.offers(self) -> sql.Rows<Offers> {
+  Offers.rows()
+    .read_only()
+    .where("application_id in (select application.id from {@applications()})")
+}
+
+pub fn Locked.offers(self) -> Writable<Offers> {
+  Offers.rows().where("application_id in (select application.id from {@applications()})")
+}

@@ -12,6 +12,7 @@ import ./inputs { Label, Paging }
 import ./rules/application { Application, Standing }
 import ./rules/assessment { Assessment }
 import ./rules/contact { Contact }
+import ./rules/offer { Offer }
 import ./rules/vacancy { Vacancy }
 
 pub fn add_routes(edit router: http.Router<Text>) {
@@ -34,6 +35,10 @@ pub fn with_details(edit tx: Tx, user: User, rows: [Application]) -> List<Applic
     "select * from {user.assessments()} where application_id = any({ids}) order by id"
   )
   for each in take assessments { by_id[each.application_id].assessments.push(each) }
+
+  offers =
+    tx.all<Offer>("select * from {user.offers()} where application_id = any({ids}) order by id")
+  for each in offers { by_id[each.application_id].offers.push(each) }
 
   assignments = tx.all<Assignment>(
     "select * from {user.assignments()} where application_id = any({ids}) order by member_id"
@@ -117,8 +122,9 @@ fn correct_candidate(
 }
 
 fn withdraw(recruiter: Recruiter, edit tx: Tx, id: ApplicationId) -> View {
-  locked = recruiter.user.lock_vacancy_of(edit tx, id)
+  (locked, found) = lock(edit tx, recruiter.user, id)
   locked.vacancy.check_open()
+  found.check_can_withdraw()
   tx.must_change("update {locked.applications()} set is_withdrawn = true where id = {id}")
   show_application(recruiter.user, edit tx, id)
 }

@@ -85,5 +85,19 @@ pub Migrations is db.Schema {
         create index assignment_by_member on assignment (member_id, application_id)
         """,
     ),
+    db.step(
+      "create_offer",
+      """
+        create table offer (
+          id bigserial primary key,
+          application_id bigint not null references application,
+          status text not null default 'outstanding'
+            check (status in ('outstanding', 'accepted', 'declined', 'withdrawn')),
+          made_at timestamptz not null default now());
+        create index offer_by_application on offer (application_id);
+        create unique index one_live_offer on offer (application_id)
+          where status in ('outstanding', 'accepted')
+        """,
+    ),
   ]
 }

@@ -15,6 +15,7 @@ import ./applications
 import ./assessments
 import ./catalog
 import ./database
+import ./offers
 import ./offices
 import ./panels
 import ./vacancies
@@ -27,6 +28,7 @@ fn add_routes(edit router: http.Router<Text>) {
   applications.add_routes(edit router)
   assessments.add_routes(edit router)
   panels.add_routes(edit router)
+  offers.add_routes(edit router)
   router.health("/healthz", () => true)
 }
 

@@ -104,3 +104,21 @@ pub fn standing(id: Int) -> Text {
   status = shown.at("status").text()
   if shown.at("next_step").opt_text() is some(step) { "{status} at {step}" } else { status }
 }
+
+// Adds a candidate who has passed these steps.
+pub fn Office.ready(self, job: Int, name: Str, steps: [Str] = ["medical"]) -> Int {
+  id = @apply(job, name)
+  pass(id, steps)
+  id
+}
+
+pub fn Office.try_offer(self, id: Int) -> Reply { @client.post("/applications/{id}/offers", "") }
+
+// Returns the offer's path.
+pub fn Office.offer(self, id: Int) -> Text {
+  "/applications/{id}/offers/{@try_offer(id).int_at("id")}"
+}
+
+pub fn Office.settle(self, offer: Str, status: Str) -> Reply {
+  @client.patch(offer, json.object().put("status", status).finish())
+}

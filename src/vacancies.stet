@@ -8,6 +8,7 @@ import server/verbs { Verbs }
 import ./access { OfficeId, Recruiter, VacancyId }
 import ./catalog
 import ./inputs { Label, Paging }
+import ./offers
 import ./offices
 import ./rules/steps { StepName }
 import ./rules/vacancy { Openings, State, Vacancy }
@@ -62,8 +63,7 @@ fn change_vacancy(
   locked = recruiter.lock(edit tx, id)
   var changed = locked.vacancy
   details = patch.applied_to(Details { title: changed.title, openings: changed.openings })
-  changed.check_open()
-  changed.openings = details.openings
+  changed.set_openings(details.openings, offers.count(edit tx, locked))
   changed.title = details.title
   locked.save(edit tx, changed)
   changed
@@ -72,8 +72,7 @@ fn change_vacancy(
 fn cancel_vacancy(recruiter: Recruiter, edit tx: Tx, id: VacancyId) -> Vacancy {
   locked = recruiter.lock(edit tx, id)
   var changed = locked.vacancy
-  changed.check_open()
-  changed.state = :cancelled
+  changed.cancel(offers.count(edit tx, locked))
   locked.save(edit tx, changed)
   changed
 }

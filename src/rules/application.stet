@@ -3,9 +3,10 @@ import error
 import json { Json }
 import sql { Row }
 import server/row_ids
-import ../access { AccountId, ApplicationId, VacancyId }
+import ../access { AccountId, ApplicationId, OfferId, VacancyId }
 import ./assessment { Assessment, first_lacking, has_failed, is_cleared }
 import ./contact { Contact }
+import ./offer { Offer, OfferStatus }
 import ./steps { Step, StepName }
 
 pub data Application is Json, row_ids.Searchable {
@@ -15,15 +16,22 @@ pub data Application is Json, row_ids.Searchable {
   contact: Contact,
   is_withdrawn: Bool,
   assessments: List<Assessment> = [],
+  offers: List<Offer> = [],
   panel: List<AccountId> = [],
 }
 
 pub Application is Row {
   skip assessments
+  skip offers
   skip panel
 }
 
-pub type Status = withdrawn | failed | in_progress | ready
+// The offer that's outstanding or accepted. There's never more than one.
+pub fn Application.live_offer(self) -> Offer? {
+  @offers.first_where(each => each.status.holds_opening)
+}
+
+pub type Status = withdrawn | failed | in_progress | ready | offered | hired
 pub Status is Json
 
 // This is never stored, so it can't fall behind the assessments or the vacancy's steps.
@@ -32,7 +40,7 @@ pub Standing is row_ids.Searchable { skip next_step }
 
 pub fn Application.standing(self, process: [Step]) -> Standing {
   claim result.next_step == first_lacking(@assessments, process).map(at => process[at].name)
-  claim if result.status is :ready { @has_cleared(process) }
+  claim if result.status is :ready | :offered | :hired { @has_cleared(process) }
 
   next_step: StepName? = first_lacking(@assessments, process).map(at => process[at].name)
   status: Status = if @is_withdrawn {
@@ -41,6 +49,8 @@ pub fn Application.standing(self, process: [Step]) -> Standing {
     :failed
   } else if next_step is not none {
     :in_progress
+  } else if @live_offer() is some(live) {
+    if live.status is :accepted { :hired } else { :offered }
   } else {
     :ready
   }
@@ -64,4 +74,43 @@ pub fn Application.check_can_take(self, process: [Step], step: StepName) {
   if standing.next_step != step {
     fail error.conflict("that isn't the candidate's next step", code: "not_next_step")
   }
+}
+
+pub fn Application.check_can_withdraw(self) {
+  if @live_offer() is not none {
+    fail error.conflict("its offer has to be declined or withdrawn first", code: "has_offer")
+  }
+}
+
+pub fn Application.check_can_be_offered(self, process: [Step]) {
+  claim if succeeds { @has_cleared(process) and @live_offer() is none }
+
+  status = @standing(process).status
+  if status is not :ready {
+    fail error.conflict("the application's status is {status}", code: "not_ready")
+  }
+}
+
+pub fn Application.settled_offer(self, process: [Step], id: OfferId, status: OfferStatus) -> Offer {
+  claim if succeeds and result.status is :accepted { @has_cleared(process) }
+
+  // Settling never takes an opening that the offer didn't already hold.
+  claim if succeeds {
+    any each in @offers {
+      each.id == result.id and each.status is :outstanding | :accepted
+    }
+  }
+
+  error.check(status is not :outstanding, "an offer is settled as accepted, declined or withdrawn")
+  current = @offers.first_where(each => each.id == id) else fail error.not_found()
+  if not current.status.holds_opening {
+    fail error.conflict("the offer has been {current.status}", code: "offer_ended")
+  }
+
+  // A merge or a void assessment may have set the candidate back since the offer was made.
+  if status is :accepted and first_lacking(@assessments, process) is not none {
+    fail error.conflict("the candidate has to pass every step first", code: "steps_lacking")
+  }
+
+  Offer { ..current, status }
 }

@@ -1,9 +1,10 @@
-// A vacancy, as it's stored and shown.
+// A vacancy, and the limits that its offers put on it.
 import error
 import json { Json }
 import sql { Row }
 import ../access { OfficeId, VacancyId }
 import ../inputs { Label }
+import ./offer { OfferCounts }
 import ./steps { Step }
 
 pub type Openings = Int where 1 <= it
@@ -27,4 +28,43 @@ pub fn Vacancy.check_open(self) {
   if @state is not :open {
     fail error.conflict("the vacancy has been {@state}", code: "vacancy_removed")
   }
+}
+
+fn check_room(openings: Openings, offers: Int) {
+  if offers > openings {
+    fail error.conflict(
+      "that would leave {offers} outstanding or accepted offers, with openings for {openings}",
+      code: "too_few_openings",
+    )
+  }
+}
+
+pub fn Vacancy.check_can_offer(self, offers: OfferCounts) {
+  claim succeeds == (@state is :open and offers.outstanding + offers.accepted < @openings)
+
+  @check_open()
+  check_room(@openings, offers.total() + 1)
+}
+
+pub fn Vacancy.set_openings(edit self, openings: Openings, offers: OfferCounts) {
+  claim succeeds == ((old @state) is :open and offers.outstanding + offers.accepted <= openings)
+  claim if succeeds { @openings == openings }
+
+  @check_open()
+  check_room(openings, offers.total())
+  @openings = openings
+}
+
+pub fn Vacancy.cancel(edit self, offers: OfferCounts) {
+  claim succeeds == ((old @state) is :open and offers.outstanding == 0)
+
+  @check_open()
+  if offers.outstanding > 0 {
+    fail error.conflict(
+      "its outstanding offers have to be settled, or carried over by a merge",
+      code: "outstanding_offer",
+    )
+  }
+
+  @state = :cancelled
 }
