@@ -1,5 +1,6 @@
 // The tables, and the rules that the database checks before each commit.
 import server/db
+import server/db_rules
 import server/idempotency_sql
 
 pub type Migrations {}
@@ -98,6 +99,31 @@ pub Migrations is db.Schema {
         create unique index one_live_offer on offer (application_id)
           where status in ('outstanding', 'accepted')
         """,
+    ),
+
+    // The handlers refuse all of this first. These catch a route, or another program, that doesn't.
+    db_rules.always(
+      "offers_fit_openings",
+      "vacancy",
+      """
+        openings >= (
+          select count(*) from application join offer on offer.application_id = application.id
+          where application.vacancy_id = vacancy.id and offer.status in ('outstanding', 'accepted'))
+        """,
+    ),
+    db_rules.always(
+      "no_offer_is_stranded",
+      "vacancy",
+      """
+        state = 'open' or not exists (
+          select 1 from application join offer on offer.application_id = application.id
+          where application.vacancy_id = vacancy.id and offer.status = 'outstanding')
+        """,
+    ),
+    db_rules.always(
+      "merge_leaves_nobody_behind",
+      "vacancy",
+      "state <> 'merged' or not exists (select 1 from application where vacancy_id = vacancy.id)",
     ),
   ]
 }
