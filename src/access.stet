@@ -261,3 +261,27 @@ pub fn User.offers(self) -> sql.Rows<Offers> {
 pub fn Locked.offers(self) -> Writable<Offers> {
   Offers.rows().where("application_id in (select application.id from {@applications()})")
 }
+
+// ## Merging
+
+pub check LockedPair { pub source: Locked, pub survivor: Locked }
+
+// Locks in order of id, so that two merges can't deadlock.
+pub fn Coordinator.lock_pair(
+  self,
+  edit tx: Tx,
+  source: VacancyId,
+  survivor: VacancyId,
+) -> LockedPair {
+  if survivor.value < source.value { _ = @recruiter.lock(edit tx, survivor) }
+  LockedPair {
+    source: @recruiter.lock(edit tx, source),
+    survivor: @recruiter.lock(edit tx, survivor),
+  }
+}
+
+// A merge moves rows between vacancies, so these aren't narrowed to one.
+pub fn LockedPair.applications(self) -> Writable<Applications> { Applications.rows() }
+pub fn LockedPair.assessments(self) -> Writable<Assessments> { Assessments.rows() }
+pub fn LockedPair.assignments(self) -> Writable<Assignments> { Assignments.rows() }
+pub fn LockedPair.offers(self) -> Writable<Offers> { Offers.rows() }

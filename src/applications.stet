@@ -25,7 +25,7 @@ pub fn add_routes(edit router: http.Router<Text>) {
 
 // ## Loading
 
-data Assignment is sql.Row { application_id: ApplicationId, member_id: AccountId }
+pub data Assignment is sql.Row { application_id: ApplicationId, member_id: AccountId }
 
 // Fills in what other tables hold for these rows.
 pub fn with_details(edit tx: Tx, user: User, rows: [Application]) -> List<Application> {
@@ -46,6 +46,36 @@ pub fn with_details(edit tx: Tx, user: User, rows: [Application]) -> List<Applic
   for each in assignments { by_id[each.application_id].panel.push(each.member_id) }
 
   by_id.values()
+}
+
+// Visits all of a vacancy's applications, with only some of them in memory at a time.
+pub fn each_batch(
+  edit tx: Tx,
+  user: User,
+  id: VacancyId,
+  visit: fn(edit Tx, [Application]) fails error.Error,
+) {
+  rows = user.applications().where("vacancy_id = {id}")
+  var wanted = db.PageRequest { limit: 100 }
+  loop {
+    page = tx.page<Application>(rows, "id", wanted)
+    batch = with_details(edit tx, user, page.items)
+    visit(edit tx, batch)
+    if page.next is none { return }
+    wanted.after = page.next
+  }
+}
+
+pub fn by_contact(
+  edit tx: Tx,
+  user: User,
+  id: VacancyId,
+  contacts: [Contact],
+) -> Map<Contact, Application> {
+  rows = tx.all<Application>(
+    "select * from {user.applications()} where vacancy_id = {id} and contact = any({contacts})"
+  )
+  Map.of(with_details(edit tx, user, rows), each => (each.contact, each))
 }
 
 // Locks the application's vacancy, and returns the application as it then is.

@@ -15,6 +15,7 @@ import ./applications
 import ./assessments
 import ./catalog
 import ./database
+import ./merges
 import ./offers
 import ./offices
 import ./panels
@@ -29,6 +30,7 @@ fn add_routes(edit router: http.Router<Text>) {
   assessments.add_routes(edit router)
   panels.add_routes(edit router)
   offers.add_routes(edit router)
+  merges.add_routes(edit router)
   router.health("/healthz", () => true)
 }
 

@@ -122,3 +122,9 @@ pub fn Office.offer(self, id: Int) -> Text {
 pub fn Office.settle(self, offer: Str, status: Str) -> Reply {
   @client.patch(offer, json.object().put("status", status).finish())
 }
+
+pub fn try_merge(source: Int, survivor: Int, openings: Int = 1, by: TestClient? = none) -> Reply {
+  body =
+    json.object().put("source_id", source).put("survivor_id", survivor).put("openings", openings)
+  (by else admin()).post("/merges", body.finish())
+}

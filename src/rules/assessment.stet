@@ -39,7 +39,7 @@ pub spec fn is_cleared(assessments: [Assessment], required: Step) -> Bool {
     and every each in assessments { not is_result_of(each, required, :failed) }
 }
 
-spec fn is_result_of(taken: Assessment, step: Step, outcome: Outcome) -> Bool {
+pub spec fn is_result_of(taken: Assessment, step: Step, outcome: Outcome) -> Bool {
   taken.step == step.name and taken.outcome == outcome and taken.voided_by is none
 }
 

@@ -24,3 +24,10 @@ pub data Offer is Json, Row {
 pub data OfferCounts is Row { outstanding: Size, accepted: Size }
 
 pub fn OfferCounts.total(self) -> Int { @outstanding + @accepted }
+
+pub fn OfferCounts.plus(self, other: OfferCounts) -> OfferCounts {
+  OfferCounts {
+    outstanding: @outstanding + other.outstanding,
+    accepted: @accepted + other.accepted,
+  }
+}

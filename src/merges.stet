@@ -1,0 +1,100 @@
+// A coordinator merges two vacancies. rules/merge.stet decides, and this loads and saves.
+import json { Json }
+import server/db { Tx }
+import server/http
+import server/row_ids
+import server/verbs { Verbs }
+import ./access { ApplicationId, Coordinator, LockedPair, User, VacancyId }
+import ./applications { Assignment }
+import ./offers
+import ./rules/application { Application, Standing }
+import ./rules/merge { Merge }
+import ./rules/offer { OfferStatus }
+import ./rules/vacancy { Openings, Vacancy }
+
+pub fn add_routes(edit router: http.Router<Text>) {
+  // A merge is one transaction, however many candidates it carries.
+  router.with(http.Options { time_limit: 10m, cpu: 60s }, group => {
+    group.change("POST /merges", merge_vacancies)
+  })
+}
+
+data MergeRequest is Json { source_id: VacancyId, survivor_id: VacancyId, openings: Openings }
+
+data United is Json { removed_id: ApplicationId, kept_id: ApplicationId }
+data Placement is Json { application_id: ApplicationId, standing: Standing, offer: OfferStatus? }
+data Report is Json { survivor: Vacancy, united: List<United>, placements: List<Placement> }
+
+// Otherwise a retry wouldn't get its report, since that names a row which is gone.
+United is row_ids.Searchable { skip removed_id }
+
+fn merge_vacancies(coordinator: Coordinator, edit tx: Tx, request: MergeRequest) -> Report {
+  user = coordinator.recruiter.user
+  locked = coordinator.lock_pair(edit tx, request.source_id, request.survivor_id)
+  all_offers = offers.count(edit tx, locked.source).plus(offers.count(edit tx, locked.survivor))
+  plan = Merge(locked.source.vacancy, locked.survivor.vacancy, request.openings, all_offers)
+  united = carry_candidates(edit tx, user, locked, plan)
+  locked.source.save(edit tx, plan.source)
+  locked.survivor.save(edit tx, plan.survivor)
+  Report { survivor: plan.survivor, united, placements: placements(edit tx, user, plan.survivor) }
+}
+
+fn carry_candidates(edit tx: Tx, user: User, locked: LockedPair, plan: Merge) -> List<United> {
+  var all_united = List<United>()
+  applications.each_batch(edit tx, user, plan.source.id, (same, batch) => {
+    repeats =
+      applications.by_contact(edit same, user, plan.survivor.id, batch.map(each => each.contact))
+    carried = batch.map(moved => plan.carry(moved, repeats.get(moved.contact)))
+    united = batch.filter_map(moved => {
+      repeats.get(moved.contact).map(kept => United { removed_id: moved.id, kept_id: kept.id })
+    })
+
+    save(edit same, locked, carried, united.map(each => each.removed_id))
+    all_united.append(united)
+  })
+
+  all_united
+}
+
+// Apart from assignments, these rows all exist. An upsert saves a batch of them in one statement.
+fn save(edit tx: Tx, locked: LockedPair, carried: [Application], removed_ids: [ApplicationId]) {
+  _ = tx.insert_all(
+    locked.applications(),
+    carried,
+    "(id) do update set vacancy_id = excluded.vacancy_id, is_withdrawn = excluded.is_withdrawn",
+  )
+  _ = tx.insert_all(
+    locked.assessments(),
+    carried.flat_map(each => each.assessments),
+    "(id) do update set application_id = excluded.application_id",
+  )
+  _ = tx.insert_all(
+    locked.offers(),
+    carried.flat_map(each => each.offers),
+    "(id) do update set application_id = excluded.application_id",
+  )
+  _ = tx.insert_all(
+    locked.assignments(),
+    carried.flat_map(each => each.panel.map(member_id => Assignment {
+      application_id: each.id,
+      member_id,
+    })),
+    "(application_id, member_id) do nothing",
+  )
+  tx.execute("delete from {locked.assignments()} where application_id = any({removed_ids})")
+  tx.execute("delete from {locked.applications()} where id = any({removed_ids})")
+}
+
+// This covers the survivor's own candidates too, since the merge may have given them a new check.
+fn placements(edit tx: Tx, user: User, survivor: Vacancy) -> List<Placement> {
+  var placed = List<Placement>()
+  applications.each_batch(edit tx, user, survivor.id, (_, batch) => {
+    placed.append(batch.map(each => Placement {
+      application_id: each.id,
+      standing: each.standing(survivor.steps.value),
+      offer: each.live_offer()?.status,
+    }))
+  })
+
+  placed
+}

@@ -1,0 +1,108 @@
+import keys
+import server/scenarios
+import ./scene {
+  admin, is_conflict, new_panel_member, pass, record, standing, test_keys, try_merge,
+  with_two_offices,
+}
+
+with scenarios
+with Keys, keys.KeyChecks = test_keys()
+
+test "a merge unites repeat applications, and places everyone at the first step they lack" {
+  with_two_offices((north, south) => {
+    source = north.advertise(["interview", "screening"])
+    survivor = south.advertise(["screening", "interview", "exam"])
+    (moved, kept) =
+      (north.ready(source, "amina", ["interview"]), south.ready(survivor, "Amina", ["screening"]))
+    bilal = north.ready(source, "bilal", ["interview"])
+
+    report = try_merge(source, survivor, openings: 3)
+    expect report.int_at("survivor.openings") == 3
+    expect report.json_at("united")
+      == json.encode([United { removed_id: ApplicationId(moved), kept_id: ApplicationId(kept) }])
+    expect report.int_at("placements.size") == 2
+    expect report.text_at("placements.0.standing.next_step") == "exam"
+    expect north.client.get("/vacancies/{source}").int_at("merged_into") == survivor
+    expect north.client.get("/applications").int_at("items.size") == 0
+    expect south.client.get("/applications").int_at("items.size") == 2
+
+    expect standing(bilal) == "in_progress at screening"
+    pass(bilal, ["screening"])
+    expect standing(bilal) == "in_progress at exam"
+  })
+}
+
+test "an offer or a hire waits for the other vacancy's check, whichever survives" {
+  with_two_offices((north, _) => {
+    (lax, strict) = (north.advertise(["medical"], openings: 2), north.advertise(["safeguarding"]))
+    (amina, bilal) = (north.ready(lax, "amina"), north.ready(lax, "bilal"))
+    outstanding = north.offer(amina)
+    _ = north.settle(north.offer(bilal), "accepted")
+
+    (source, survivor) = if each(true, false) { (lax, strict) } else { (strict, lax) }
+    expect is_conflict(try_merge(source, survivor, openings: 1), "too_few_openings")
+    expect try_merge(source, survivor, openings: 2).text_at("placements.1.offer") == "accepted"
+    expect is_conflict(north.settle(outstanding, "accepted"), "steps_lacking")
+    expect is_conflict(north.client.post("/vacancies/{survivor}/cancel", ""), "outstanding_offer")
+    for id in [amina, bilal] {
+      expect standing(id) == "in_progress at safeguarding"
+      pass(id, ["safeguarding"])
+    }
+
+    expect standing(amina) == "offered" and standing(bilal) == "hired"
+    expect north.settle(outstanding, "accepted").status() == 200
+  })
+}
+
+test "a pass in one office doesn't hide a failure in the other" {
+  with_two_offices((north, _) => {
+    jobs = [north.advertise(["medical"]), north.advertise(["medical"])]
+    _ = record(admin(), north.apply(jobs[0], "amina"), "medical", "failed")
+    _ = north.ready(jobs[1], "amina")
+    first = each(0, 1)
+    expect try_merge(jobs[first], jobs[1 - first]).text_at("placements.0.standing.status")
+      == "failed"
+  })
+}
+
+test "two offers to one candidate stop a merge until one ends" {
+  with_two_offices((north, south) => {
+    (source, survivor) = (north.advertise(["medical"]), south.advertise(["medical"]))
+    _ = north.offer(north.ready(source, "amina"))
+    kept = south.ready(survivor, "amina")
+    second = south.offer(kept)
+    before = admin().get("/applications").body
+    expect is_conflict(try_merge(source, survivor, openings: 2), "two_offers")
+    expect admin().get("/applications").body == before
+
+    _ = south.settle(second, "declined")
+    _ = south.client.post("/applications/{kept}/withdraw", "")
+    expect try_merge(source, survivor).status() == 200
+    expect standing(kept) == "offered"
+  })
+}
+
+test "a panel member keeps their candidates through a merge, and gains none" {
+  with_two_offices((north, south) => {
+    (source, survivor) = (north.advertise(["exam"]), south.advertise(["exam"]))
+    pat = new_panel_member("pat")
+    _ = north.client.put("/applications/{north.apply(source, "amina")}/panel/{pat.id}", "")
+    kept = south.apply(survivor, "amina")
+    _ = south.apply(survivor, "bilal")
+    _ = try_merge(source, survivor)
+    listed = pat.client.get("/applications")
+    expect listed.int_at("items.size") == 1 and listed.int_at("items.0.id") == kept
+  })
+}
+
+test "a merge takes a coordinator and two open vacancies" {
+  with_two_offices((north, _) => {
+    (source, survivor) = (north.advertise(["exam"]), north.advertise(["exam"]))
+    expect try_merge(source, survivor, by: north.client).status() == 403
+    expect try_merge(source, source).status() == 400
+    expect try_merge(source, 99).status() == 404
+    expect try_merge(source, survivor).status() == 200
+    expect is_conflict(try_merge(source, survivor), "vacancy_removed")
+    expect is_conflict(try_merge(survivor, source), "vacancy_removed")
+  })
+}

@@ -1,0 +1,93 @@
+// Merging one vacancy, the source, into another, the survivor.
+import error
+import json
+import ./application { Application }
+import ./assessment { Assessment, Outcome, is_result_of }
+import ./offer { Offer, OfferCounts }
+import ./steps { Step }
+import ./vacancy { Openings, Vacancy }
+
+// The two vacancies as the merge leaves them.
+pub type Merge { pub readonly source: Vacancy, pub readonly survivor: Vacancy }
+
+// `offers` counts those of both vacancies.
+pub fn Merge.new(
+  source: Vacancy,
+  survivor: Vacancy,
+  openings: Openings,
+  offers: OfferCounts,
+) -> Merge {
+  claim if succeeds {
+    result.survivor.openings == openings and offers.outstanding + offers.accepted <= openings
+  }
+
+  claim if succeeds {
+    result.survivor.steps.value == merged_steps(source.steps.value, survivor.steps.value)
+  }
+
+  error.check(source.id != survivor.id, "a vacancy can't be merged into itself")
+  source.check_open()
+  var grown = survivor
+  grown.set_openings(openings, offers)
+  grown.steps = json.AsText(merged_steps(source.steps.value, survivor.steps.value))
+  Merge { source: Vacancy { ..source, state: :merged, merged_into: survivor.id }, survivor: grown }
+}
+
+// The source's required checks come along, or merging into a laxer vacancy would be a way to skip
+// them.
+fn merged_steps(source: [Step], survivor: [Step]) -> List<Step> {
+  claim result.size >= survivor.size and result[..survivor.size] == survivor
+  claim every step in source {
+    if step.is_required_check { result.has(step) }
+  }
+
+  survivor + source.filter(step => step.is_required_check and not survivor.has(step))
+}
+
+// Returns the candidate's one application to the survivor. `moved` is theirs in the source, and
+// `repeat` is the one that they already have in the survivor, if they applied to both.
+pub fn Merge.carry(self, moved: Application, repeat: Application?) -> Application {
+  claim fails
+    == (moved.live_offer() is not none and repeat is some(own) and own.live_offer() is not none)
+
+  // No result is lost, changed or made up.
+  claim every step: Step, outcome: Outcome {
+    if succeeds {
+      has_result(result, step, outcome)
+        == (has_result(moved, step, outcome)
+          or (repeat is some(own) and has_result(own, step, outcome)))
+    }
+  }
+
+  // No offer is lost or changed.
+  claim if succeeds {
+    every made in moved.offers {
+      result.offers.has(Offer { ..made, application_id: result.id })
+    }
+  }
+
+  claim if succeeds and repeat is some(own) {
+    every made in own.offers { result.offers.has(made) }
+  }
+
+  kept = repeat else Application { ..moved, vacancy_id: @survivor.id, assessments: [], offers: [] }
+  if moved.live_offer() is not none and kept.live_offer() is not none {
+    fail error.conflict(
+      "applications {moved.id.value} and {kept.id.value} are one candidate's, and both have an offer",
+      code: "two_offers",
+    )
+  }
+
+  Application {
+    ..kept,
+    is_withdrawn: kept.is_withdrawn and moved.is_withdrawn,
+    assessments: kept.assessments
+      + moved.assessments.map(each => Assessment { ..each, application_id: kept.id }),
+    offers: kept.offers + moved.offers.map(each => Offer { ..each, application_id: kept.id }),
+    panel: kept.panel + moved.panel.filter(member => not kept.panel.has(member)),
+  }
+}
+
+spec fn has_result(applied: Application, step: Step, outcome: Outcome) -> Bool {
+  any each in applied.assessments { is_result_of(each, step, outcome) }
+}
