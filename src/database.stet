@@ -125,5 +125,9 @@ pub Migrations is db.Schema {
       "vacancy",
       "state <> 'merged' or not exists (select 1 from application where vacancy_id = vacancy.id)",
     ),
+    db.step(
+      "add_assessment_credits",
+      "alter table assessment add column credited_as text[] not null default array[]::text[]",
+    ),
   ]
 }

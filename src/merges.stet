@@ -8,7 +8,7 @@ import ./access { ApplicationId, Coordinator, LockedPair, User, VacancyId }
 import ./applications { Assignment }
 import ./offers
 import ./rules/application { Application, Standing }
-import ./rules/merge { Merge }
+import ./rules/merge { Equivalence, Merge }
 import ./rules/offer { OfferStatus }
 import ./rules/vacancy { Openings, Vacancy }
 
@@ -19,7 +19,12 @@ pub fn add_routes(edit router: http.Router<Text>) {
   })
 }
 
-data MergeRequest is Json { source_id: VacancyId, survivor_id: VacancyId, openings: Openings }
+data MergeRequest is Json {
+  source_id: VacancyId,
+  survivor_id: VacancyId,
+  openings: Openings,
+  equivalences: List<Equivalence> = [],
+}
 
 data United is Json { removed_id: ApplicationId, kept_id: ApplicationId }
 data Placement is Json { application_id: ApplicationId, standing: Standing, offer: OfferStatus? }
@@ -32,7 +37,10 @@ fn merge_vacancies(coordinator: Coordinator, edit tx: Tx, request: MergeRequest)
   user = coordinator.recruiter.user
   locked = coordinator.lock_pair(edit tx, request.source_id, request.survivor_id)
   all_offers = offers.count(edit tx, locked.source).plus(offers.count(edit tx, locked.survivor))
-  plan = Merge(locked.source.vacancy, locked.survivor.vacancy, request.openings, all_offers)
+  plan = Merge(
+    locked.source.vacancy, locked.survivor.vacancy, request.openings, request.equivalences,
+    all_offers,
+  )
   united = carry_candidates(edit tx, user, locked, plan)
   locked.source.save(edit tx, plan.source)
   locked.survivor.save(edit tx, plan.survivor)
@@ -66,7 +74,7 @@ fn save(edit tx: Tx, locked: LockedPair, carried: [Application], removed_ids: [A
   _ = tx.insert_all(
     locked.assessments(),
     carried.flat_map(each => each.assessments),
-    "(id) do update set application_id = excluded.application_id",
+    "(id) do update set application_id = excluded.application_id, credited_as = excluded.credited_as",
   )
   _ = tx.insert_all(
     locked.offers(),

@@ -106,3 +106,46 @@ test "a merge takes a coordinator and two open vacancies" {
     expect is_conflict(try_merge(survivor, source), "vacancy_removed")
   })
 }
+
+test "an equivalent step is credited, whether it was passed or failed" {
+  with_two_offices((north, _) => {
+    (source, survivor) = (north.advertise(["essay"]), north.advertise(["exam", "interview"]))
+    amina = north.ready(source, "amina", ["essay"])
+    (bilal, chen) = (north.apply(source, "bilal"), north.apply(source, "chen"))
+    _ = record(admin(), bilal, "essay", "failed")
+    expect try_merge(source, survivor, equivalent: [("essay", "exam")]).status() == 200
+    expect standing(amina) == "in_progress at interview"
+    expect standing(bilal) == "failed at exam"
+    expect standing(chen) == "in_progress at exam"
+  })
+}
+
+test "credit lasts through later merges, and ends if its assessment is voided" {
+  with_two_offices((north, _) => {
+    (first, second) = (north.advertise(["essay"]), north.advertise(["exam"]))
+    third = north.advertise(["essay", "exam", "screening", "interview"])
+    id = north.ready(first, "amina", ["essay"])
+    _ = try_merge(first, second, equivalent: [("essay", "exam")])
+    _ = try_merge(second, third, equivalent: [("exam", "screening")])
+    expect standing(id) == "in_progress at interview"
+    _ = admin().post("/applications/{id}/assessments/1/void", "")
+    pass(id, ["essay"])
+    expect standing(id) == "in_progress at exam"
+  })
+}
+
+test "nothing can be declared equivalent to a required check, or to a step that isn't there" {
+  with_two_offices((north, _) => {
+    source = north.advertise(["essay", "medical"])
+    survivor = north.advertise(["exam", "safeguarding"])
+    for pair in [
+      ("essay", "safeguarding"),
+      ("medical", "safeguarding"),
+      ("essay", "medical"),
+      ("essay", "interview"),
+      ("interview", "exam"),
+    ] {
+      expect try_merge(source, survivor, equivalent: [pair]).status() == 400
+    }
+  })
+}

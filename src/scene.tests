@@ -123,8 +123,17 @@ pub fn Office.settle(self, offer: Str, status: Str) -> Reply {
   @client.patch(offer, json.object().put("status", status).finish())
 }
 
-pub fn try_merge(source: Int, survivor: Int, openings: Int = 1, by: TestClient? = none) -> Reply {
+data SentEquivalence is json.Json { step: Text, counts_as: Text }
+
+pub fn try_merge(
+  source: Int,
+  survivor: Int,
+  openings: Int = 1,
+  equivalent: [(Str, Str)] = [],
+  by: TestClient? = none,
+) -> Reply {
   body =
     json.object().put("source_id", source).put("survivor_id", survivor).put("openings", openings)
-  (by else admin()).post("/merges", body.finish())
+  equivalences = equivalent.map(((step, counts_as)) => SentEquivalence { step, counts_as })
+  (by else admin()).post("/merges", body.put("equivalences", equivalences).finish())
 }

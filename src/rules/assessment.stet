@@ -13,6 +13,7 @@ pub data Assessment is Json, Row {
   application_id: ApplicationId,
   taken_for: VacancyId,
   step: StepName,
+  credited_as: Set<StepName>,  // The steps that merges have declared it equivalent to.
   outcome: Outcome,
   notes: Text,
   assessor_id: AccountId,
@@ -20,7 +21,10 @@ pub data Assessment is Json, Row {
   voided_by: AccountId?,
 }
 
-pub fn Assessment.counts_for(self, step: Step) -> Bool { @voided_by is none and @step == step.name }
+pub fn Assessment.counts_for(self, step: Step) -> Bool {
+  is_credited = not step.is_required_check and @credited_as.has(step.name)
+  @voided_by is none and (@step == step.name or is_credited)
+}
 
 pub fn has_failed(assessments: [Assessment], step: Step) -> Bool {
   assessments.any(each => each.counts_for(step) and each.outcome is :failed)

@@ -1,20 +1,31 @@
 // Merging one vacancy, the source, into another, the survivor.
 import error
-import json
+import json { Json }
+import ../access { ApplicationId }
 import ./application { Application }
-import ./assessment { Assessment, Outcome, is_result_of }
+import ./assessment { Assessment, Outcome, has_completed, has_failed, is_result_of }
 import ./offer { Offer, OfferCounts }
-import ./steps { Step }
+import ./steps { Step, StepName }
 import ./vacancy { Openings, Vacancy }
 
+// Says that a result of the source's `step` also counts for one of the survivor's.
+pub data Equivalence is Json { step: StepName, counts_as: StepName }
+
+data Credit { step: Step, counts_as: StepName }
+
 // The two vacancies as the merge leaves them.
-pub type Merge { pub readonly source: Vacancy, pub readonly survivor: Vacancy }
+pub type Merge {
+  pub readonly source: Vacancy,
+  pub readonly survivor: Vacancy,
+  credits: List<Credit>,
+}
 
 // `offers` counts those of both vacancies.
 pub fn Merge.new(
   source: Vacancy,
   survivor: Vacancy,
   openings: Openings,
+  equivalences: [Equivalence],
   offers: OfferCounts,
 ) -> Merge {
   claim if succeeds {
@@ -30,7 +41,25 @@ pub fn Merge.new(
   var grown = survivor
   grown.set_openings(openings, offers)
   grown.steps = json.AsText(merged_steps(source.steps.value, survivor.steps.value))
-  Merge { source: Vacancy { ..source, state: :merged, merged_into: survivor.id }, survivor: grown }
+  credits = equivalences.map(each => to_credit(each, source.steps.value, survivor.steps.value))
+  Merge {
+    source: Vacancy { ..source, state: :merged, merged_into: survivor.id },
+    survivor: grown,
+    credits,
+  }
+}
+
+fn to_credit(declared: Equivalence, source: [Step], survivor: [Step]) -> Credit {
+  step = source.first_where(each => each.name == declared.step)
+    else fail error.bad_request("an equivalence's step has to be one of the source's")
+  target = survivor.first_where(each => each.name == declared.counts_as)
+    else fail error.bad_request("an equivalence's counts_as has to be one of the survivor's steps")
+  error.check(
+    not target.is_required_check,
+    "nothing can stand in for a required check",
+    code: "required_check",
+  )
+  Credit { step, counts_as: target.name }
 }
 
 // The source's required checks come along, or merging into a laxer vacancy would be a way to skip
@@ -42,6 +71,23 @@ fn merged_steps(source: [Step], survivor: [Step]) -> List<Step> {
   }
 
   survivor + source.filter(step => step.is_required_check and not survivor.has(step))
+}
+
+// Whether an assessment from the source counts for this step after the merge.
+spec fn Merge.honors(self, taken: Assessment, step: Step) -> Bool {
+  taken.counts_for(step)
+    or (not step.is_required_check and any credit in @credits {
+      credit.counts_as == step.name and taken.counts_for(credit.step)
+    })
+}
+
+// Failures are credited as well as passes.
+fn Merge.credited(self, taken: Assessment, application_id: ApplicationId) -> Assessment {
+  claim result == Assessment { ..taken, application_id, credited_as: result.credited_as }
+  claim every step: Step { result.counts_for(step) == @honors(taken, step) }
+
+  earned = @credits.filter(credit => taken.counts_for(credit.step)).map(credit => credit.counts_as)
+  Assessment { ..taken, application_id, credited_as: taken.credited_as.union(Set.of(earned)) }
 }
 
 // Returns the candidate's one application to the survivor. `moved` is theirs in the source, and
@@ -56,6 +102,16 @@ pub fn Merge.carry(self, moved: Application, repeat: Application?) -> Applicatio
       has_result(result, step, outcome)
         == (has_result(moved, step, outcome)
           or (repeat is some(own) and has_result(own, step, outcome)))
+    }
+  }
+
+  // A step that they'd completed in either vacancy stays so, unless they've also failed it.
+  claim every step: Step {
+    if succeeds and not has_failed(result.assessments, step) {
+      if has_completed(moved.assessments, step)
+          or (repeat is some(own) and has_completed(own.assessments, step)) {
+        has_completed(result.assessments, step)
+      }
     }
   }
 
@@ -81,8 +137,7 @@ pub fn Merge.carry(self, moved: Application, repeat: Application?) -> Applicatio
   Application {
     ..kept,
     is_withdrawn: kept.is_withdrawn and moved.is_withdrawn,
-    assessments: kept.assessments
-      + moved.assessments.map(each => Assessment { ..each, application_id: kept.id }),
+    assessments: kept.assessments + moved.assessments.map(each => @credited(each, kept.id)),
     offers: kept.offers + moved.offers.map(each => Offer { ..each, application_id: kept.id }),
     panel: kept.panel + moved.panel.filter(member => not kept.panel.has(member)),
   }
