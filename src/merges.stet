@@ -16,6 +16,7 @@ pub fn add_routes(edit router: http.Router<Text>) {
   // A merge is one transaction, however many candidates it carries.
   router.with(http.Options { time_limit: 10m, cpu: 60s }, group => {
     group.change("POST /merges", merge_vacancies)
+    group.change("POST /merges/preview", preview, key: :ignored)
   })
 }
 
@@ -45,6 +46,15 @@ fn merge_vacancies(coordinator: Coordinator, edit tx: Tx, request: MergeRequest)
   locked.source.save(edit tx, plan.source)
   locked.survivor.save(edit tx, plan.survivor)
   Report { survivor: plan.survivor, united, placements: placements(edit tx, user, plan.survivor) }
+}
+
+// This makes the merge and undoes it, so a preview can't differ from the real thing.
+fn preview(coordinator: Coordinator, edit tx: Tx, request: MergeRequest) -> Report {
+  tx.savepoint(trial => {
+    report = merge_vacancies(coordinator, edit trial, request)
+    trial.rollback()
+    report
+  })
 }
 
 fn carry_candidates(edit tx: Tx, user: User, locked: LockedPair, plan: Merge) -> List<United> {

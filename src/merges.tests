@@ -149,3 +149,19 @@ test "nothing can be declared equivalent to a required check, or to a step that 
     }
   })
 }
+
+test "a preview changes nothing, and gives the same report as the merge and its retry" {
+  with_two_offices((north, south) => {
+    _ = north.offer(north.ready(north.advertise(["medical"]), "amina"))
+    _ = south.apply(south.advertise(["exam"]), "amina")
+    body = `{"source_id":1,"survivor_id":2,"openings":2}`
+    lists = ["/vacancies", "/applications"]
+    before = lists.map(path => admin().get(path).body)
+    retrying = admin().with_header("idempotency-key", "k")
+    previewed = retrying.post("/merges/preview", body)
+    expect previewed.text_at("placements.0.offer") == "outstanding"
+    expect lists.map(path => admin().get(path).body) == before
+    expect north.client.post("/merges/preview", body).status() == 403
+    for _ in 0..2 { expect retrying.post("/merges", body).body == previewed.body }
+  })
+}
