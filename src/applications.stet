@@ -48,6 +48,12 @@ pub fn with_details(edit tx: Tx, user: User, rows: [Application]) -> List<Applic
   by_id.values()
 }
 
+pub fn vacancies_of(edit tx: Tx, user: User, rows: [Application]) -> Map<VacancyId, Vacancy> {
+  ids = rows.map(each => each.vacancy_id)
+  vacancies = tx.all<Vacancy>("select * from {user.vacancies()} where id = any({ids})")
+  Map.of(vacancies, each => (each.id, each))
+}
+
 // Visits all of a vacancy's applications, with only some of them in memory at a time.
 pub fn each_batch(
   edit tx: Tx,
@@ -88,11 +94,10 @@ pub fn lock(edit tx: Tx, user: User, id: ApplicationId) -> (Locked, Application)
 data View is Json { application: format.Flat<Application>, standing: Standing }
 
 fn views(edit tx: Tx, user: User, rows: [Application]) -> List<View> {
-  ids = rows.map(each => each.vacancy_id)
-  vacancies = tx.all<Vacancy>("select * from {user.vacancies()} where id = any({ids})")
-  processes = Map.of(vacancies, each => (each.id, each.steps.value))
+  vacancies = vacancies_of(edit tx, user, rows)
   with_details(edit tx, user, rows).map(each => {
-    View { application: format.Flat(each), standing: each.standing(processes[each.vacancy_id]) }
+    standing = each.standing(vacancies[each.vacancy_id].steps.value)
+    View { application: format.Flat(each), standing }
   })
 }
 

@@ -14,6 +14,7 @@ import ./accounts
 import ./applications
 import ./assessments
 import ./catalog
+import ./competition
 import ./database
 import ./merges
 import ./offers
@@ -31,6 +32,7 @@ fn add_routes(edit router: http.Router<Text>) {
   panels.add_routes(edit router)
   offers.add_routes(edit router)
   merges.add_routes(edit router)
+  competition.add_routes(edit router)
   router.health("/healthz", () => true)
 }
 

@@ -1,0 +1,47 @@
+import keys
+import server/scenarios
+import ./scene { admin, new_panel_member, test_keys, try_merge, with_two_offices }
+
+with scenarios
+with Keys, keys.KeyChecks = test_keys()
+
+test "only a coordinator sees who is competing for whom, and a merge ends the competition" {
+  with_two_offices((north, south) => {
+    (first, second) = (north.advertise(["medical"]), south.advertise(["exam"]))
+    _ = north.offer(north.ready(first, "amina"))
+    _ = south.apply(second, "AMINA")
+    _ = south.apply(second, "bilal")
+
+    shown = admin().get("/competition")
+    expect shown.int_at("items.size") == 1
+    expect shown.text_at("items.0.contact") == "amina@example.org"
+    expect shown.int_at("items.0.applications.0.office_id") == north.id
+    expect shown.text_at("items.0.applications.0.offer") == "outstanding"
+    expect shown.int_at("items.0.applications.1.office_id") == south.id
+    expect shown.text_at("items.0.applications.1.standing.next_step") == "exam"
+    expect north.client.get("/competition").status() == 403
+    expect new_panel_member("pat").client.get("/competition").status() == 403
+
+    _ = try_merge(first, second)
+    expect admin().get("/competition").int_at("items.size") == 0
+  })
+}
+
+test "withdrawing or cancelling ends a competition, except for someone who was hired" {
+  with_two_offices((north, south) => {
+    (first, second) = (north.advertise(["medical"]), south.advertise(["exam"]))
+    for name in ["amina", "bilal", "chen"] { _ = south.apply(second, name) }
+    _ = north.settle(north.offer(north.ready(first, "amina")), "accepted")
+    _ = north.client.post("/applications/{north.apply(first, "bilal")}/withdraw", "")
+    _ = north.apply(first, "chen")
+
+    next = admin().get("/competition?limit=1").text_at("next")
+    expect admin().get("/competition?after={next}").text_at("items.0.contact") == "chen@example.org"
+    expect admin().get("/competition?vacancy_id={first}").int_at("items.size") == 2
+    expect admin().get("/competition?vacancy_id=99").int_at("items.size") == 0
+
+    _ = north.client.post("/vacancies/{first}/cancel", "")
+    left = admin().get("/competition")
+    expect left.int_at("items.size") == 1 and left.contains("amina")
+  })
+}
