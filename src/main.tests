@@ -1,0 +1,122 @@
+// Tests of the whole service: races, failures, and who can reach what.
+import json
+import keys
+import tasks
+import server/access_test { Customer }
+import server/scenarios
+import server/test_db
+import ./scene { admin, new_panel_member, record, standing, test_keys, try_merge, with_two_offices }
+
+with scenarios
+with Keys, keys.KeyChecks = test_keys()
+
+test "whatever is accepted while a merge runs is carried into the survivor" {
+  merge_turn = each(0..4)
+  with_two_offices((north, south) => {
+    (source, survivor) = (north.advertise(["medical"]), south.advertise(["medical"]))
+    (amina, bilal) = (north.ready(source, "amina"), north.apply(source, "bilal"))
+    statuses = tasks.map_index(4, turn => match (turn - merge_turn).floor_mod(4) {
+      0 => try_merge(source, survivor).status()
+      1 => admin().post("/applications/{amina}/offers", "").status()
+      2 => record(admin(), bilal, "medical", "failed").status()
+      else => admin().post("/vacancies/{source}/applications", scene.candidate("chen")).status()
+    })
+
+    has_applied = statuses[(merge_turn + 3) % 4] == 200
+    expect south.client.get("/applications").int_at("items.size") == if has_applied { 3 } else { 2 }
+    expect standing(amina) == "offered" and standing(bilal) == "failed at medical"
+  })
+}
+
+test "of two opposite merges, one is made" {
+  with_two_offices((north, south) => {
+    jobs = [north.advertise(["medical"]), south.advertise(["medical"])]
+    statuses = tasks.map_index(2, i => try_merge(jobs[i], jobs[1 - i]).status())
+    expect statuses.sorted() == [200, 409]
+  })
+}
+
+test "of an offer and a cancellation that arrive together, one is refused" {
+  with_two_offices((north, _) => {
+    job = north.advertise(["medical"])
+    paths = ["/applications/{north.ready(job, "amina")}/offers", "/vacancies/{job}/cancel"]
+    first = each(0, 1)
+    statuses = tasks.map_index(2, i => north.client.post(paths[(first + i) % 2], "").status())
+    expect statuses.sorted() is [200 | 201, 409]
+  })
+}
+
+test "whatever fails, a merge is made whole or not at all" {
+  set_time_limit(5m)
+  with_two_offices((north, south) => {
+    (source, survivor) = (north.advertise(["medical"]), south.advertise(["exam"]))
+    _ = north.offer(north.ready(source, "amina"))
+    kept = south.ready(survivor, "amina", ["exam"])
+    before = admin().get("/applications").body
+
+    retrying = admin().with_header("idempotency-key", "k")
+    _ = simulate(() => try_merge(source, survivor, by: retrying))
+    between = admin().get("/applications").body
+
+    expect try_merge(source, survivor, by: retrying).int_at("united.size") == 1
+    expect standing(kept) == "offered"
+    expect between == before or between == admin().get("/applications").body
+  })
+}
+
+fn with_catalog(run: fn()) {
+  scene.with_server(() => {
+    scene.fill_catalog()
+    run()
+  })
+}
+
+fn set_up_office(name: Str) -> Customer {
+  (office, member) = (scene.staffed_office(name), new_panel_member("{name} panel"))
+  job = office.advertise(["medical"], openings: 3)
+  assigned = office.apply(job, "{name}-assigned")
+  _ = office.client.put("/applications/{assigned}/panel/{member.id}", "")
+  (ready, hired) = (office.apply(job, "{name}-ready"), office.apply(job, "{name}-hired"))
+  for id in [ready, hired] { _ = record(office.client, id, "medical") }
+  _ = office.settle(office.offer(hired), "accepted")
+  merge = json.object()
+    .put("source_id", office.advertise(["exam"]))
+    .put("survivor_id", job)
+    .put("openings", 3)
+    .finish()
+  for path in ["/merges/preview", "/merges"] { _ = admin().post(path, merge) }
+  for path in ["/applications", "/vacancies"] {
+    _ = office.client.get("{path}?after={office.client.get("{path}?limit=1").text_at("next")}")
+  }
+
+  Customer {
+    people: [office.client, member.client],
+    staff: [admin()],
+    staff_only: [
+      "POST /offices",
+      "POST /steps",
+      "POST DELETE /accounts/*",
+      "/merges/*",
+      "/competition",
+      "/applications/:id/candidate",
+      "/applications/:id/assessments/:assessment_id/void",
+    ],
+    refused: [
+      (member.client, "/* except /applications /applications/:id /applications/:id/assessments"),
+    ],
+    never_sees: [([member.client], "select contact from application where id <> {assigned}")],
+  }
+}
+
+test "each route keeps offices apart, and panel members to their own candidates" {
+  set_time_limit(5m)
+  shared = [
+    access_test.Exception.shared_reply("GET /offices"),
+    :shared_reply("GET /accounts"),
+    :shared_reply("GET /steps"),
+
+    // Panel members belong to no office, so any office may assign one.
+    :shared_input("PUT /applications/:id/panel/:member_id", "member_id"),
+  ]
+  access_test.run(with_catalog, set_up_office, shared, read_rows: test_db.rows)
+}
