@@ -37,11 +37,12 @@ pub fn Merge.new(
   }
 
   error.check(source.id != survivor.id, "a vacancy can't be merged into itself")
+  credits = equivalences.map(each => to_credit(each, source.steps.value, survivor.steps.value))
+
   source.check_open()
   var grown = survivor
   grown.set_openings(openings, offers)
   grown.steps = json.AsText(merged_steps(source.steps.value, survivor.steps.value))
-  credits = equivalences.map(each => to_credit(each, source.steps.value, survivor.steps.value))
   Merge {
     source: Vacancy { ..source, state: :merged, merged_into: survivor.id },
     survivor: grown,
