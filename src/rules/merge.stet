@@ -147,3 +147,25 @@ pub fn Merge.carry(self, moved: Application, repeat: Application?) -> Applicatio
 spec fn has_result(applied: Application, step: Step, outcome: Outcome) -> Bool {
   any each in applied.assessments { is_result_of(each, step, outcome) }
 }
+
+// Whatever the coordinator declares, someone who can be offered the job after a merge had really
+// passed each required check of both vacancies, and had failed it in neither.
+pub proof fn nobody_skips_a_check(
+  merge: Merge,
+  source: [Step],
+  survivor: [Step],
+  required: Step,
+  moved: Application,
+  repeat: Application?,
+) {
+  require required.is_required_check, source.has(required) or survivor.has(required)
+  claim if (some(merge.carry(moved, repeat)) catch _ { none }) is some(carried)
+      and carried.standing(merged_steps(source, survivor)).status is :ready | :offered | :hired {
+    either_has(moved, repeat, required, :passed)
+      and not either_has(moved, repeat, required, :failed)
+  }
+}
+
+spec fn either_has(moved: Application, repeat: Application?, step: Step, outcome: Outcome) -> Bool {
+  has_result(moved, step, outcome) or (repeat is some(own) and has_result(own, step, outcome))
+}
