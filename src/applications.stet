@@ -129,7 +129,15 @@ fn apply(recruiter: Recruiter, edit tx: Tx, id: VacancyId, candidate: Candidate)
     values ({id}, {candidate.name}, {candidate.contact})
     on conflict (contact, vacancy_id) do update set is_withdrawn = false returning id
     """))
-  show_application(recruiter.user, edit tx, added)
+  shown = show_application(recruiter.user, edit tx, added)
+  if not shown.application.value.is_named(candidate.name) {
+    fail error.conflict(
+      "application {added.value} has that contact, under another name",
+      code: "names_differ",
+    )
+  }
+
+  shown
 }
 
 // This is only for coordinators, since it could hand one person's checks to another.

@@ -55,3 +55,17 @@ test "a coordinator corrects a contact, but not into a second application" {
     expect is_conflict(admin().put(path, scene.candidate("bilal")), "already_applied")
   })
 }
+
+test "someone who shares a candidate's phone isn't given their application" {
+  with_two_offices((north, _) => {
+    path = "/vacancies/{north.advertise(["medical"])}/applications"
+    id = north.client.post(path, `{"name":"Amina Rai","contact":"+9771555012"}`).int_at("id")
+    again = north.client.post(path, `{"name":"RAI, Amina","contact":"+977 1555 012"}`)
+    expect again.int_at("id") == id
+
+    _ = north.client.post("/applications/{id}/withdraw", "")
+    relative = north.client.post(path, `{"name":"Bilal Rai","contact":"+9771555012"}`)
+    expect is_conflict(relative, "names_differ")
+    expect scene.standing(id) == "withdrawn at medical"
+  })
+}

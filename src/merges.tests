@@ -165,3 +165,17 @@ test "a preview changes nothing, and gives the same report as the merge and its 
     for _ in 0..2 { expect retrying.post("/merges", body).body == previewed.body }
   })
 }
+
+test "nobody inherits the checks of someone who shares their contact" {
+  with_two_offices((north, south) => {
+    (source, survivor) = (north.advertise(["medical"]), south.advertise(["medical"]))
+    amina = north.ready(source, "amina")
+    borrowed = `{"name":"bilal","contact":"amina@example.org"}`
+    bilal = south.client.post("/vacancies/{survivor}/applications", borrowed).int_at("id")
+    expect is_conflict(try_merge(source, survivor), "names_differ")
+
+    _ = admin().put("/applications/{bilal}/candidate", scene.candidate("bilal"))
+    expect try_merge(source, survivor).status() == 200
+    expect standing(amina) == "ready" and standing(bilal) == "in_progress at medical"
+  })
+}

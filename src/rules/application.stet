@@ -2,6 +2,7 @@
 import error
 import json { Json }
 import sql { Row }
+import unicode
 import server/row_ids
 import ../access { AccountId, ApplicationId, OfferId, VacancyId }
 import ./assessment { Assessment, first_lacking, has_failed, is_cleared }
@@ -24,6 +25,16 @@ pub Application is Row {
   skip assessments
   skip offers
   skip panel
+}
+
+// Relatives may share a phone, and one mustn't inherit another's checks. So two applications with
+// one contact are only united if their names agree too.
+pub fn Application.is_named(self, name: Str) -> Bool { name_words(@name) == name_words(name) }
+
+// Offices differ on whether the family name comes first.
+fn name_words(name: Str) -> List<Text> {
+  key = unicode.name_key(name).replace(",", " ")
+  key.words().map(word => copy word).sorted()
 }
 
 // The offer that's outstanding or accepted. There's never more than one.

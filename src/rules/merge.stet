@@ -95,7 +95,9 @@ fn Merge.credited(self, taken: Assessment, application_id: ApplicationId) -> Ass
 // `repeat` is the one that they already have in the survivor, if they applied to both.
 pub fn Merge.carry(self, moved: Application, repeat: Application?) -> Application {
   claim fails
-    == (moved.live_offer() is not none and repeat is some(own) and own.live_offer() is not none)
+    == (repeat is some(own)
+      and (not own.is_named(moved.name)
+        or (moved.live_offer() is not none and own.live_offer() is not none)))
 
   // No result is lost, changed or made up.
   claim every step: Step, outcome: Outcome {
@@ -128,6 +130,13 @@ pub fn Merge.carry(self, moved: Application, repeat: Application?) -> Applicatio
   }
 
   kept = repeat else Application { ..moved, vacancy_id: @survivor.id, assessments: [], offers: [] }
+  if repeat is some(own) and not own.is_named(moved.name) {
+    fail error.conflict(
+      "applications {moved.id.value} and {own.id.value} have one contact, but different names",
+      code: "names_differ",
+    )
+  }
+
   if moved.live_offer() is not none and kept.live_offer() is not none {
     fail error.conflict(
       "applications {moved.id.value} and {kept.id.value} are one candidate's, and both have an offer",
