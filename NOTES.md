@@ -17,3 +17,17 @@
 4. Outstanding and accepted offers together never exceed the openings.
 5. A vacancy with an outstanding offer isn't removed until that offer is settled or carried over.
 6. A panel member sees only the candidates assigned to them, and only a coordinator sees who is competing for whom.
+
+## Other rules
+- A vacancy's steps only change by a merge, and a step in the catalog never changes.
+- A declared equivalence applies to the removed vacancy's results, failures included. Its credit lasts through later merges.
+- A failed step that isn't a required check stops mattering if the survivor has neither it nor an equivalent.
+- Cancelling a vacancy carries nothing anywhere, not even a failed check. Its hires stay hired.
+- A united application keeps the survivor's id and both panels. The other id is gone. It's withdrawn only if both were.
+- Applying again reopens a withdrawn application, with its results.
+- An application with an outstanding or accepted offer can't be withdrawn.
+- An accepted offer can still be declined or withdrawn, which frees its opening. Those two are final, but a new offer can be made. Offers don't expire.
+- A removed vacancy can still be read. All that can change in it is that a hire drops out or a panel member is unassigned.
+- Panel members belong to no office, and any office may assign one. They see all of an assigned application, including others' notes and its offers, and may record any of its steps.
+- Every recruiter can list the offices, the accounts and the catalog.
+- Names and titles have up to 200 characters, notes 2,000, a vacancy is advertised with up to 50 steps, and a request has up to 64 KiB.

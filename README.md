@@ -1,3 +1,69 @@
 # Emergency Vacancy Consolidation
 
 An HTTP service on Postgres that combines or cancels overlapping emergency vacancies, and carries each candidate's completed steps into the surviving process.
+
+## Running it
+It needs Postgres 14 or later, and creates its own tables. Several copies can share a database.
+
+    stet build
+    export ADMIN_TOKEN=$(openssl rand -hex 16)
+    kit/bin/with-database tmp/main
+
+That serves http://127.0.0.1:8080, on a development database. For your own, set `DATABASE_URL` and run `tmp/main` by itself. `HOST` and `PORT` change the address, and `HOSTS` lists the names that it answers to. `ADMIN_TOKEN` is the first coordinator's bearer token.
+
+Here two offices advertise for a nurse, and Amina applies to both. Her essay in the North is credited as the South's exam, and the North's safeguarding check comes along, so the merge places her there.
+
+    post() { curl -s "127.0.0.1:8080$1" -H "Authorization: Bearer $ADMIN_TOKEN" --json "$2"; echo; }
+    post /offices '{"name":"North"}'
+    post /offices '{"name":"South"}'
+    post /steps '{"name":"essay","is_required_check":false}'
+    post /steps '{"name":"exam","is_required_check":false}'
+    post /steps '{"name":"safeguarding","is_required_check":true}'
+    post /vacancies '{"office_id":1,"title":"Nurse","openings":2,"steps":["essay","safeguarding"]}'
+    post /vacancies '{"office_id":2,"title":"Nurse","openings":1,"steps":["exam"]}'
+    post /vacancies/1/applications '{"name":"Amina Rai","contact":"amina@example.org"}'
+    post /vacancies/2/applications '{"name":"Rai, Amina","contact":"Amina@Example.org"}'
+    post /applications/1/assessments '{"step":"essay","outcome":"passed"}'
+    post /merges '{"source_id":1,"survivor_id":2,"openings":3,"equivalences":[{"step":"essay","counts_as":"exam"}]}'
+
+## Routes
+Each role may also use the routes of those above it. A panel member reaches only their assigned applications, a recruiter their own office's, and a coordinator everyone's.
+
+| Who | Route | What it takes or does |
+|-|-|-|
+| Panel member | `GET /applications`, `GET /applications/:id` | Results, offers, panel and standing. Filter by `?vacancy_id=` |
+| | `POST /applications/:id/assessments` | The next `step`, its `outcome` (`passed` or `failed`), and optional `notes` |
+| Recruiter | `GET /offices`, `GET /accounts`, `GET /steps` | |
+| | `GET /vacancies`, `GET /vacancies/:id` | Filter by `?state=` `open`, `cancelled` or `merged` |
+| | `POST /vacancies` | `office_id`, `title`, `openings`, and `steps` from the catalog, in order |
+| | `PATCH /vacancies/:id` | `title` or `openings` |
+| | `POST /vacancies/:id/cancel` | Refused while an offer is outstanding |
+| | `POST /vacancies/:id/applications` | `name`, and `contact`: an email address or a phone number with `+`. A repeat gets the same application |
+| | `POST /applications/:id/withdraw` | |
+| | `PUT` or `DELETE /applications/:id/panel/:member_id` | Assigns or unassigns a panel member |
+| | `POST /applications/:id/offers` | For a candidate who is `ready` |
+| | `PATCH /applications/:id/offers/:offer_id` | `status`: `accepted`, `declined` or `withdrawn` |
+| Coordinator | `GET /competition` | Candidates whom several vacancies want. Filter by `?vacancy_id=` |
+| | `POST /merges` | As in the example. Reports who was united, and where everyone now stands |
+| | `POST /merges/preview` | The same report, with nothing saved |
+| | `POST /applications/:id/assessments/:assessment_id/void` | Sets a result aside |
+| | `PUT /applications/:id/candidate` | Corrects `name` and `contact` |
+| | `POST /offices`, `POST /steps` | As in the example |
+| | `POST /accounts` | `name`, `role` (`panel_member`, `recruiter` or `coordinator`), and a recruiter's `office_id` |
+| | `POST` or `DELETE /accounts/:id/token` | Issues or revokes a bearer token |
+
+A `standing` has the `next_step`, if one is lacking, and a `status`: `in_progress`, `failed`, `ready`, `offered`, `hired` or `withdrawn`. **Go by `hired`, and not by an accepted offer,** since a merge can add a check after someone has accepted.
+
+A list has up to 100 `items`, or `?limit=`. Pass its `next` as `?after=`. A refusal has an `error`, and a conflict (409) a `code` too. Send an `Idempotency-Key` header to retry a write safely. `GET /healthz` needs no token.
+
+## What's proved, checked and tested
+NOTES.md has the rules. These are **proved** of the decisions in src/rules/, for the rows and counts that they're given:
+- Nobody can be made an offer, accept one or stand as hired unless they passed each of the vacancy's required checks itself, with no failure of it standing. After a merge that covers both vacancies' checks, whatever was declared equivalent.
+- A merge loses no offer, and neither loses nor invents a pass or a failure. A completed step stays completed, unless a failure also counts for it.
+- A candidate's next step is the first that they haven't completed.
+- A new offer, a change of openings and a merge are refused if outstanding and accepted offers would exceed the openings.
+- An open vacancy can be cancelled exactly when it has no outstanding offer.
+
+The **database checks** on every write that a contact has one application per vacancy, an application has at most one outstanding or accepted offer, offers fit the openings, a removed vacancy has no outstanding offer, and a merged one has no applications left.
+
+The rest is **only tested**: that the routes ask those rules and load and save the right rows, who sees what, matching contacts and names, and which results complete a step that isn't a required check. The tests include random histories against a plain model, races, failures during a merge, and two real servers on one database.
