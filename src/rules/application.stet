@@ -5,7 +5,7 @@ import sql { Row }
 import unicode
 import server/row_ids
 import ../access { AccountId, ApplicationId, OfferId, VacancyId }
-import ./assessment { Assessment, first_lacking, has_failed, is_cleared }
+import ./assessment { Assessment, first_lacking, has_failed, has_outcome, is_cleared, is_completed }
 import ./contact { Contact }
 import ./offer { Offer, OfferStatus }
 import ./steps { Step, StepName }
@@ -39,7 +39,17 @@ fn name_words(name: Str) -> List<Text> {
 
 // The offer that's outstanding or accepted. There's never more than one.
 pub fn Application.live_offer(self) -> Offer? {
+  claim (result is not none) == @holds_opening()
+
   @offers.first_where(each => each.status.holds_opening)
+}
+
+pub spec fn Application.holds_opening(self) -> Bool {
+  @has_offer(:outstanding) or @has_offer(:accepted)
+}
+
+spec fn Application.has_offer(self, status: OfferStatus) -> Bool {
+  any each in @offers { each.status == status }
 }
 
 pub type Status = withdrawn | failed | in_progress | ready | offered | hired
@@ -52,6 +62,15 @@ pub Standing is row_ids.Searchable { skip next_step }
 pub fn Application.standing(self, process: [Step]) -> Standing {
   claim result.next_step == first_lacking(@assessments, process).map(at => process[at].name)
   claim if result.status is :ready | :offered | :hired { @has_cleared(process) }
+  claim (result.status is :withdrawn) == @is_withdrawn
+  claim match result.status {
+    :withdrawn => true
+    :failed => @has_failure(process)
+    :in_progress => not @has_failure(process) and not @has_finished(process)
+    :ready => @has_finished(process) and not @holds_opening()
+    :offered => @has_finished(process) and @has_offer(:outstanding)
+    :hired => @has_finished(process) and @has_offer(:accepted)
+  }
 
   next_step: StepName? = first_lacking(@assessments, process).map(at => process[at].name)
   status: Status = if @is_withdrawn {
@@ -75,8 +94,28 @@ pub spec fn Application.has_cleared(self, process: [Step]) -> Bool {
   }
 }
 
+spec fn Application.has_finished(self, process: [Step]) -> Bool {
+  every step in process { is_completed(@assessments, step) }
+}
+
+spec fn Application.has_failure(self, process: [Step]) -> Bool {
+  any step in process { has_outcome(@assessments, step, :failed) }
+}
+
 // Steps are taken in order, and only once.
 pub fn Application.check_can_take(self, process: [Step], step: StepName) {
+  claim succeeds
+    == (not @is_withdrawn and not @has_failure(process) and any at in 0..process.size {
+      process[at].name == step
+        and @has_finished(process[..at])
+        and not is_completed(@assessments, process[at])
+    })
+
+  // Nobody gets a second try at a step while their first result stands.
+  claim if succeeds {
+    every each in @assessments { each.step != step or each.voided_by is not none }
+  }
+
   standing = @standing(process)
   if standing.status is not :in_progress {
     fail error.conflict("the application's status is {standing.status}", code: "not_in_progress")
@@ -88,12 +127,15 @@ pub fn Application.check_can_take(self, process: [Step], step: StepName) {
 }
 
 pub fn Application.check_can_withdraw(self) {
+  claim fails == @holds_opening()
+
   if @live_offer() is not none {
     fail error.conflict("its offer has to be declined or withdrawn first", code: "has_offer")
   }
 }
 
 pub fn Application.check_can_be_offered(self, process: [Step]) {
+  claim succeeds == (not @is_withdrawn and @has_finished(process) and not @holds_opening())
   claim if succeeds { @has_cleared(process) and @live_offer() is none }
 
   status = @standing(process).status
@@ -103,6 +145,15 @@ pub fn Application.check_can_be_offered(self, process: [Step]) {
 }
 
 pub fn Application.settled_offer(self, process: [Step], id: OfferId, status: OfferStatus) -> Offer {
+  spec named = @offers.first_where(each => each.id == id)
+  claim succeeds
+    == (named is some(made) and made.status is :outstanding | :accepted and match status {
+      :outstanding => false
+      :accepted => @has_finished(process)
+      :declined | :withdrawn => true
+    })
+
+  claim if succeeds { named is some(made) and result == Offer { ..made, status } }
   claim if succeeds and result.status is :accepted { @has_cleared(process) }
 
   // Settling never takes an opening that the offer didn't already hold.

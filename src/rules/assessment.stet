@@ -27,14 +27,36 @@ pub fn Assessment.counts_for(self, step: Step) -> Bool {
 }
 
 pub fn has_failed(assessments: [Assessment], step: Step) -> Bool {
+  claim result == has_outcome(assessments, step, :failed)
+
   assessments.any(each => each.counts_for(step) and each.outcome is :failed)
 }
 
 pub fn has_completed(assessments: [Assessment], step: Step) -> Bool {
+  claim result == is_completed(assessments, step)
   claim if step.is_required_check { result == is_cleared(assessments, step) }
 
   assessments.any(each => each.counts_for(step) and each.outcome is :passed)
     and not has_failed(assessments, step)
+}
+
+pub spec fn is_completed(assessments: [Assessment], step: Step) -> Bool {
+  has_outcome(assessments, step, :passed) and not has_outcome(assessments, step, :failed)
+}
+
+// They have this outcome for the step itself, or by credit. It doesn't call `counts_for`, or a slip
+// there would change the claims along with the code.
+pub spec fn has_outcome(assessments: [Assessment], step: Step, outcome: Outcome) -> Bool {
+  any each in assessments {
+    is_result_of(each, step, outcome) or is_credit_for(each, step, outcome)
+  }
+}
+
+spec fn is_credit_for(taken: Assessment, step: Step, outcome: Outcome) -> Bool {
+  not step.is_required_check
+    and taken.credited_as.has(step.name)
+    and taken.outcome == outcome
+    and taken.voided_by is none
 }
 
 // They passed this very check, and no failure of it stands.

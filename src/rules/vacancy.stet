@@ -25,6 +25,8 @@ pub data Vacancy is Json, Row {
 }
 
 pub fn Vacancy.check_open(self) {
+  claim succeeds == (@state is :open)
+
   if @state is not :open {
     fail error.conflict("the vacancy has been {@state}", code: "vacancy_removed")
   }
@@ -48,7 +50,7 @@ pub fn Vacancy.check_can_offer(self, offers: OfferCounts) {
 
 pub fn Vacancy.set_openings(edit self, openings: Openings, offers: OfferCounts) {
   claim succeeds == ((old @state) is :open and offers.outstanding + offers.accepted <= openings)
-  claim if succeeds { @openings == openings }
+  claim if succeeds { identical(self, Vacancy { ..old self, openings }) }
 
   @check_open()
   check_room(openings, offers.total())
@@ -57,6 +59,7 @@ pub fn Vacancy.set_openings(edit self, openings: Openings, offers: OfferCounts) 
 
 pub fn Vacancy.cancel(edit self, offers: OfferCounts) {
   claim succeeds == ((old @state) is :open and offers.outstanding == 0)
+  claim if succeeds { identical(self, Vacancy { ..old self, state: :cancelled }) }
 
   @check_open()
   if offers.outstanding > 0 {
