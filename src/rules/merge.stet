@@ -1,9 +1,9 @@
 // Merging one vacancy, the source, into another, the survivor.
 import error
 import json { Json }
-import ../access { ApplicationId }
+import ../access { AccountId, ApplicationId }
 import ./application { Application }
-import ./assessment { Assessment, Outcome, has_completed, has_failed, is_result_of }
+import ./assessment { Assessment, Outcome, has_completed, has_failed, has_outcome, is_result_of }
 import ./offer { Offer, OfferCounts }
 import ./steps { Step, StepName }
 import ./vacancy { Openings, Vacancy }
@@ -28,6 +28,24 @@ pub fn Merge.new(
   equivalences: [Equivalence],
   offers: OfferCounts,
 ) -> Merge {
+  claim succeeds
+    == (source.id != survivor.id
+      and source.state is :open
+      and survivor.state is :open
+      and offers.outstanding + offers.accepted <= openings
+      and every each in equivalences { each.is_allowed(source.steps.value, survivor.steps.value) })
+
+  claim if succeeds {
+    identical(result.source, Vacancy { ..source, state: :merged, merged_into: survivor.id })
+      and identical(result.survivor, Vacancy { ..survivor, openings, steps: result.survivor.steps })
+  }
+
+  claim every taken: Assessment, step: Step {
+    if succeeds {
+      result.honors(taken, step) == is_due(taken, step, source.steps.value, equivalences)
+    }
+  }
+
   claim if succeeds {
     result.survivor.openings == openings and offers.outstanding + offers.accepted <= openings
   }
@@ -48,6 +66,26 @@ pub fn Merge.new(
     survivor: grown,
     credits,
   }
+}
+
+spec fn Equivalence.is_allowed(self, source: [Step], survivor: [Step]) -> Bool {
+  step_named(source, @step) is not none
+    and step_named(survivor, @counts_as) is some(target)
+    and not target.is_required_check
+}
+
+// Whether a result from the source should count for this step, given what was declared.
+spec fn is_due(taken: Assessment, step: Step, source: [Step], declared: [Equivalence]) -> Bool {
+  taken.counts_for(step)
+    or (not step.is_required_check and any each in declared {
+      each.counts_as == step.name
+        and step_named(source, each.step) is some(own)
+        and taken.counts_for(own)
+    })
+}
+
+spec fn step_named(process: [Step], name: StepName) -> Step? {
+  process.first_where(each => each.name == name)
 }
 
 fn to_credit(declared: Equivalence, source: [Step], survivor: [Step]) -> Credit {
@@ -99,6 +137,33 @@ pub fn Merge.carry(self, moved: Application, repeat: Application?) -> Applicatio
       and (not own.is_named(moved.name)
         or (moved.live_offer() is not none and own.live_offer() is not none)))
 
+  claim if succeeds { result.vacancy_id == @survivor.id }
+  claim if succeeds {
+    known = repeat else moved
+    result.id == known.id and result.name == known.name and result.contact == known.contact
+  }
+
+  claim if succeeds {
+    result.is_withdrawn == (moved.is_withdrawn and (repeat?.is_withdrawn else true))
+  }
+
+  // It has both panels, and nobody else.
+  claim every member: AccountId {
+    if succeeds {
+      result.panel.has(member)
+        == (moved.panel.has(member) or (repeat is some(own) and own.panel.has(member)))
+    }
+  }
+
+  // Only the source's results earn credit.
+  claim every step: Step, outcome: Outcome {
+    if succeeds {
+      has_outcome(result.assessments, step, outcome)
+        == ((any taken in moved.assessments { taken.outcome == outcome and @honors(taken, step) })
+          or (repeat is some(own) and has_outcome(own.assessments, step, outcome)))
+    }
+  }
+
   // No result is lost, changed or made up.
   claim every step: Step, outcome: Outcome {
     if succeeds {
@@ -129,7 +194,12 @@ pub fn Merge.carry(self, moved: Application, repeat: Application?) -> Applicatio
     every made in own.offers { result.offers.has(made) }
   }
 
-  kept = repeat else Application { ..moved, vacancy_id: @survivor.id, assessments: [], offers: [] }
+  // Nor is one made up.
+  claim if succeeds {
+    result.offers.size == moved.offers.size + (repeat?.offers.size else 0)
+  }
+
+  kept = repeat else Application { ..moved, assessments: [], offers: [] }
   if repeat is some(own) and not own.is_named(moved.name) {
     fail error.conflict(
       "applications {moved.id.value} and {own.id.value} have one contact, but different names",
@@ -146,6 +216,7 @@ pub fn Merge.carry(self, moved: Application, repeat: Application?) -> Applicatio
 
   Application {
     ..kept,
+    vacancy_id: @survivor.id,
     is_withdrawn: kept.is_withdrawn and moved.is_withdrawn,
     assessments: kept.assessments + moved.assessments.map(each => @credited(each, kept.id)),
     offers: kept.offers + moved.offers.map(each => Offer { ..each, application_id: kept.id }),
@@ -177,4 +248,27 @@ pub proof fn nobody_skips_a_check(
 
 spec fn either_has(moved: Application, repeat: Application?, step: Step, outcome: Outcome) -> Bool {
   has_result(moved, step, outcome) or (repeat is some(own) and has_result(own, step, outcome))
+}
+
+// After a merge, a pass or a failure counts for a step exactly if it did before, or it came from
+// the source and the coordinator declared it equivalent.
+pub proof fn credits_what_was_declared(
+  source: Vacancy,
+  survivor: Vacancy,
+  openings: Openings,
+  declared: [Equivalence],
+  offers: OfferCounts,
+  moved: Application,
+  repeat: Application?,
+  step: Step,
+  outcome: Outcome,
+) {
+  claim if (some(Merge(source, survivor, openings, declared, offers).carry(moved, repeat)) catch _ {
+    none
+  }) is some(carried) {
+    has_outcome(carried.assessments, step, outcome)
+      == ((any taken in moved.assessments {
+        taken.outcome == outcome and is_due(taken, step, source.steps.value, declared)
+      }) or (repeat is some(own) and has_outcome(own.assessments, step, outcome)))
+  }
 }
