@@ -129,5 +129,52 @@ pub Migrations is db.Schema {
       "add_assessment_credits",
       "alter table assessment add column credited_as text[] not null default array[]::text[]",
     ),
+
+    // Each required check needs a result that stands, and all of those have to be passes. A merge
+    // or a void assessment may set a candidate back later, so that's only asked as an offer is made
+    // or accepted. With db_rules, every row that a merge moves would pay for it.
+    db.step(
+      "offer_follows_checks",
+      """
+        create function offer_follows_checks() returns trigger language plpgsql as $$
+        begin
+          if new.status is distinct from old.status and exists (
+            select 1 from application join vacancy on vacancy.id = application.vacancy_id
+              cross join jsonb_array_elements(vacancy.steps) listed
+            where application.id = new.application_id and listed ->> 'is_required_check' = 'true'
+              and (
+                select bool_and(outcome = 'passed') from assessment
+                where application_id = application.id and step = listed ->> 'name'
+                  and voided_by is null
+              ) is not true)
+          then
+            raise exception 'offer % breaks offer_follows_checks', new.id
+              using errcode = 'check_violation', constraint = 'offer_follows_checks';
+          end if;
+          return null;
+        end $$;
+        create constraint trigger offer_follows_checks after insert or update of status on offer
+          deferrable initially deferred
+          for each row when (new.status in ('outstanding', 'accepted'))
+          execute function offer_follows_checks()
+        """,
+    ),
+
+    // Nor can a check be escaped, by dropping it or by merging into a vacancy that lacks it.
+    db_rules.on_update("vacancy_keeps_steps", "vacancy", "new.steps @> old.steps"),
+    db_rules.always(
+      "merge_keeps_checks",
+      "vacancy",
+      """
+        not exists (
+          select 1 from vacancy survivor
+          where survivor.id = vacancy.merged_into and not survivor.steps @>
+            jsonb_path_query_array(vacancy.steps, '$[*] ? (@.is_required_check == true)'))
+        """,
+    ),
+
+    // Otherwise a merge could meet the rules above by dropping a failure or an offer.
+    db_rules.on_delete("results_are_kept", "assessment", "old.voided_by is not null"),
+    db_rules.on_delete("offers_are_kept", "offer", "old.status in ('declined', 'withdrawn')"),
   ]
 }

@@ -1,13 +1,27 @@
+import error
 import keys
+import sql
 import server/scenarios
 import server/test_db
-import ./scene { test_keys, with_two_offices }
+import ./scene { admin, record, test_keys, try_merge, with_two_offices }
 
 with scenarios
 with Keys, keys.KeyChecks = test_keys()
 
 fn is_refused_by(rule: Str, write: fn(edit db.Tx)) -> Bool {
   db.transaction(tx => write(edit tx)) catch e { return "{e.detail()}".contains(rule) }
+  false
+}
+
+// These two go round the routes, as a faulty route or another program would.
+fn send(statement: sql.Statement) {
+  with db.Pool = db.new_pool(), db.Db = test_db.of_scene() {
+    db.transaction(tx => tx.execute(statement))
+  }
+}
+
+fn breaks(rule: Str, statement: sql.Statement) -> Bool {
+  send(statement) catch e { return "{e.detail()}".contains(rule) }
   false
 }
 
@@ -40,5 +54,71 @@ test "the database itself refuses a write that breaks a rule" {
         tx.execute("update vacancy set state = 'merged', merged_into = 2 where id = 1")
       })
     }
+  })
+}
+
+// Ways not to have cleared a check.
+type Lapse = not_taken | failed | voided | also_failed | only_credited
+
+// Amina has passed one of her vacancy's two checks, and Bilal has passed both. She has an offer
+// from before the second was added.
+fn with_lapse(lapse: Lapse, run: fn(Int, Int) fails error.Error) {
+  with_two_offices((north, _) => {
+    job = north.advertise(["medical"])
+    amina = north.ready(job, "amina")
+    _ = north.offer(amina)
+    expect try_merge(north.advertise(["safeguarding"]), job, openings: 2).status() == 200
+    bilal = north.ready(job, "bilal", ["medical", "safeguarding"])
+    match lapse {
+      :not_taken => {}
+      :failed => expect record(admin(), amina, "safeguarding", "failed").status() == 201
+      :voided => {
+        taken = record(admin(), amina, "safeguarding").int_at("id")
+        expect admin().post("/applications/{amina}/assessments/{taken}/void", "").status() == 200
+      }
+      :also_failed => send("""
+        insert into assessment (application_id, taken_for, step, outcome, notes, assessor_id)
+        select {amina}, {job}, 'safeguarding', unnest(array['passed', 'failed']), '', 1
+        """)
+      :only_credited => send("update assessment set credited_as = array['safeguarding']")
+    }
+
+    run(amina, bilal)
+  })
+}
+
+test "the database refuses an offer or a hire unless each required check is cleared" {
+  with_lapse(each(Lapse.all), (amina, bilal) => {
+    expect breaks("offer_follows_checks", "update offer set status = 'accepted'")
+    send("update offer set status = 'declined'")
+    for status in ["outstanding", "accepted"] {
+      expect breaks("offer_follows_checks", "update offer set status = {status}")
+      expect breaks(
+        "offer_follows_checks",
+        "insert into offer (application_id, status) values ({amina}, {status})",
+      )
+    }
+
+    send("insert into offer (application_id) values ({bilal})")
+    send("update offer set status = 'accepted' where application_id = {bilal}")
+    expect scene.standing(bilal) == "hired"
+  })
+}
+
+test "the database refuses to drop a check, a result or an offer" {
+  with_two_offices((north, _) => {
+    (strict, lax) = (north.advertise(["medical", "safeguarding"]), north.advertise(["medical"]))
+    _ = north.offer(north.ready(lax, "amina"))
+    expect breaks("vacancy_keeps_steps", "update vacancy set steps = steps - 1")
+    expect breaks(
+      "vacancy_keeps_steps",
+      "update vacancy set steps = replace(steps::text, 'true', 'false')::jsonb",
+    )
+    expect breaks(
+      "merge_keeps_checks",
+      "update vacancy set state = 'merged', merged_into = {lax} where id = {strict}",
+    )
+    expect breaks("results_are_kept", "delete from assessment")
+    expect breaks("offers_are_kept", "delete from offer")
   })
 }
