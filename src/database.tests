@@ -3,7 +3,7 @@ import keys
 import sql
 import server/scenarios
 import server/test_db
-import ./scene { admin, record, test_keys, try_merge, with_two_offices }
+import ./scene { admin, record, send_sql, test_keys, try_merge, with_two_offices }
 
 with scenarios
 with Keys, keys.KeyChecks = test_keys()
@@ -13,15 +13,8 @@ fn is_refused_by(rule: Str, write: fn(edit db.Tx)) -> Bool {
   false
 }
 
-// These two go round the routes, as a faulty route or another program would.
-fn send(statement: sql.Statement) {
-  with db.Pool = db.new_pool(), db.Db = test_db.of_scene() {
-    db.transaction(tx => tx.execute(statement))
-  }
-}
-
 fn breaks(rule: Str, statement: sql.Statement) -> Bool {
-  send(statement) catch e { return "{e.detail()}".contains(rule) }
+  send_sql(statement) catch e { return "{e.detail()}".contains(rule) }
   false
 }
 
@@ -76,11 +69,11 @@ fn with_lapse(lapse: Lapse, run: fn(Int, Int) fails error.Error) {
         taken = record(admin(), amina, "safeguarding").int_at("id")
         expect admin().post("/applications/{amina}/assessments/{taken}/void", "").status() == 200
       }
-      :also_failed => send("""
+      :also_failed => send_sql("""
         insert into assessment (application_id, taken_for, step, outcome, notes, assessor_id)
         select {amina}, {job}, 'safeguarding', unnest(array['passed', 'failed']), '', 1
         """)
-      :only_credited => send("update assessment set credited_as = array['safeguarding']")
+      :only_credited => send_sql("update assessment set credited_as = array['safeguarding']")
     }
 
     run(amina, bilal)
@@ -90,7 +83,7 @@ fn with_lapse(lapse: Lapse, run: fn(Int, Int) fails error.Error) {
 test "the database refuses an offer or a hire unless each required check is cleared" {
   with_lapse(each(Lapse.all), (amina, bilal) => {
     expect breaks("offer_follows_checks", "update offer set status = 'accepted'")
-    send("update offer set status = 'declined'")
+    send_sql("update offer set status = 'declined'")
     for status in ["outstanding", "accepted"] {
       expect breaks("offer_follows_checks", "update offer set status = {status}")
       expect breaks(
@@ -99,8 +92,8 @@ test "the database refuses an offer or a hire unless each required check is clea
       )
     }
 
-    send("insert into offer (application_id) values ({bilal})")
-    send("update offer set status = 'accepted' where application_id = {bilal}")
+    send_sql("insert into offer (application_id) values ({bilal})")
+    send_sql("update offer set status = 'accepted' where application_id = {bilal}")
     expect scene.standing(bilal) == "hired"
   })
 }

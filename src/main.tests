@@ -5,7 +5,9 @@ import tasks
 import server/access_test { Customer }
 import server/scenarios
 import server/test_db
-import ./scene { admin, new_panel_member, record, standing, test_keys, try_merge, with_two_offices }
+import ./scene {
+  admin, new_panel_member, record, standing, test_keys, try_merge, with_catalog, with_two_offices,
+}
 
 with scenarios
 with Keys, keys.KeyChecks = test_keys()
@@ -61,13 +63,6 @@ test "whatever fails, a merge is made whole or not at all" {
     expect try_merge(source, survivor, by: retrying).int_at("united.size") == 1
     expect standing(kept) == "offered"
     expect between == before or between == admin().get("/applications").body
-  })
-}
-
-fn with_catalog(run: fn()) {
-  scene.with_server(() => {
-    scene.fill_catalog()
-    run()
   })
 }
 

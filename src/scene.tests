@@ -1,6 +1,7 @@
 // What the scenes share. They run the real server beside an empty database.
 import json
 import keys { FakeKeys }
+import sql
 import server/db { Schema }
 import server/scenarios { Reply, TestClient, as_user }
 import server/test_db
@@ -15,6 +16,13 @@ pub fn test_keys() -> FakeKeys {
 }
 
 pub fn with_server(scene: fn()) { test_db.run(main.main, database.Migrations.steps, scene) }
+
+// This goes round the routes, as another program would.
+pub fn send_sql(statement: sql.Statement) {
+  with db.Pool = db.new_pool(), db.Db = test_db.of_scene() {
+    db.transaction(tx => tx.execute(statement))
+  }
+}
 
 pub fn with_token(name: Str, token: Str) -> TestClient {
   as_user(name).with_header("authorization", "Bearer {token}")
@@ -63,11 +71,15 @@ pub fn fill_catalog() {
   }
 }
 
-pub fn with_two_offices(scene: fn(Office, Office)) {
+pub fn with_catalog(scene: fn()) {
   with_server(() => {
     fill_catalog()
-    scene(staffed_office("North"), staffed_office("South"))
+    scene()
   })
+}
+
+pub fn with_two_offices(scene: fn(Office, Office)) {
+  with_catalog(() => scene(staffed_office("North"), staffed_office("South")))
 }
 
 pub fn Office.try_advertise(self, steps: [Str], openings: Int = 1) -> Reply {
@@ -88,6 +100,10 @@ pub fn Office.try_apply(self, job: Int, name: Str) -> Reply {
 }
 
 pub fn Office.apply(self, job: Int, name: Str) -> Int { @try_apply(job, name).int_at("id") }
+
+pub fn Office.assign(self, id: Int, member: Person) {
+  expect @client.put("/applications/{id}/panel/{member.id}", "").status() == 204
+}
 
 pub fn record(client: TestClient, id: Int, step: Str, outcome: Str = "passed") -> Reply {
   body = json.object().put("step", step).put("outcome", outcome).finish()

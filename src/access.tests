@@ -1,0 +1,102 @@
+// What's hidden from someone mustn't show in any reply to them, even as a count or a refusal. Each
+// test runs in two worlds that differ in a secret, and compares all that the outsiders are sent.
+import keys
+import server/scenarios { Reply, TestClient }
+import server/two_worlds { Worlds }
+import ./scene {
+  admin, new_panel_member, record, staffed_office, test_keys, try_merge, with_catalog,
+}
+
+with scenarios
+with Keys, keys.KeyChecks = test_keys()
+
+// Ids come from counters, so a gap shows that some row was added, though not whose (NOTES.md). This
+// moves the counters to the same place in both worlds, and hides no other difference.
+fn hide(edit worlds: Worlds, outsiders: [TestClient], make_secret: fn() -> Reply) -> Reply {
+  made = worlds.secretly(owner: admin(), outsiders, make_secret)
+  scene.send_sql("""
+    select setval(name || '_id_seq', 100)
+    from unnest(array['vacancy', 'application', 'assessment', 'offer']) name
+    """)
+  made
+}
+
+test "a panel member's replies don't depend on candidates who aren't assigned to them" {
+  set_time_limit(15m)
+  two_worlds.run(with_catalog, worlds => {
+    (north, pat, quinn) =
+      (staffed_office("North"), new_panel_member("pat"), new_panel_member("quinn"))
+    job = north.advertise(["medical", "exam"])
+    amina = north.apply(job, "amina")
+    north.assign(amina, pat)
+
+    bilal = hide(edit worlds, [pat.client], () => {
+      // Chen takes the only opening, and Pat used to be on Bilal's panel.
+      _ = north.offer(north.ready(job, "chen", ["medical", "exam"]))
+      id = north.ready(job, "bilal")
+      for member in [pat, quinn] { north.assign(id, member) }
+      expect north.client.delete("/applications/{id}/panel/{pat.id}").status() == 204
+      north.client.get("/applications/{id}")
+    }).int_at("id")
+
+    for step in ["medical", "exam"] { expect record(pat.client, bilal, step).status() == 404 }
+    expect record(pat.client, amina, "medical").status() == 201
+    worlds.also_get(["/applications?limit=1", "/applications?vacancy_id={job}&limit=1"])
+  })
+}
+
+test "an office can't tell that its candidates also applied to another" {
+  set_time_limit(15m)
+  two_worlds.run(with_catalog, worlds => {
+    (north, south, pat) =
+      (staffed_office("North"), staffed_office("South"), new_panel_member("pat"))
+    (job, rival) =
+      (north.advertise(["medical"], openings: 3), south.advertise(["medical"], openings: 2))
+    amina = north.apply(job, "amina")
+    north.assign(amina, pat)
+
+    // The South hires Amina, fails Bilal, makes Chen an offer, and has Dawa's contact for a
+    // relative.
+    _ = hide(edit worlds, [north.client, pat.client], () => {
+      expect south.settle(south.offer(south.ready(rival, "amina")), "accepted").status() == 200
+      expect record(south.client, south.apply(rival, "bilal"), "medical", "failed").status() == 201
+      _ = south.offer(south.ready(rival, "chen"))
+      south.client.post(
+        "/vacancies/{rival}/applications",
+        `{"name":"pema","contact":"dawa@example.org"}`,
+      )
+    })
+
+    for name in ["amina", "bilal", "chen", "dawa"] {
+      id = north.apply(job, name)
+      north.assign(id, pat)
+      expect north.try_offer(id).status() == 409
+      expect record(pat.client, id, "medical").status() == 201
+      made = north.offer(id)
+      expect north.client.post("/applications/{id}/withdraw", "").status() == 409
+      expect north.client.post("/vacancies/{job}/cancel", "").status() == 409
+      for status in ["accepted", "declined"] { expect north.settle(made, status).status() == 200 }
+    }
+
+    worlds.also_get([
+      "/applications?limit=1",
+      "/applications?limit=4",
+      "/applications?vacancy_id={rival}",
+    ])
+  })
+}
+
+test "an office can't tell which of its candidates the survivor of a merge also had" {
+  set_time_limit(15m)
+  two_worlds.run(with_catalog, worlds => {
+    (north, south) = (staffed_office("North"), staffed_office("South"))
+    (source, survivor) = (north.advertise(["medical"]), south.advertise(["medical"]))
+    amina = north.ready(source, "amina")
+    _ = hide(edit worlds, [north.client], () => south.try_apply(survivor, "amina"))
+
+    // In one world her application is united and deleted, and in the other it only moves.
+    expect try_merge(source, survivor).status() == 200
+    expect north.try_offer(amina).status() == 404
+    expect north.try_apply(source, "amina").status() == 409
+  })
+}
