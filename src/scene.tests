@@ -141,6 +141,13 @@ pub fn Office.settle(self, offer: Str, status: Str) -> Reply {
 
 data SentEquivalence is json.Json { step: Text, counts_as: Text }
 
+pub fn merge_request(source: Int, survivor: Int, openings: Int, equivalent: [(Str, Str)]) -> Text {
+  body =
+    json.object().put("source_id", source).put("survivor_id", survivor).put("openings", openings)
+  equivalences = equivalent.map(((step, counts_as)) => SentEquivalence { step, counts_as })
+  body.put("equivalences", equivalences).finish()
+}
+
 pub fn try_merge(
   source: Int,
   survivor: Int,
@@ -148,8 +155,5 @@ pub fn try_merge(
   equivalent: [(Str, Str)] = [],
   by: TestClient? = none,
 ) -> Reply {
-  body =
-    json.object().put("source_id", source).put("survivor_id", survivor).put("openings", openings)
-  equivalences = equivalent.map(((step, counts_as)) => SentEquivalence { step, counts_as })
-  (by else admin()).post("/merges", body.put("equivalences", equivalences).finish())
+  (by else admin()).post("/merges", merge_request(source, survivor, openings, equivalent))
 }
