@@ -3,6 +3,7 @@ import json
 import keys
 import tasks
 import server/access_test { Customer }
+import server/request_search
 import server/scenarios
 import server/test_db
 import ./scene {
@@ -68,19 +69,24 @@ test "whatever fails, a merge is made whole or not at all" {
 
 fn set_up_office(name: Str) -> Customer {
   (office, member) = (scene.staffed_office(name), new_panel_member("{name} panel"))
-  job = office.advertise(["medical"], openings: 3)
+  job = office.advertise(["medical", "essay"], openings: 3)
   assigned = office.apply(job, "{name}-assigned")
-  _ = office.client.put("/applications/{assigned}/panel/{member.id}", "")
+  office.assign(assigned, member)
   (ready, hired) = (office.apply(job, "{name}-ready"), office.apply(job, "{name}-hired"))
-  for id in [ready, hired] { _ = record(office.client, id, "medical") }
+  for id in [ready, hired] {
+    result = json.object().put("step", "medical").put("outcome", "passed")
+    _ = office.client.post(
+      "/applications/{id}/assessments",
+      result.put("notes", "{name} findings").finish(),
+    )
+    _ = record(office.client, id, "essay")
+  }
+
+  _ = admin().post("/accounts", `{"name":"deputy","role":"coordinator"}`)
   _ = office.settle(office.offer(hired), "accepted")
-  merge = json.object()
-    .put("source_id", office.advertise(["exam"]))
-    .put("survivor_id", job)
-    .put("openings", 3)
-    .finish()
+  merge = scene.merge_request(office.advertise(["exam"]), job, 3, [("exam", "essay")])
   for path in ["/merges/preview", "/merges"] { _ = admin().post(path, merge) }
-  for path in ["/applications", "/vacancies"] {
+  for path in ["/applications", "/vacancies", "/steps"] {
     _ = office.client.get("{path}?after={office.client.get("{path}?limit=1").text_at("next")}")
   }
 
@@ -99,7 +105,13 @@ fn set_up_office(name: Str) -> Customer {
     refused: [
       (member.client, "/* except /applications /applications/:id /applications/:id/assessments"),
     ],
-    never_sees: [([member.client], "select contact from application where id <> {assigned}")],
+    never_sees: [
+      ([member.client], "select contact from application where id <> {assigned}"),
+      ([member.client], "select name from application where id in ({ready}, {hired})"),
+    ],
+    never_changes: [
+      ([member.client], "select * from assessment where application_id <> {assigned}"),
+    ],
   }
 }
 
@@ -114,4 +126,21 @@ test "each route keeps offices apart, and panel members to their own candidates"
     :shared_input("PUT /applications/:id/panel/:member_id", "member_id"),
   ]
   access_test.run(with_catalog, set_up_office, shared, read_rows: test_db.rows)
+}
+
+// A seed takes half a minute, so this doesn't try all 128.
+test "no generated request gets a 500" {
+  set_time_limit(10m)
+  request_search.run(with_catalog, u8(each(0..4)), set_up_office)
+}
+
+test "an idempotency key doesn't fetch another caller's reply" {
+  with_two_offices((north, south) => {
+    path = "/vacancies/{north.advertise(["medical"])}/applications"
+    statuses = [north.client, south.client, new_panel_member("pat").client].map(client => {
+      client.with_header("idempotency-key", "k").post(path, scene.candidate("amina")).status()
+    })
+
+    expect statuses == [200, 404, 403]
+  })
 }
