@@ -4,7 +4,7 @@ import keys
 import tasks
 import server/access_test { Customer }
 import server/request_search
-import server/scenarios
+import server/scenarios { Call }
 import server/test_db
 import ./scene {
   admin, new_panel_member, record, standing, test_keys, try_merge, with_catalog, with_two_offices,
@@ -46,6 +46,36 @@ test "of an offer and a cancellation that arrive together, one is refused" {
     first = each(0, 1)
     statuses = tasks.map_index(2, i => north.client.post(paths[(first + i) % 2], "").status())
     expect statuses.sorted() is [200 | 201, 409]
+  })
+}
+
+// Sends two requests at once, in each order, and returns their statuses from the lowest.
+fn race(calls: [Call]) -> List<Int> {
+  first = each(0, 1)
+  tasks.map_index(2, i => calls[(first + i) % 2].send().status()).sorted()
+}
+
+test "an offer races a withdrawal or a cut in openings, and one of them is refused" {
+  with_two_offices((north, _) => {
+    job = north.advertise(["medical"], openings: 2)
+    _ = north.offer(north.ready(job, "amina"))
+    path = "/applications/{north.ready(job, "bilal")}"
+    rivals = [
+      admin().new_request("POST", "{path}/withdraw", ""),
+      admin().new_request("PATCH", "/vacancies/{job}", `{"openings":1}`),
+    ]
+    expect race([admin().new_request("POST", "{path}/offers", ""), rivals[each(0, 1)]])
+      is [200 | 201, 409]
+  })
+}
+
+test "an acceptance that races an offer's withdrawal doesn't bring it back" {
+  with_two_offices((north, _) => {
+    id = north.ready(north.advertise(["medical"]), "amina")
+    made = north.offer(id)
+    bodies = [`{"status":"accepted"}`, `{"status":"withdrawn"}`]
+    expect race(bodies.map(body => admin().new_request("PATCH", made, body))) is [200, 200 | 409]
+    expect standing(id) == "ready"
   })
 }
 
