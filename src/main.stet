@@ -23,6 +23,10 @@ import ./panels
 import ./vacancies
 
 fn add_routes(edit router: http.Router<Text>) {
+  claim before http.Router.adds(_, route, _) {
+    route.entry is :credential or route.text == "GET /healthz"
+  }
+
   offices.add_routes(edit router)
   accounts.add_routes(edit router)
   catalog.add_routes(edit router)
