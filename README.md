@@ -57,13 +57,26 @@ A `standing` has the `next_step`, if one is lacking, and a `status`: `in_progres
 A list has up to 100 `items`, or `?limit=`. Pass its `next` as `?after=`. A refusal has an `error`, and a conflict (409) a `code` too. Send an `Idempotency-Key` header to retry a write safely. `GET /healthz` needs no token.
 
 ## What's proved, checked and tested
-NOTES.md has the rules. These are **proved** of the decisions in src/rules/, for the rows and counts that they're given:
+NOTES.md has the rules. These are **proved** of the decisions in src/rules/:
 - Nobody can be made an offer, accept one or stand as hired unless they passed each of the vacancy's required checks itself, with no failure of it standing. After a merge that covers both vacancies' checks, whatever was declared equivalent.
-- A merge loses no offer, and neither loses nor invents a pass or a failure. A completed step stays completed, unless a failure also counts for it.
-- A candidate's next step is the first that they haven't completed.
-- A new offer, a change of openings and a merge are refused if outstanding and accepted offers would exceed the openings.
-- An open vacancy can be cancelled exactly when it has no outstanding offer.
+- A step is completed exactly when a pass counts for it and no failure does. A candidate's next step is the first that they haven't completed. They can take that step and no other, unless they've withdrawn or failed one.
+- An offer can be made exactly when the vacancy is open and has an opening free, and the candidate has completed every step, hasn't withdrawn, and has no outstanding or accepted offer.
+- An outstanding or accepted offer can always be declined or withdrawn, and can be accepted exactly when every step is completed. An application can be withdrawn exactly when it has no such offer.
+- An open vacancy's openings can be changed exactly when its outstanding and accepted offers still fit, and it can be cancelled exactly when none is outstanding.
+- A merge is allowed exactly when it's of two different open vacancies, their offers fit the new openings, each equivalence leads from a step of the source to one of the survivor that isn't a required check, and no repeat applicant has two names or two outstanding or accepted offers.
+- A merge neither loses nor invents an offer, a pass or a failure. It credits the declared equivalences and no others, and only to the source's results. A completed step stays completed, unless a failure also counts for it.
+- A carried application belongs to the survivor, has both panels and nobody else, and is withdrawn exactly if each application that it came from was.
 
-The **database checks** on every write that a contact has one application per vacancy, an application has at most one outstanding or accepted offer, offers fit the openings, a removed vacancy has no outstanding offer, and a merged one has no applications left.
+Those proofs stop at the rows and counts that a decision is given. They don't cover SQL, or whether two names match. Of the routes, all that's proved is that each but `GET /healthz` is declared to need a token.
 
-The rest is **only tested**: that the routes ask those rules and load and save the right rows, who sees what, matching contacts and names, and which results complete a step that isn't a required check. The tests include random histories against a plain model, races, failures during a merge, and two real servers on one database.
+The **database checks** these at run time, whichever route writes:
+- A contact has one application per vacancy, and a merged vacancy has none left.
+- When an offer is made or accepted, each of the vacancy's required checks has a pass and no failure standing.
+- A vacancy never loses a step, and a survivor has every required check of the vacancies merged into it.
+- An application has at most one outstanding or accepted offer, those fit the openings, and a removed vacancy has none outstanding.
+- Neither such an offer nor a result that isn't void is deleted.
+
+The rest is **only tested**:
+- **Who sees what,** since SQL decides that. Every route is tried by each role and by another office. The server is also run with and without a secret, and has to send the same replies and refusals: to a panel member whatever unassigned candidates there are, and to an office whether or not its candidates applied elsewhere. That comparison leaves out timing, and the gaps in ids, which do show how many rows others have added.
+- **That the routes ask the rules, and load, save and show the right rows.** That includes refusing changes to a removed vacancy's candidates. Random histories, in which every role acts, are compared with a plain model. There are also generated requests, races, failures during a merge, and two real servers on one database.
+- **Matching contacts and names,** and the coordinator's list of who is competing for whom.
