@@ -1,8 +1,9 @@
 import keys
-import server/scenarios
+import tasks
+import server/scenarios { wait }
 import ./scene {
-  admin, is_conflict, new_office, new_panel_member, new_recruiter, test_keys, with_server,
-  with_token,
+  admin, is_conflict, new_coordinator, new_office, new_panel_member, new_recruiter, test_keys,
+  with_server, with_token,
 }
 
 with scenarios
@@ -44,5 +45,22 @@ test "recruiters, and only recruiters, belong to an office" {
     ] {
       expect admin().post("/accounts", body).status() == 400
     }
+  })
+}
+
+test "a coordinator can't undo their revocation by a request that they'd already begun" {
+  with_server(() => {
+    deputy = new_coordinator("deputy")
+    path = "/accounts/{deputy.id}/token"
+    statuses = tasks.map_index(2, i => {
+      if i == 0 {
+        return deputy.client.with_slow_body(2s).post(path, "\{ }").status()
+      }
+
+      wait(1s)
+      admin().delete(path).status()
+    })
+
+    expect statuses == [401, 204]
   })
 }

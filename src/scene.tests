@@ -55,6 +55,10 @@ pub fn new_panel_member(name: Str) -> Person {
   new_account(name, json.object().put("name", name).put("role", "panel_member").finish())
 }
 
+pub fn new_coordinator(name: Str) -> Person {
+  new_account(name, json.object().put("name", name).put("role", "coordinator").finish())
+}
+
 // An office, and its recruiter.
 pub data Office { id: Int, client: TestClient }
 
