@@ -1,6 +1,7 @@
 import keys
 import tasks
 import server/scenarios { wait }
+import server/test_db
 import ./scene {
   admin, is_conflict, new_coordinator, new_office, new_panel_member, new_recruiter, test_keys,
   with_server, with_token,
@@ -62,5 +63,42 @@ test "a coordinator can't undo their revocation by a request that they'd already
     })
 
     expect statuses == [401, 204]
+  })
+}
+
+// The write is either still being sent as its token is revoked or replaced, or is already running.
+test "once a token's end has been answered, nothing more is saved with it" {
+  (role, sending, ending) = (each(Role.all), each(2s, 0s), each("DELETE", "POST"))
+  scene.with_two_offices((north, _) => {
+    id = north.apply(north.advertise(["medical"]), "amina")
+    holder = match role {
+      :panel_member => new_panel_member("pat")
+      :recruiter => scene.Person { id: 2, client: north.client }
+      :coordinator => new_coordinator("deputy")
+    }
+
+    if role is :panel_member { north.assign(id, holder) }
+    (status, saved) = tasks.all(
+      () => scene.record(holder.client.with_slow_body(sending), id, "medical").status(),
+      () => {
+        expect admin().call(ending, "/accounts/{holder.id}/token", "").status() is 201 | 204
+        test_db.rows("select id from assessment")
+      },
+    )
+
+    expect test_db.rows("select id from assessment") == saved
+    expect status == if saved.is_empty() { 401 } else { 201 }
+  })
+}
+
+test "a revocation wins its race with a coordinator who is replacing their own token" {
+  first = each(0, 1)
+  with_server(() => {
+    deputy = new_coordinator("deputy")
+    path = "/accounts/{deputy.id}/token"
+    calls = [deputy.client.new_request("POST", path, ""), admin().new_request("DELETE", path, "")]
+    statuses = tasks.map_index(2, i => calls[(first + i) % 2].send().status())
+    expect statuses.sorted() is [201, 204] | [204, 401]
+    expect test_db.rows("select id from account where token_hash is not null").is_empty()
   })
 }
