@@ -31,4 +31,5 @@
 - A removed vacancy can still be read. All that can change in it is that a hire drops out or a panel member is unassigned.
 - Panel members belong to no office, and any office may assign one. They see all of an assigned application, including others' notes and its offers, and may record any of its steps.
 - Every recruiter can list the offices, the accounts and the catalog.
+- Revoking or replacing a token waits for the requests that are running with it. Nothing is saved with it after that.
 - Names and titles have up to 200 characters, notes 2,000, a vacancy is advertised with up to 50 steps, and a request has up to 64 KiB.

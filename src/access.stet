@@ -24,25 +24,33 @@ pub Role is Json
 pub Role is Row
 
 // A migration adds this account, which is a coordinator.
-pub const admin_id = 1
+const admin_id = 1
 
 // Recruiters have an office, and nobody else does.
 data Identity is Row { id: AccountId, role: Role, office_id: OfficeId? }
 
 // The admin's token is a setting. Every other is stored, as its hash.
-pub fn sign_in(request: http.SignInRequest, admin_token: keys.Key) -> auth.SignIn<Text> {
+pub type Credential { account: Int, token_hash: [u8; 32]? }
+
+pub fn sign_in(request: http.SignInRequest, admin_token: keys.Key) -> auth.SignIn<Credential> {
   proof = auth.verify_key("ADMIN_TOKEN", request.bearer(), admin_token) catch e {
     return auth.key_unavailable(e)
   }
 
   if proof is not none {
-    return auth.by_proof_lookup(proof, _ => :found("{admin_id}", Int(Role.coordinator)))
+    return auth.by_proof_lookup_with_id(
+      proof,
+      _ => :found(Credential { account: admin_id, token_hash: none }, Int(Role.coordinator)),
+      found => "{found.account}",
+    )
   }
 
-  auth.by_hash(request.bearer(), hash => {
-    owner = Accounts.whole().find_by_token<Identity>("token_hash", hash) else return :unknown
-    :found("{owner.id}", Int(owner.role))
-  })
+  auth.by_hash_with_id(request.bearer(), find_token, found => "{found.account}")
+}
+
+fn find_token(take token_hash: [u8; 32]) -> auth.LookupResult<Credential> {
+  owner = Accounts.whole().find_by_token<Identity>("token_hash", token_hash) else return :unknown
+  :found(Credential { account: owner.id.value, token_hash }, Int(owner.role))
 }
 
 // Anyone who has an account.
@@ -50,33 +58,48 @@ pub check User { identity: Identity }
 
 pub fn User.id(self) -> AccountId { @identity.id }
 
-fn find_user(by: SignedIn<Text>, edit tx: Tx) -> User {
-  id = by.id.to_int() else panic("sign_in names a caller by their account's number")
-  User { identity: row.required(tx.find<Identity>(Accounts.rows(), id)) }
+// The token may have ended since `sign_in` saw it. If it hasn't, the lock keeps it from ending
+// before this transaction does. A row's lock would let a stream of requests starve a revocation.
+fn find_user(by: SignedIn<Credential>, edit tx: Tx) -> User {
+  Credential { account, token_hash } = by.id
+  _ = tx.one<Text>("select pg_advisory_xact_lock_shared({token_lock(account)})")
+  identity = tx.one<Identity>("""
+    select * from {Accounts.rows()} where id = {account} and token_hash is not distinct from {token_hash}
+    """)
+    else fail error.new(401, code: "token_ended")
+  User { identity }
 }
 
-pub User is verbs.Caller<Text> {
+type LockKey {}
+
+fn token_lock(account: Int) -> sql.Fragment<LockKey> {
+  "hashtextextended(current_schema() || '.token', {account})"
+}
+
+pub User is verbs.Caller<Credential> {
   checks = ["account"]
-  fn admit(take by: SignedIn<Text>, _given: (), edit tx: Tx) -> User { find_user(by, edit tx) }
+  fn admit(take by: SignedIn<Credential>, _given: (), edit tx: Tx) -> User {
+    find_user(by, edit tx)
+  }
 }
 
 // A recruiter, or a coordinator, who may do a recruiter's work for any office.
 pub check Recruiter { pub user: User }
 
-pub Recruiter is verbs.Caller<Text> {
+pub Recruiter is verbs.Caller<Credential> {
   checks = ["account", "recruiter"]
   role = Int(Role.recruiter)
-  fn admit(take by: SignedIn<Text>, _given: (), edit tx: Tx) -> Recruiter {
+  fn admit(take by: SignedIn<Credential>, _given: (), edit tx: Tx) -> Recruiter {
     Recruiter { user: find_user(by, edit tx) }
   }
 }
 
 pub check Coordinator { pub recruiter: Recruiter }
 
-pub Coordinator is verbs.Caller<Text> {
+pub Coordinator is verbs.Caller<Credential> {
   checks = ["account", "recruiter", "coordinator"]
   role = Int(Role.coordinator)
-  fn admit(take by: SignedIn<Text>, _given: (), edit tx: Tx) -> Coordinator {
+  fn admit(take by: SignedIn<Credential>, _given: (), edit tx: Tx) -> Coordinator {
     Coordinator { recruiter: Recruiter { user: find_user(by, edit tx) } }
   }
 }
@@ -111,6 +134,16 @@ pub Accounts is row_ids.Table {
 
 pub fn Recruiter.accounts(self) -> sql.Rows<Accounts> { Accounts.rows().read_only() }
 pub fn Coordinator.accounts(self) -> Writable<Accounts> { Accounts.rows() }
+
+// Waits for the requests that are running with the old token, so none of them can save afterward.
+pub fn Coordinator.set_token(self, edit tx: Tx, account: Int, token_hash: [u8; 32]?) {
+  if account == admin_id {
+    fail error.conflict("the admin's token is the setting ADMIN_TOKEN", code: "is_admin")
+  }
+
+  _ = tx.one<Text>("select pg_advisory_xact_lock({token_lock(account)})")
+  tx.must_change("update {Accounts.rows()} set token_hash = {token_hash} where id = {account}")
+}
 
 // ## The catalog of steps
 

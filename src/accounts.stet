@@ -7,11 +7,11 @@ import server/db { Page, Tx }
 import server/http { Created }
 import server/row
 import server/verbs { Verbs }
-import ./access { AccountId, Accounts, Coordinator, OfficeId, Recruiter, Role, Writable }
+import ./access { AccountId, Coordinator, OfficeId, Recruiter, Role }
 import ./inputs { Label, Paging }
 import ./offices
 
-pub fn add_routes(edit router: http.Router<Text>) {
+pub fn add_routes(edit router: http.Router<access.Credential>) {
   router.query("GET /accounts", list_accounts)
   router.change("POST /accounts", add_account)
 
@@ -40,21 +40,12 @@ fn add_account(coordinator: Coordinator, edit tx: Tx, new: NewAccount) -> Create
     """)))
 }
 
-// Refuses the admin, whose token would go on working whatever was stored.
-fn token_holder(coordinator: Coordinator, id: Int) -> Writable<Accounts> {
-  if id == access.admin_id {
-    fail error.conflict("the admin's token is the setting ADMIN_TOKEN", code: "is_admin")
-  }
-
-  coordinator.accounts().where("id = {id}")
-}
-
 fn replace_token(coordinator: Coordinator, edit tx: Tx, id: Int) -> http.Response {
   token = auth.new_token()
-  tx.must_change("update {token_holder(coordinator, id)} set token_hash = {token.hash}")
+  coordinator.set_token(edit tx, id, token.hash)
   http.json_with_token(201, "token", token)
 }
 
 fn revoke_token(coordinator: Coordinator, edit tx: Tx, id: Int) {
-  tx.must_change("update {token_holder(coordinator, id)} set token_hash = null")
+  coordinator.set_token(edit tx, id, none)
 }

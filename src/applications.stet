@@ -15,7 +15,7 @@ import ./rules/contact { Contact }
 import ./rules/offer { Offer }
 import ./rules/vacancy { Vacancy }
 
-pub fn add_routes(edit router: http.Router<Text>) {
+pub fn add_routes(edit router: http.Router<access.Credential>) {
   router.query("GET /applications", list_applications)
   router.query("GET /applications/:id", show_application)
   router.change("POST /vacancies/:id/applications", apply)

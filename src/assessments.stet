@@ -10,7 +10,7 @@ import ./applications
 import ./rules/assessment { Assessment, Outcome }
 import ./rules/steps { StepName }
 
-pub fn add_routes(edit router: http.Router<Text>) {
+pub fn add_routes(edit router: http.Router<access.Credential>) {
   router.change("POST /applications/:id/assessments", assess)
   router.change("POST /applications/:id/assessments/:assessment_id/void", void)
 }

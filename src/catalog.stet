@@ -7,7 +7,7 @@ import ./access { Coordinator, Recruiter }
 import ./inputs { Paging }
 import ./rules/steps { Step }
 
-pub fn add_routes(edit router: http.Router<Text>) {
+pub fn add_routes(edit router: http.Router<access.Credential>) {
   router.query("GET /steps", list_steps)
   router.change("POST /steps", add_step)
 }

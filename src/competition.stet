@@ -10,7 +10,7 @@ import ./inputs { Paging }
 import ./rules/application { Application, Standing }
 import ./rules/offer { OfferStatus }
 
-pub fn add_routes(edit router: http.Router<Text>) {
+pub fn add_routes(edit router: http.Router<access.Credential>) {
   router.query("GET /competition", list_contests)
 }
 

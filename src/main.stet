@@ -22,7 +22,7 @@ import ./offices
 import ./panels
 import ./vacancies
 
-fn add_routes(edit router: http.Router<Text>) {
+fn add_routes(edit router: http.Router<access.Credential>) {
   claim before http.Router.adds(_, route, _) {
     route.entry is :credential or route.text == "GET /healthz"
   }

@@ -12,7 +12,7 @@ import ./rules/merge { Equivalence, Merge }
 import ./rules/offer { OfferStatus }
 import ./rules/vacancy { Openings, Vacancy }
 
-pub fn add_routes(edit router: http.Router<Text>) {
+pub fn add_routes(edit router: http.Router<access.Credential>) {
   // A merge is one transaction, however many candidates it carries.
   router.with(http.Options { time_limit: 10m, cpu: 60s }, group => {
     group.change("POST /merges", merge_vacancies)

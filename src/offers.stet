@@ -8,7 +8,7 @@ import ./access { ApplicationId, Locked, OfferId, Recruiter }
 import ./applications
 import ./rules/offer { Offer, OfferCounts, OfferStatus }
 
-pub fn add_routes(edit router: http.Router<Text>) {
+pub fn add_routes(edit router: http.Router<access.Credential>) {
   router.change("POST /applications/:id/offers", make_offer)
   router.change("PATCH /applications/:id/offers/:offer_id", settle_offer)
 }

@@ -8,7 +8,7 @@ import server/verbs { Verbs }
 import ./access { Coordinator, OfficeId, Recruiter }
 import ./inputs { Label, Paging }
 
-pub fn add_routes(edit router: http.Router<Text>) {
+pub fn add_routes(edit router: http.Router<access.Credential>) {
   router.query("GET /offices", list_offices)
   router.change("POST /offices", add_office)
 }

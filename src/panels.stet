@@ -6,7 +6,7 @@ import server/verbs { Verbs }
 import ./access { AccountId, ApplicationId, Recruiter }
 import ./accounts { Account }
 
-pub fn add_routes(edit router: http.Router<Text>) {
+pub fn add_routes(edit router: http.Router<access.Credential>) {
   router.change("PUT /applications/:id/panel/:member_id", assign)
   router.change("DELETE /applications/:id/panel/:member_id", unassign)
 }

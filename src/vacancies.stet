@@ -13,7 +13,7 @@ import ./offices
 import ./rules/steps { StepName }
 import ./rules/vacancy { Openings, State, Vacancy }
 
-pub fn add_routes(edit router: http.Router<Text>) {
+pub fn add_routes(edit router: http.Router<access.Credential>) {
   router.query("GET /vacancies", list_vacancies)
   router.query("GET /vacancies/:id", show_vacancy)
   router.change("POST /vacancies", add_vacancy)
