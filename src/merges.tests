@@ -179,3 +179,18 @@ test "nobody inherits the checks of someone who shares their contact" {
     expect standing(amina) == "ready" and standing(bilal) == "in_progress at medical"
   })
 }
+
+test "a retry doesn't tell the removed vacancy's office whom the survivor also had" {
+  with_two_offices((north, south) => {
+    (source, survivor) = (north.advertise(["medical"]), south.advertise(["medical"]))
+    calls = ["amina", "bilal"].map(name => {
+      retrying = north.client.with_header("idempotency-key", name)
+      retrying.new_request("POST", "/vacancies/{source}/applications", scene.candidate(name))
+    })
+
+    for call in calls { expect call.send().status() == 200 }
+    _ = south.apply(survivor, "amina")
+    expect try_merge(source, survivor).status() == 200
+    expect calls.map(call => call.send().status()) == [200, 200]
+  })
+}
