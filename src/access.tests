@@ -1,7 +1,7 @@
 // What's hidden from someone mustn't show in any reply to them, even as a count or a refusal. Each
 // test runs in two worlds that differ in a secret, and compares all that the outsiders are sent.
 import keys
-import server/scenarios { Reply, TestClient }
+import server/scenarios { Call, Reply, TestClient }
 import server/two_worlds { Worlds }
 import ./scene {
   admin, new_panel_member, record, staffed_office, test_keys, try_merge, with_catalog,
@@ -98,5 +98,40 @@ test "an office can't tell which of its candidates the survivor of a merge also 
     expect try_merge(source, survivor).status() == 200
     expect north.try_offer(amina).status() == 404
     expect north.try_apply(source, "amina").status() == 409
+  })
+}
+
+// Writes that were each sent under an idempotency key of their own.
+data Sent { calls: List<Call> = [] }
+
+fn Sent.send(edit self, client: TestClient, method: Str, path: Str, body: Str = "") -> Reply {
+  call = client.with_header("idempotency-key", "key-{@calls.size}").new_request(method, path, body)
+  reply = call.send()
+  expect reply.status() is 200 | 201 | 204
+  @calls.push(call)
+  reply
+}
+
+test "repeating a write doesn't tell anyone whether its application has since been united" {
+  set_time_limit(15m)
+  two_worlds.run(with_catalog, worlds => {
+    (north, south, pat) =
+      (staffed_office("North"), staffed_office("South"), new_panel_member("pat"))
+    (source, survivor) = (north.advertise(["medical"]), south.advertise(["medical"]))
+    (job, result) = ("/vacancies/{source}", `{"step":"medical","outcome":"passed"}`)
+    var sent = Sent {}
+    applied = sent.send(north.client, "POST", "{job}/applications", scene.candidate("amina"))
+    path = "/applications/{applied.int_at("id")}"
+    _ = sent.send(north.client, "PUT", "{path}/panel/{pat.id}")
+    _ = sent.send(pat.client, "POST", "{path}/assessments", result)
+    _ = sent.send(north.client, "DELETE", "{path}/panel/{pat.id}")
+    made = sent.send(north.client, "POST", "{path}/offers").int_at("id")
+    _ = sent.send(north.client, "PATCH", "{path}/offers/{made}", `{"status":"declined"}`)
+    _ = sent.send(north.client, "POST", "{path}/withdraw")
+    _ = sent.send(north.client, "PATCH", job, `{"openings":2}`)
+
+    _ = hide(edit worlds, [north.client, pat.client], () => south.try_apply(survivor, "amina"))
+    expect try_merge(source, survivor).status() == 200
+    for call in sent.calls { _ = call.send() }
   })
 }
