@@ -32,4 +32,5 @@
 - Panel members belong to no office, and any office may assign one. They see all of an assigned application, including others' notes and its offers, and may record any of its steps.
 - Every recruiter can list the offices, the accounts and the catalog.
 - Revoking or replacing a token waits for the requests that are running with it. Nothing is saved with it after that.
+- A write that's repeated under its idempotency key within a day gets its first reply, even if the caller has since lost sight of the application. A reply of over 1 MiB, such as a very large merge's, isn't kept, so its repeat gets 409 `already_done`.
 - Names and titles have up to 200 characters, notes 2,000, a vacancy is advertised with up to 50 steps, and a request has up to 64 KiB.

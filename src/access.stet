@@ -188,13 +188,11 @@ pub fn Locked.save(self, edit tx: Tx, changed: Vacancy) {
 // ## Applications
 
 pub type Applications {}
-pub type ApplicationId = Id<Applications>
 Applications is tables.Shared { name = "application" }
 
-pub Applications is row_ids.Table {
-  Key = Int
-  fn column() -> row_ids.Column { Applications.whole().ids_in("id") }
-}
+// This isn't an `Id`, since a repeated write is refused once an `Id`'s row is gone. Only uniting
+// deletes an application, so that would tell its old office who had also applied elsewhere.
+pub type ApplicationId = distinct Int
 
 pub fn User.applications(self) -> sql.Rows<Applications> {
   Applications.rows().read_only().where(match @identity.role {

@@ -132,7 +132,7 @@ fn apply(recruiter: Recruiter, edit tx: Tx, id: VacancyId, candidate: Candidate)
   shown = show_application(recruiter.user, edit tx, added)
   if not shown.application.value.is_named(candidate.name) {
     fail error.conflict(
-      "application {added.value} has that contact, under another name",
+      "application {Int(added)} has that contact, under another name",
       code: "names_differ",
     )
   }

@@ -2,7 +2,6 @@
 import json { Json }
 import server/db { Tx }
 import server/http
-import server/row_ids
 import server/verbs { Verbs }
 import ./access { ApplicationId, Coordinator, LockedPair, User, VacancyId }
 import ./applications { Assignment }
@@ -30,9 +29,6 @@ data MergeRequest is Json {
 data United is Json { removed_id: ApplicationId, kept_id: ApplicationId }
 data Placement is Json { application_id: ApplicationId, standing: Standing, offer: OfferStatus? }
 data Report is Json { survivor: Vacancy, united: List<United>, placements: List<Placement> }
-
-// Otherwise a retry wouldn't get its report, since that names a row which is gone.
-United is row_ids.Searchable { skip removed_id }
 
 fn merge_vacancies(coordinator: Coordinator, edit tx: Tx, request: MergeRequest) -> Report {
   user = coordinator.recruiter.user

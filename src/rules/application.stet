@@ -10,7 +10,7 @@ import ./contact { Contact }
 import ./offer { Offer, OfferStatus }
 import ./steps { Step, StepName }
 
-pub data Application is Json, row_ids.Searchable {
+pub data Application is Json {
   id: ApplicationId,
   vacancy_id: VacancyId,
   name: Text,
@@ -25,6 +25,11 @@ pub Application is Row {
   skip assessments
   skip offers
   skip panel
+}
+
+pub Application is row_ids.Searchable {
+  skip name
+  skip contact
 }
 
 // Relatives may share a phone, and one mustn't inherit another's checks. So two applications with

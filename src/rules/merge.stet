@@ -202,14 +202,14 @@ pub fn Merge.carry(self, moved: Application, repeat: Application?) -> Applicatio
   kept = repeat else Application { ..moved, assessments: [], offers: [] }
   if repeat is some(own) and not own.is_named(moved.name) {
     fail error.conflict(
-      "applications {moved.id.value} and {own.id.value} have one contact, but different names",
+      "applications {Int(moved.id)} and {Int(own.id)} have one contact, but different names",
       code: "names_differ",
     )
   }
 
   if moved.live_offer() is not none and kept.live_offer() is not none {
     fail error.conflict(
-      "applications {moved.id.value} and {kept.id.value} are one candidate's, and both have an offer",
+      "applications {Int(moved.id)} and {Int(kept.id)} are one candidate's, and both have an offer",
       code: "two_offers",
     )
   }
