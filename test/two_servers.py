@@ -84,10 +84,14 @@ def test_offers_race_a_large_merge():
     assert timed("GET", "/competition")["items"] == []
 
 
-def test_the_largest_applications():
+def add_the_longest_steps():
     steps = [f"{number:060}" for number in range(50)]
     for step in steps:
         call("POST", "/steps", {"name": step, "is_required_check": False})
+    return steps
+
+
+def test_the_largest_applications(steps):
     label, notes = "\U0001F691" * 200, "\U0001F691" * 2000
     source, survivor = advertise(steps, title=label), advertise(steps, title=label)
     for job in source, survivor:
@@ -105,6 +109,30 @@ def test_the_largest_applications():
     assert [each["notes"] for each in listed[0]["assessments"]] == [notes] * 100
 
 
+def test_three_offices_wrote_at_length(steps):
+    survivor, *sources = jobs = [advertise(steps) for _ in range(3)]
+    for job in jobs:
+        list(pool.map(lambda n: add_candidate(job, n, []), range(100)))
+
+    # The routes would take minutes to record these 15,000 results.
+    subprocess.run(["psql", "-q", os.environ["DATABASE_URL"], "-c", f"""
+        insert into assessment (application_id, taken_for, step, outcome, notes, assessor_id)
+        select application.id, vacancy_id, step.name, 'passed', repeat('\U0001F691', 2000), 1
+        from application, step where vacancy_id >= {survivor} and not step.is_required_check
+    """], check=True)
+
+    for source in sources:
+        body = {"source_id": source, "survivor_id": survivor, "openings": 1}
+        assert len(timed("POST", "/merges", body)["united"]) == 100
+
+    counts, after = [], ""
+    while after is not None:
+        page = call("GET", f"/applications?vacancy_id={survivor}&after={after}")
+        counts += [len(each["assessments"]) for each in page["items"]]
+        after = page.get("next")
+    assert counts == [150] * 100
+
+
 with contextlib.ExitStack() as stack:
     for server, port in enumerate(PORTS):
         settings = {**os.environ, "PORT": str(port), "ADMIN_TOKEN": TOKEN}
@@ -117,4 +145,6 @@ with contextlib.ExitStack() as stack:
     call("POST", "/offices", {"name": "North"})
     call("POST", "/steps", {"name": "medical", "is_required_check": True})
     test_offers_race_a_large_merge()
-    test_the_largest_applications()
+    longest_steps = add_the_longest_steps()
+    test_the_largest_applications(longest_steps)
+    test_three_offices_wrote_at_length(longest_steps)
