@@ -69,3 +69,47 @@ test "someone who shares a candidate's phone isn't given their application" {
     expect scene.standing(id) == "withdrawn at medical"
   })
 }
+
+// What can pile up in an application, as it's merged or made offers again and again.
+type Bulk = notes | credits | results | offers
+
+// Gives each application to this vacancy about 0.9 MB.
+fn pile_up(bulk: Bulk, job: Int) {
+  (count, notes, credits) = match bulk {
+    :notes => (110, 2_000, 0)
+    :credits => (270, 0, 50)
+    :results => (5_000, 0, 0)
+    :offers => return scene.send_sql("""
+      insert into offer (application_id, status)
+      select id, 'declined' from application, generate_series(1, 10000) where vacancy_id = {job}
+      """)
+  }
+
+  scene.send_sql("""
+    insert into assessment (application_id, taken_for, step, outcome, assessor_id, notes, credited_as)
+    select id, vacancy_id, 'exam', 'passed', 1, repeat('🚑', {notes}::int),
+      array(select lpad(n::text, 60, '0') from generate_series(1, {credits}) n)
+    from application, generate_series(1, {count}) where vacancy_id = {job}
+    """)
+}
+
+test "whatever applications hold, their pages are small and list each of them once" {
+  set_time_limit(5m)
+  bulk = each(Bulk.all)
+  with_two_offices((north, _) => {
+    job = north.advertise(["exam"])
+    ids = ["amina", "bilal", "chen", "dawa"].map(name => north.apply(job, name))
+    pile_up(bulk, job)
+
+    var listed = List<Int>(), after = ""
+    loop {
+      reply = north.client.get("/applications?after={after}")
+      expect reply.status() == 200 and reply.body.size < 2_500_000
+      page = json.parse(reply.body)
+      listed.append(page.at("items").items().map(shown => shown.at("id").int()))
+      after = page.at("next").opt_text() else break
+    }
+
+    expect listed == ids
+  })
+}

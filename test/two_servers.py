@@ -110,7 +110,7 @@ def test_the_largest_applications(steps):
 
 
 def test_three_offices_wrote_at_length(steps):
-    survivor, *sources = jobs = [advertise(steps) for _ in range(3)]
+    first, second, third, bare, survivor = jobs = [advertise(steps) for _ in range(5)]
     for job in jobs:
         list(pool.map(lambda n: add_candidate(job, n, []), range(100)))
 
@@ -118,11 +118,13 @@ def test_three_offices_wrote_at_length(steps):
     subprocess.run(["psql", "-q", os.environ["DATABASE_URL"], "-c", f"""
         insert into assessment (application_id, taken_for, step, outcome, notes, assessor_id)
         select application.id, vacancy_id, step.name, 'passed', repeat('\U0001F691', 2000), 1
-        from application, step where vacancy_id >= {survivor} and not step.is_required_check
+        from application, step
+        where vacancy_id in ({first}, {second}, {third}) and not step.is_required_check
     """], check=True)
 
-    for source in sources:
-        body = {"source_id": source, "survivor_id": survivor, "openings": 1}
+    # The bulk is on both sides, then only the survivor's, and then only the source's.
+    for source, target in (second, first), (third, first), (bare, first), (first, survivor):
+        body = {"source_id": source, "survivor_id": target, "openings": 1}
         assert len(timed("POST", "/merges", body)["united"]) == 100
 
     counts, after = [], ""
