@@ -54,6 +54,45 @@ pub fn vacancies_of(edit tx: Tx, user: User, rows: [Application]) -> Map<Vacancy
   Map.of(vacancies, each => (each.id, each))
 }
 
+// Each merge adds to an application's details, so a count of rows doesn't limit a page's size.
+const max_page_bytes = 2_000_000
+
+// Ends the page early if its details wouldn't fit, but not before its first row.
+fn page_that_fits(
+  edit tx: Tx,
+  user: User,
+  rows: sql.Rows<access.Applications>,
+  wanted: db.PageRequest,
+) -> Page<Application> {
+  page = tx.page<Application>(rows, "id", wanted)
+  sizes = detail_sizes(edit tx, user, page.items.map(each => each.contact))
+  var bytes = 0
+  for at, each in page.items {
+    bytes += sizes[each.contact]
+    if bytes > max_page_bytes and at > 0 {
+      return tx.page<Application>(rows, "id", db.PageRequest { ..wanted, limit: at })
+    }
+  }
+
+  page
+}
+
+data DetailSize is sql.Row { contact: Contact, bytes: Int }
+
+// Roughly how many bytes each candidate's results and offers take. That's in every vacancy that the
+// user can see, since a merge loads a candidate's other application too.
+fn detail_sizes(edit tx: Tx, user: User, contacts: [Contact]) -> Map<Contact, Int> {
+  sizes = tx.all<DetailSize>("""
+    select contact, coalesce(sum(
+      (select coalesce(sum(250 + octet_length(notes) + 64 * cardinality(credited_as)), 0)
+        from {user.assessments()} where application_id = application.id)
+      + (select 100 * count(*) from {user.offers()} where application_id = application.id)
+    ), 0)::bigint as bytes
+    from {user.applications()} where contact = any({contacts}) group by contact
+    """)
+  Map.of(sizes, each => (each.contact, each.bytes))
+}
+
 // Visits all of a vacancy's applications, with only some of them in memory at a time.
 pub fn each_batch(
   edit tx: Tx,
@@ -64,7 +103,7 @@ pub fn each_batch(
   rows = user.applications().where("vacancy_id = {id}")
   var wanted = db.PageRequest { limit: 100 }
   loop {
-    page = tx.page<Application>(rows, "id", wanted)
+    page = page_that_fits(edit tx, user, rows, wanted)
     batch = with_details(edit tx, user, page.items)
     visit(edit tx, batch)
     if page.next is none { return }
@@ -108,7 +147,7 @@ data Filter is http.Query { vacancy_id: VacancyId? = none }
 fn list_applications(user: User, edit tx: Tx, filter: Filter, paging: Paging) -> Page<View> {
   var rows = user.applications()
   if filter.vacancy_id is some(id) { rows = rows.where("vacancy_id = {id}") }
-  page = tx.page<Application>(rows, "id", paging.page())
+  page = page_that_fits(edit tx, user, rows, paging.page())
   Page { items: views(edit tx, user, page.items), next: page.next }
 }
 
