@@ -113,3 +113,14 @@ test "whatever applications hold, their pages are small and list each of them on
     expect listed == ids
   })
 }
+
+test "an address that's pasted with its punctuation doesn't give a second application" {
+  with_two_offices((north, _) => {
+    job = north.advertise(["medical"])
+    _ = scene.record(admin(), north.apply(job, "amina"), "medical", "failed")
+    for pasted in ["<amina@example.org>", "mailto:amina@example.org", "amina@example.org;"] {
+      body = json.object().put("name", "amina").put("contact", pasted).finish()
+      expect north.client.post("/vacancies/{job}/applications", body).status() == 400
+    }
+  })
+}
