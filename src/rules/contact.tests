@@ -22,3 +22,19 @@ test "a contact that's shown can be sent back" (mailbox: Text, number: u32) {
     if spelled(typed) is some(once) { expect spelled(once) == once }
   }
 }
+
+test "no punctuation after or around an address makes it someone else's" {
+  for code in 0..=0xffff {
+    mark = Char.of(u32(code)) else continue
+    if not unicode.is_punctuation_or_symbol(mark) { continue }
+    for typed in ["amina@example.org{mark}", "{mark}amina@example.org{mark}"] {
+      expect spelled(typed) is none
+    }
+  }
+}
+
+test "an unusual address is kept as it is" {
+  for typed in ["o'neil+jobs@mail-1.example.org", "josé@bücher.de", "अमीना@उदाहरण.भारत"] {
+    expect spelled(typed) == typed
+  }
+}
