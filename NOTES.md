@@ -25,6 +25,7 @@
 - A failed step that isn't a required check stops mattering if the survivor has neither it nor an equivalent.
 - Cancelling a vacancy carries nothing anywhere, not even a failed check. Its hires stay hired.
 - A united application keeps the survivor's id and both panels. The other id is gone. It's withdrawn only if both were.
+- An email address has to be bare, with a dot in its domain. One in brackets, or with `mailto:` or a comma, is refused.
 - Applying again reopens a withdrawn application, with its results.
 - An application with an outstanding or accepted offer can't be withdrawn.
 - An accepted offer can still be declined or withdrawn, which frees its opening. Those two are final, but a new offer can be made. Offers don't expire.

@@ -124,3 +124,14 @@ test "an address that's pasted with its punctuation doesn't give a second applic
     }
   })
 }
+
+test "a stored contact that would now be refused can still be merged and corrected" {
+  with_two_offices((north, _) => {
+    (source, survivor) = (north.advertise(["medical"]), north.advertise(["medical"]))
+    ids = [source, survivor].map(job => north.apply(job, "amina"))
+    stored: Str = each("<amina@example.org>", "a@a")
+    scene.send_sql("update application set contact = {stored}")
+    expect scene.try_merge(source, survivor).int_at("united.size") == 1
+    expect admin().put("/applications/{ids[1]}/candidate", scene.candidate("amina")).status() == 200
+  })
+}

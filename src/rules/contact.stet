@@ -1,6 +1,7 @@
 // A candidate is known by an email address or a phone number, since names are neither unique nor
 // spelled alike in every office.
 import unicode
+import server/account
 
 // Always in its one spelling, so that equal contacts are the same candidate.
 pub type Contact { spelling: Text }
@@ -25,15 +26,15 @@ pub Contact is FromText {
 
 fn email_address(typed: Str) -> Text? {
   address = unicode.name_key(typed)
-  [mailbox, domain] = address.split('@').list() else return none
-  if address.size > 254 or mailbox.is_empty() { return none }
-  if domain.split('.').any(part => part.is_empty()) { return none }
-  if address.char_list().any(is_invisible) { return none }
-  address
+  if not account.is_email(address) { return none }
+
+  // That still allows a hyphen at the end, or another script's comma or full stop.
+  domain = try address.cut('@').1
+  if domain.ends_with("-") or domain.char_list().any(is_stray) { none } else { address }
 }
 
-fn is_invisible(char: Char) -> Bool {
-  char.is_space() or char.is_unsafe_to_print() or unicode.is_default_ignorable(char)
+fn is_stray(char: Char) -> Bool {
+  char is not '.' | '-' and unicode.is_punctuation_or_symbol(char)
 }
 
 // A local number is refused, since it couldn't be matched with its international form.

@@ -33,6 +33,15 @@ test "no punctuation after or around an address makes it someone else's" {
   }
 }
 
+test "nothing invisible can hide in an address" {
+  for code in 0..=0xe0fff {
+    char = Char.of(u32(code)) else continue
+    if char.is_space() or char.is_unsafe_to_print() or unicode.is_default_ignorable(char) {
+      expect spelled("ami{char}na@example.org") is none
+    }
+  }
+}
+
 test "an unusual address is kept as it is" {
   for typed in ["o'neil+jobs@mail-1.example.org", "josé@bücher.de", "अमीना@उदाहरण.भारत"] {
     expect spelled(typed) == typed
