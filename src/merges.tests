@@ -194,3 +194,17 @@ test "a retry doesn't tell the removed vacancy's office whom the survivor also h
     expect calls.map(call => call.send().status()) == [200, 200]
   })
 }
+
+test "a no-break space in a name doesn't stop a merge" {
+  with_two_offices((north, _) => {
+    jobs = ["Amina Rai", "Amina\u{a0}Rai"].map(name => {
+      job = north.advertise(["medical"])
+      body = json.object().put("name", name).put("contact", "amina@example.org").finish()
+      expect north.client.post("/vacancies/{job}/applications", body).status() == 200
+      job
+    })
+
+    report = try_merge(jobs[0], jobs[1])
+    expect report.status() == 200 and report.int_at("united.size") == 1
+  })
+}
