@@ -8,7 +8,7 @@
 - **What if both vacancies have made an offer to one person?** The merge is refused until one is declined or withdrawn.
 - **Do merged openings add up?** The offices may have advertised the same posts or different ones, so the coordinator has to give the number.
 - **Who runs a merged vacancy?** The survivor's office. The other office no longer sees the candidates.
-- **When are two applicants the same person?** When they gave the same email address or phone number, and the same name apart from case and word order. Relatives may share a phone, so one contact under two names stops an application or a merge until a coordinator corrects one of them. Someone who gave two different contacts counts as two people until one is corrected.
+- **When are two applicants the same person?** When they gave the same email address or phone number, and the same name apart from case, spacing, invisible marks and word order. Relatives may share a phone, so one contact under two names stops an application or a merge until a coordinator corrects one of them. Someone who gave two different contacts counts as two people until one is corrected.
 - **May staff learn how busy the others are?** Yes. Ids come from counters that all offices share, so a gap shows how many vacancies, applications, assessments or offers were added elsewhere, but not whose.
 
 ## Rules that must always hold

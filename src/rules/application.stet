@@ -36,10 +36,12 @@ pub Application is row_ids.Searchable {
 // one contact are only united if their names agree too.
 pub fn Application.is_named(self, name: Str) -> Bool { name_words(@name) == name_words(name) }
 
-// Offices differ on whether the family name comes first.
+// Offices differ on whether the family name comes first, and a pasted name may bring marks that
+// nobody can see, such as those for right-to-left text.
 fn name_words(name: Str) -> List<Text> {
-  key = unicode.name_key(name).replace(",", " ")
-  key.words().map(word => copy word).sorted()
+  visible = unicode.split_where(name, unicode.is_default_ignorable).join("")
+  key = unicode.name_key(visible).replace(",", " ")
+  unicode.words(key).map(word => copy word).sorted()
 }
 
 // The offer that's outstanding or accepted. There's never more than one.
