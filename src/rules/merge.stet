@@ -109,6 +109,11 @@ fn merged_steps(source: [Step], survivor: [Step]) -> List<Step> {
     if step.is_required_check { result.has(step) }
   }
 
+  // Nobody is set back by any other step.
+  claim every step in result[survivor.size..] {
+    step.is_required_check and source.has(step) and not survivor.has(step)
+  }
+
   survivor + source.filter(step => step.is_required_check and not survivor.has(step))
 }
 
@@ -164,7 +169,25 @@ pub fn Merge.carry(self, moved: Application, repeat: Application?) -> Applicatio
     }
   }
 
-  // No result is lost, changed or made up.
+  // Each assessment is kept once, with its notes and its assessor, even if it's void.
+  claim if succeeds {
+    result.assessments.size == moved.assessments.size + (repeat?.assessments.size else 0)
+  }
+
+  claim if succeeds and repeat is some(own) {
+    every taken in own.assessments { result.assessments.has(taken) }
+  }
+
+  claim if succeeds {
+    every taken in moved.assessments {
+      any carried in result.assessments {
+        carried
+          == Assessment { ..taken, application_id: result.id, credited_as: carried.credited_as }
+      }
+    }
+  }
+
+  // So they've passed or failed a step itself exactly if they had in either vacancy.
   claim every step: Step, outcome: Outcome {
     if succeeds {
       has_result(result, step, outcome)

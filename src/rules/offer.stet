@@ -26,6 +26,8 @@ pub data OfferCounts is Row { outstanding: Size, accepted: Size }
 pub fn OfferCounts.total(self) -> Int { @outstanding + @accepted }
 
 pub fn OfferCounts.plus(self, other: OfferCounts) -> OfferCounts {
+  claim result.total() == @total() + other.total()
+
   OfferCounts {
     outstanding: @outstanding + other.outstanding,
     accepted: @accepted + other.accepted,
