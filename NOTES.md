@@ -9,6 +9,12 @@
 - **Do merged openings add up?** The offices may have advertised the same posts or different ones, so the coordinator has to give the number.
 - **Who runs a merged vacancy?** The survivor's office. The other office no longer sees the candidates.
 - **When are two applicants the same person?** When they gave the same email address or phone number, and the same name apart from case, spacing, invisible marks and word order. Relatives may share a phone, so one contact under two names stops an application or a merge until a coordinator corrects one of them. Someone who gave two different contacts counts as two people until one is corrected.
+- **Should word order matter in a name?** It doesn't, since offices differ on which name comes first. So Ali Hassan and his father Hassan Ali are one person if they share a phone, and share their checks. The alternative is to have a coordinator confirm each such pair.
+- **Is +44 020… the same number as +44 20…?** No. Only a zero written as `(0)` is dropped, since some countries keep theirs. Matching them would take a table of each country's rules.
+- **Who is in the coordinator's list of competition?** Each contact that several vacancies have, with its names and standings. That includes relatives who share it, and a candidate who has failed. Leaving them out would hide what can stop a merge or set someone back.
+- **May a vacancy be cancelled while someone who accepted still lacks a step?** Yes. They can then never take it, so they're never shown as hired. The alternative is to refuse, as for an outstanding offer.
+- **Can a step that an earlier merge dropped be declared equivalent in a later one?** No, only the removed vacancy's own steps can. So merge each vacancy straight into the final survivor.
+- **How large may a merge be?** There's no limit. Tens of thousands of applications take seconds, but the time grows with the square of the offers held by repeat applicants: about 5 s for 1,000, and a minute for 4,000. Writes to the two vacancies wait for it, and if they use up a copy's connections (`SQL_POOL`, 16), so does every office.
 - **May staff learn how busy the others are?** Yes. Ids come from counters that all offices share, so a gap shows how many vacancies, applications, assessments or offers were added elsewhere, but not whose.
 
 ## Rules that must always hold
@@ -34,4 +40,5 @@
 - Every recruiter can list the offices, the accounts and the catalog.
 - Revoking or replacing a token waits for the requests that are running with it. Nothing is saved with it after that.
 - A write that's repeated under its idempotency key within a day gets its first reply, even if the caller has since lost sight of the application. A reply of over 1 MiB, such as a very large merge's, isn't kept, so its repeat gets 409 `already_done`.
+- `GET /healthz` only says that the server is running. It doesn't ask the database.
 - Names and titles have up to 200 characters, notes 2,000, a vacancy is advertised with up to 50 steps, and a request has up to 64 KiB.

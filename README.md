@@ -64,7 +64,8 @@ NOTES.md has the rules. These are **proved** of the decisions in src/rules/:
 - An outstanding or accepted offer can always be declined or withdrawn, and can be accepted exactly when every step is completed. An application can be withdrawn exactly when it has no such offer.
 - An open vacancy's openings can be changed exactly when its outstanding and accepted offers still fit, and it can be cancelled exactly when none is outstanding.
 - A merge is allowed exactly when it's of two different open vacancies, their offers fit the new openings, each equivalence leads from a step of the source to one of the survivor that isn't a required check, and no repeat applicant has two names or two outstanding or accepted offers.
-- A merge neither loses nor invents an offer, a pass or a failure. It credits the declared equivalences and no others, and only to the source's results. A completed step stays completed, unless a failure also counts for it.
+- A merge keeps the survivor's steps in order, and adds only the source's required checks that it lacked.
+- A merge neither loses nor invents an offer or an assessment. It credits the declared equivalences and no others, and only to the source's results. A completed step stays completed, unless a failure also counts for it.
 - A carried application belongs to the survivor, has both panels and nobody else, and is withdrawn exactly if each application that it came from was.
 
 Those proofs stop at the rows and counts that a decision is given. They don't cover SQL, or whether two names match. Of the routes, all that's proved is that each but `GET /healthz` is declared to need a token.
@@ -77,6 +78,8 @@ The **database checks** these at run time, whichever route writes:
 - Neither such an offer nor a result that isn't void is deleted.
 
 The rest is **only tested**:
-- **Who sees what,** since SQL decides that. Every route is tried by each role and by another office. The server is also run with and without a secret, and has to send the same replies and refusals: to a panel member whatever unassigned candidates there are, and to an office whether or not its candidates applied elsewhere. That comparison leaves out timing, and the gaps in ids, which do show how many rows others have added.
+- **Who sees what,** since SQL decides that. Every route is tried by each role and by another office. The server is also run with and without a secret, and has to send the same replies and refusals: to a panel member whatever unassigned candidates there are, and to an office whether or not its candidates applied elsewhere, even if it repeats its writes after a merge. That comparison leaves out timing, and the gaps in ids, which do show how many rows others have added.
 - **That the routes ask the rules, and load, save and show the right rows.** That includes refusing changes to a removed vacancy's candidates. Random histories, in which every role acts, are compared with a plain model. There are also generated requests, races, failures during a merge, and two real servers on one database.
+- **That nothing is saved with a token once it's revoked or replaced,** even by a request that had begun.
+- **That lists and merges fit in memory,** with the longest steps and notes. The script for that needs `psql`.
 - **Matching contacts and names,** and the coordinator's list of who is competing for whom.
