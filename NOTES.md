@@ -1,21 +1,9 @@
 # Notes
 
 ## Open questions
-- **Whose required checks survive a merge?** Both vacancies'. A check that only the removed vacancy had is added to the end of the survivor's steps, for all of its candidates.
-- **Which assessments are equivalent?** Those of the same step in the shared catalog, and those that the coordinator declares equivalent for one merge. Nothing can stand in for a required check.
-- **What if someone with an offer lacks a step after a merge?** The offer keeps its opening, but can't be accepted until they pass. Someone who had already accepted keeps their offer too, but isn't shown as hired until they pass.
-- **What if one office passed a candidate and another failed them?** The failure stands until a coordinator voids it.
-- **What if both vacancies have made an offer to one person?** The merge is refused until one is declined or withdrawn.
-- **Do merged openings add up?** The offices may have advertised the same posts or different ones, so the coordinator has to give the number.
-- **Who runs a merged vacancy?** The survivor's office. The other office no longer sees the candidates.
 - **When are two applicants the same person?** When they gave the same email address or phone number, and the same name apart from case, spacing, invisible marks and word order. Relatives may share a phone, so one contact under two names stops an application or a merge until a coordinator corrects one of them. Someone who gave two different contacts counts as two people until one is corrected.
 - **Should word order matter in a name?** It doesn't, since offices differ on which name comes first. So Ali Hassan and his father Hassan Ali are one person if they share a phone, and share their checks. The alternative is to have a coordinator confirm each such pair.
-- **Is +44 020… the same number as +44 20…?** No. Only a zero written as `(0)` is dropped, since some countries keep theirs. Matching them would take a table of each country's rules.
-- **Who is in the coordinator's list of competition?** Each contact that several vacancies have, with its names and standings. That includes relatives who share it, and a candidate who has failed. Leaving them out would hide what can stop a merge or set someone back.
-- **May a vacancy be cancelled while someone who accepted still lacks a step?** Yes. They can then never take it, so they're never shown as hired. The alternative is to refuse, as for an outstanding offer.
-- **Can a step that an earlier merge dropped be declared equivalent in a later one?** No, only the removed vacancy's own steps can. So merge each vacancy straight into the final survivor.
 - **How large may a merge be?** There's no limit. Tens of thousands of applications take seconds, but the time grows with the square of the offers held by repeat applicants: about 5 s for 1,000, and a minute for 4,000. Writes to the two vacancies wait for it, and if they use up a copy's connections (`SQL_POOL`, 16), so does every office.
-- **May staff learn how busy the others are?** Yes. Ids come from counters that all offices share, so a gap shows how many vacancies, applications, assessments or offers were added elsewhere, but not whose.
 
 ## Rules that must always hold
 1. A candidate has at most one application per vacancy.
@@ -24,8 +12,25 @@
 4. Outstanding and accepted offers together never exceed the openings.
 5. A vacancy with an outstanding offer isn't removed until that offer is settled or carried over.
 6. A panel member sees only the candidates assigned to them, and only a coordinator sees who is competing for whom.
+7. When a vacancy is cancelled, everyone who holds an accepted offer in it is hired.
+8. However many merges someone goes through, nothing stands in for a required check.
 
 ## Other rules
+The owner has decided these:
+- Both vacancies' required checks survive a merge. One that only the removed vacancy had is added to the end of the survivor's steps, for all of its candidates.
+- Assessments are equivalent if they're of the same step in the shared catalog, or the coordinator declares them so for one merge.
+- An equivalence may start from a step of the removed vacancy, or of any vacancy that was merged into that one, directly or through others. Any other step gets 400. Declaring a step doesn't add it to the survivor.
+- If someone with an offer lacks a step after a merge, the offer keeps its opening, but can't be accepted until they pass. Someone who had already accepted keeps their offer too, but isn't shown as hired until they pass.
+- Cancelling gets 409 `steps_lacking` while anyone with an accepted offer isn't hired, even if they've failed. If an offer is also outstanding, the code is `outstanding_offer`.
+- If one office passed a candidate and another failed them, the failure stands until a coordinator voids it.
+- If both vacancies have made an offer to one person, the merge is refused until one is declined or withdrawn.
+- Merged openings don't add up. The offices may have advertised the same posts or different ones, so the coordinator has to give the number.
+- The survivor's office runs a merged vacancy. The other office no longer sees the candidates.
+- +44 020… isn't the same number as +44 20…. Only a zero written as `(0)` is dropped, since some countries keep theirs.
+- The coordinator's list of competition has each contact that several vacancies have, with its names and standings. That includes relatives who share it, and a candidate who has failed.
+- Staff may learn how busy the others are. Ids come from counters that all offices share, so a gap shows how many vacancies, applications, assessments or offers were added elsewhere, but not whose.
+
+These were chosen where the spec is silent:
 - A vacancy's steps only change by a merge, and a step in the catalog never changes.
 - A declared equivalence applies to the removed vacancy's results, failures included. Its credit lasts through later merges.
 - A failed step that isn't a required check stops mattering if the survivor has neither it nor an equivalent.
