@@ -135,3 +135,19 @@ test "a stored contact that would now be refused can still be merged and correct
     expect admin().put("/applications/{ids[1]}/candidate", scene.candidate("amina")).status() == 200
   })
 }
+
+test "a name's words have to be in the same order, but one comma puts its last words first" {
+  with_two_offices((north, _) => {
+    job = north.advertise(["medical"])
+    id = north.try_apply_by_phone(job, "Amina K. Rai").int_at("id")
+    for name in ["Rai, Amina K.", "RAI ,amina  k.", "Amina K. Rai,", "Amina, K., Rai"] {
+      again = north.try_apply_by_phone(job, name)
+      expect again.status() == 200 and again.int_at("id") == id
+      expect again.text_at("name") == "Amina K. Rai"
+    }
+
+    for name in ["Rai Amina K.", "Rai, K. Amina", "Amina, K. Rai"] {
+      expect is_conflict(north.try_apply_by_phone(job, name), "names_differ")
+    }
+  })
+}

@@ -208,3 +208,27 @@ test "a no-break space in a name doesn't stop a merge" {
     expect report.status() == 200 and report.int_at("united.size") == 1
   })
 }
+
+test "a father doesn't inherit the check of a son whose name has the same words" {
+  with_two_offices((north, south) => {
+    (source, survivor) = (north.advertise(["safeguarding"]), south.advertise(["safeguarding"]))
+    ali = north.try_apply_by_phone(source, "Ali Hassan").int_at("id")
+    pass(ali, ["safeguarding"])
+    expect is_conflict(north.try_apply_by_phone(source, "Hassan Ali"), "names_differ")
+    hassan = south.try_apply_by_phone(survivor, "Hassan Ali").int_at("id")
+
+    lists = ["/vacancies", "/applications"]
+    before = lists.map(path => admin().get(path).body)
+    body = scene.merge_request(source, survivor, 1, [])
+    for path in ["/merges/preview", "/merges"] {
+      expect is_conflict(admin().post(path, body), "names_differ")
+    }
+
+    expect lists.map(path => admin().get(path).body) == before
+
+    corrected = `{"name":"Hassan Ali","contact":"+252615550101"}`
+    expect admin().put("/applications/{hassan}/candidate", corrected).status() == 200
+    expect try_merge(source, survivor).int_at("united.size") == 0
+    expect standing(ali) == "ready" and standing(hassan) == "in_progress at safeguarding"
+  })
+}

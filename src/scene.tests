@@ -105,6 +105,12 @@ pub fn Office.try_apply(self, job: Int, name: Str) -> Reply {
 
 pub fn Office.apply(self, job: Int, name: Str) -> Int { @try_apply(job, name).int_at("id") }
 
+// Everyone who applies this way gives the same phone number.
+pub fn Office.try_apply_by_phone(self, job: Int, name: Str) -> Reply {
+  body = json.object().put("name", name).put("contact", "+252615550100").finish()
+  @client.post("/vacancies/{job}/applications", body)
+}
+
 pub fn Office.assign(self, id: Int, member: Person) {
   expect @client.put("/applications/{id}/panel/{member.id}", "").status() == 204
 }
