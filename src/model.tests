@@ -17,9 +17,12 @@ fn is_check(step: Str) -> Bool { step == "medical" or step == "safeguarding" }
 data Result { id: Int, steps: List<Text>, is_pass: Bool }
 data Held { id: Int, is_accepted: Bool }
 
+// What was typed, and whose name it is.
+data Name { typed: Text, owner: Text }
+
 data Entry {
   id: Int,
-  name: Text,
+  name: Name,
   results: List<Result> = [],
   offer: Held? = none,
   is_withdrawn: Bool = false,
@@ -110,14 +113,20 @@ fn is_granted(reply: Reply, is_allowed: Bool, status: Int = 200) -> Bool {
 }
 
 // Now and then it's a relative who gives someone's address.
-fn draw_candidate(edit rng: random.Rng, person: Text) -> (Text, Text) {
-  name = if rng.below(16) == 0 { "relative" } else { person }
-  (name, json.object().put("name", name).put("contact", "{person}@example.org").finish())
+fn draw_candidate(edit rng: random.Rng, person: Text) -> (Name, Text) {
+  name = match rng.below(32) {
+    0 => Name { typed: "relative", owner: "relative" }
+    1 => Name { typed: "rai {person}", owner: "{person}'s father" }
+    2..=9 => Name { typed: "Rai, {person}", owner: person }
+    else => Name { typed: "{person} rai", owner: person }
+  }
+
+  (name, json.object().put("name", name.typed).put("contact", "{person}@example.org").finish())
 }
 
 fn Job.apply(edit self, edit staff: Staff, person: Text) {
   (name, body) = draw_candidate(edit staff.rng, person)
-  is_same_person = (@entries.get(person)?.name else name) == name
+  is_same_person = (@entries.get(person)?.name else name).owner == name.owner
   reply = staff.send(@recruiters(), "POST", "/vacancies/{@id}/applications", body)
   if is_granted(reply, @is_open() and is_same_person) {
     @entries.get_or_insert(person, Entry { id: reply.int_at("id"), name }).is_withdrawn = false
@@ -254,7 +263,7 @@ fn Job.absorb(edit self, edit staff: Staff, source: Job) -> Bool {
   })
 
   has_two_names = source.entries.any((person, entry) => {
-    @entries.get(person) is some(own) and own.name != entry.name
+    @entries.get(person) is some(own) and own.name.owner != entry.name.owner
   })
 
   expected = if is_declared and is_check(counts_as) {
@@ -316,7 +325,7 @@ fn Job.compare(self, viewers: [Caller]) {
 
 fn Job.compare_application(self, shown: json.Node) {
   entry = @entries[shown.at("contact").text().trim_suffix("@example.org")]
-  expect shown.at("id").int() == entry.id and shown.at("name").text() == entry.name
+  expect shown.at("id").int() == entry.id and shown.at("name").text() == entry.name.typed
   expect shown.at("panel").items().map(member => member.int()) == entry.panel.keys().sorted()
   expect shown.at("standing").at("status").text() == entry.status(@steps)
   expect shown.at("standing").at("next_step").opt_text() == entry.lacks(@steps).first()
