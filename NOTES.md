@@ -1,8 +1,7 @@
 # Notes
 
 ## Open questions
-- **When are two applicants the same person?** When they gave the same email address or phone number, and the same name apart from case, spacing, invisible marks and word order. Relatives may share a phone, so one contact under two names stops an application or a merge until a coordinator corrects one of them. Someone who gave two different contacts counts as two people until one is corrected.
-- **Should word order matter in a name?** It doesn't, since offices differ on which name comes first. So Ali Hassan and his father Hassan Ali are one person if they share a phone, and share their checks. The alternative is to have a coordinator confirm each such pair.
+- **Is another script's comma, such as `،` or `，`, a comma in a name?** No, it's part of a word. So "Rai، Amina" and "Amina Rai" get `names_differ` until a coordinator corrects one of them.
 - **How large may a merge be?** There's no limit. Tens of thousands of applications take seconds, but the time grows with the square of the offers held by repeat applicants: about 5 s for 1,000, and a minute for 4,000. Writes to the two vacancies wait for it, and if they use up a copy's connections (`SQL_POOL`, 16), so does every office.
 
 ## Rules that must always hold
@@ -14,6 +13,7 @@
 6. A panel member sees only the candidates assigned to them, and only a coordinator sees who is competing for whom.
 7. When a vacancy is cancelled, everyone who holds an accepted offer in it is hired.
 8. However many merges someone goes through, nothing stands in for a required check.
+9. Nobody gets the results of someone with another name because the two share a contact.
 
 ## Other rules
 The owner has decided these:
@@ -26,6 +26,8 @@ The owner has decided these:
 - If both vacancies have made an offer to one person, the merge is refused until one is declined or withdrawn.
 - Merged openings don't add up. The offices may have advertised the same posts or different ones, so the coordinator has to give the number.
 - The survivor's office runs a merged vacancy. The other office no longer sees the candidates.
+- Two applicants are the same person when they gave the same email address or phone number, and the same name. Relatives may share a phone, so one contact under two names stops an application, a preview or a merge until a coordinator corrects one of them. Someone who gave two different contacts counts as two people until one is corrected.
+- Word order matters in a name, but case, spacing and invisible marks don't. A name with exactly one comma is read as the words after it, then those before it. In any other, commas count as spaces. Names are stored and shown as typed.
 - +44 020… isn't the same number as +44 20…. Only a zero written as `(0)` is dropped, since some countries keep theirs.
 - The coordinator's list of competition has each contact that several vacancies have, with its names and standings. That includes relatives who share it, and a candidate who has failed.
 - Staff may learn how busy the others are. Ids come from counters that all offices share, so a gap shows how many vacancies, applications, assessments or offers were added elsewhere, but not whose.

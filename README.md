@@ -54,6 +54,8 @@ Each role may also use the routes of those above it. A panel member reaches only
 
 A `standing` has the `next_step`, if one is lacking, and a `status`: `in_progress`, `failed`, `ready`, `offered`, `hired` or `withdrawn`. **Go by `hired`, and not by an accepted offer,** since a merge can add a check after someone has accepted.
 
+A candidate is known by their contact and their name, whose words have to be in the same order, though "Rai, Amina" is "Amina Rai". **Two people with the same name and contact can't be told apart,** so they'd share their results.
+
 A list has up to 100 `items`, or `?limit=`. Pass its `next` as `?after=` until there's none, since a page of large applications ends early. A refusal has an `error`, and a conflict (409) a `code` too. Send an `Idempotency-Key` header to retry a write safely. `GET /healthz` needs no token.
 
 ## What's proved, checked and tested

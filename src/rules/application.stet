@@ -36,12 +36,14 @@ pub Application is row_ids.Searchable {
 // one contact are only united if their names agree too.
 pub fn Application.is_named(self, name: Str) -> Bool { name_words(@name) == name_words(name) }
 
-// Offices differ on whether the family name comes first, and a pasted name may bring marks that
-// nobody can see, such as those for right-to-left text.
+// Order matters, since Hassan Ali may be Ali Hassan's father, but "Rai, Amina" is Amina Rai. A
+// pasted name may bring marks that nobody can see, such as those for right-to-left text.
 fn name_words(name: Str) -> List<Text> {
   visible = unicode.split_where(name, unicode.is_default_ignorable).join("")
-  key = unicode.name_key(visible).replace(",", " ")
-  unicode.words(key).map(word => copy word).sorted()
+  key = unicode.name_key(visible)
+  var parts = key.split(',').list()
+  if parts.size == 2 { parts.reverse() }
+  unicode.words(parts.join(" ")).map(word => copy word)
 }
 
 // The offer that's outstanding or accepted. There's never more than one.
