@@ -1,54 +1,13 @@
 #!/usr/bin/env python3
 """Runs two copies of the built program on one database, with large inputs and racing clients."""
-import contextlib
-import http.client
-import json
 import os
-import subprocess
-import time
 from concurrent.futures import ThreadPoolExecutor
 
-TOKEN = "a-token-that-only-this-script-uses"
-PORTS = [int(os.environ["PORT"]), int(os.environ["PORT"]) + 1]
+from service import advertise, call, running, send, sql, timed
+
 CANDIDATES = int(os.environ.get("CANDIDATES", 400))
 FULL_APPLICATIONS = int(os.environ.get("FULL_APPLICATIONS", 10))
 pool = ThreadPoolExecutor(8)
-
-
-def send(method, path, body=None, server=0):
-    connection = http.client.HTTPConnection("127.0.0.1", PORTS[server % 2], timeout=600)
-    with contextlib.closing(connection):
-        headers = {"authorization": f"Bearer {TOKEN}", "content-type": "application/json"}
-        connection.request(method, path, json.dumps(body) if body else None, headers)
-        reply = connection.getresponse()
-        return reply.status, reply.read()
-
-
-def call(method, path, body=None, server=0):
-    status, text = send(method, path, body, server)
-    assert status in (200, 201), (method, path, status, text)
-    return json.loads(text)
-
-
-def timed(method, path, body=None):
-    began = time.monotonic()
-    reply = call(method, path, body)
-    print(f"{method} {path}: {time.monotonic() - began:.2f} s", flush=True)
-    return reply
-
-
-def wait_for(server):
-    for _ in range(300):
-        with contextlib.suppress(ConnectionError):
-            if send("GET", "/healthz", server=server)[0] == 200:
-                return
-        time.sleep(0.1)
-    raise TimeoutError("the server didn't start")
-
-
-def advertise(steps, openings=1, title="Nurse"):
-    body = {"office_id": 1, "title": title, "openings": openings, "steps": steps}
-    return call("POST", "/vacancies", body)["id"]
 
 
 def add_candidate(job, number, steps, name="Amina", notes=""):
@@ -115,12 +74,12 @@ def test_three_offices_wrote_at_length(steps):
         list(pool.map(lambda n: add_candidate(job, n, []), range(100)))
 
     # The routes would take minutes to record these 15,000 results.
-    subprocess.run(["psql", "-q", os.environ["DATABASE_URL"], "-c", f"""
+    sql(f"""
         insert into assessment (application_id, taken_for, step, outcome, notes, assessor_id)
         select application.id, vacancy_id, step.name, 'passed', repeat('\U0001F691', 2000), 1
         from application, step
         where vacancy_id in ({first}, {second}, {third}) and not step.is_required_check
-    """], check=True)
+    """)
 
     # The bulk is on both sides, then only the survivor's, and then only the source's.
     for source, target in (second, first), (third, first), (bare, first), (first, survivor):
@@ -135,15 +94,7 @@ def test_three_offices_wrote_at_length(steps):
     assert counts == [150] * 100
 
 
-with contextlib.ExitStack() as stack:
-    for server, port in enumerate(PORTS):
-        settings = {**os.environ, "PORT": str(port), "ADMIN_TOKEN": TOKEN}
-        log = stack.enter_context(open(f"server{server}.log", "w"))
-        process = subprocess.Popen([os.environ["PROGRAM"]], env=settings, stdout=log, stderr=log)
-        stack.enter_context(process)
-        stack.callback(process.terminate)
-        wait_for(server)
-
+with running(0), running(1):
     call("POST", "/offices", {"name": "North"})
     call("POST", "/steps", {"name": "medical", "is_required_check": True})
     test_offers_race_a_large_merge()
