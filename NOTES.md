@@ -2,7 +2,7 @@
 
 ## Open questions
 - **Is another script's comma, such as `،` or `，`, a comma in a name?** No, it's part of a word. So "Rai، Amina" and "Amina Rai" get `names_differ` until a coordinator corrects one of them.
-- **How large may a merge be?** There's no limit. Tens of thousands of applications take seconds, but the time grows with the square of the offers held by repeat applicants: about 5 s for 1,000, and a minute for 4,000. Writes to the two vacancies wait for it, and if they use up a copy's connections (`SQL_POOL`, 16), so does every office.
+- **Should writes that wait for a merge leave connections free?** They don't. If they use up a copy's connections (`SQL_POOL`, 16), every office waits until the merge ends, which is about a second for 4,000 people. The alternative is to queue or refuse them before they take one.
 
 ## Rules that must always hold
 1. A candidate has at most one application per vacancy.
@@ -25,6 +25,7 @@ The owner has decided these:
 - If one office passed a candidate and another failed them, the failure stands until a coordinator voids it.
 - If both vacancies have made an offer to one person, the merge is refused until one is declined or withdrawn.
 - Merged openings don't add up. The offices may have advertised the same posts or different ones, so the coordinator has to give the number.
+- A merge has no limit on its size, and its time grows in proportion to what it carries, offers included. Writes to the two vacancies wait for it.
 - The survivor's office runs a merged vacancy. The other office no longer sees the candidates.
 - Two applicants are the same person when they gave the same email address or phone number, and the same name. Relatives may share a phone, so one contact under two names stops an application, a preview or a merge until a coordinator corrects one of them. Someone who gave two different contacts counts as two people until one is corrected.
 - Word order matters in a name, but case, spacing and invisible marks don't. A name with exactly one comma is read as the words after it, then those before it. In any other, commas count as spaces. Names are stored and shown as typed.

@@ -83,5 +83,6 @@ The rest is **only tested**:
 - **Who sees what,** since SQL decides that. Every route is tried by each role and by another office. The server is also run with and without a secret, and has to send the same replies and refusals: to a panel member whatever unassigned candidates there are, and to an office whether or not its candidates applied elsewhere, even if it repeats its writes after a merge. That comparison leaves out timing, and the gaps in ids, which do show how many rows others have added.
 - **That the routes ask the rules, and load, save and show the right rows.** That includes refusing changes to a removed vacancy's candidates. Random histories, in which every role acts, are compared with a plain model. There are also generated requests, races, failures during a merge, and two real servers on one database.
 - **That nothing is saved with a token once it's revoked or replaced,** even by a request that had begun.
-- **That lists and merges fit in memory,** with the longest steps and notes. The script for that needs `psql`.
+- **That lists and merges fit in memory,** with the longest steps and notes. The scripts need `psql`.
+- **That a merge's cost is in proportion to what it carries.** A script times merges of up to 16,000 people, and counts the rows that Postgres reads, with its statistics fresh, stale and missing.
 - **Matching contacts and names,** and the coordinator's list of who is competing for whom.

@@ -93,6 +93,16 @@ fn detail_sizes(edit tx: Tx, user: User, contacts: [Contact]) -> Map<Contact, In
   Map.of(sizes, each => (each.contact, each.bytes))
 }
 
+// Postgres plans by statistics that lag behind a rush of applicants, and know nothing of the rows
+// that a merge has just moved. It may then read a whole table, or compile a statement, for every
+// batch. This has it look rows up by index until the transaction ends.
+fn plan_for_batches(edit tx: Tx) {
+  tx.execute("""
+    select set_config(name, 'off', true) from unnest(array[
+      'enable_seqscan', 'enable_bitmapscan', 'enable_hashjoin', 'enable_mergejoin', 'jit']) name
+    """)
+}
+
 // Visits all of a vacancy's applications, with only some of them in memory at a time.
 pub fn each_batch(
   edit tx: Tx,
@@ -100,6 +110,7 @@ pub fn each_batch(
   id: VacancyId,
   visit: fn(edit Tx, [Application]) fails error.Error,
 ) {
+  plan_for_batches(edit tx)
   rows = user.applications().where("vacancy_id = {id}")
   var wanted = db.PageRequest { limit: 100 }
   loop {
@@ -117,9 +128,9 @@ pub fn by_contact(
   id: VacancyId,
   contacts: [Contact],
 ) -> Map<Contact, Application> {
-  rows = tx.all<Application>(
-    "select * from {user.applications()} where vacancy_id = {id} and contact = any({contacts})"
-  )
+  // If it were told the vacancy, Postgres might read all of that one's applications.
+  rows = tx.all<Application>("select * from {user.applications()} where contact = any({contacts})")
+    .filter(each => each.vacancy_id == id)
   Map.of(with_details(edit tx, user, rows), each => (each.contact, each))
 }
 

@@ -176,5 +176,70 @@ pub Migrations is db.Schema {
     // Otherwise a merge could meet the rules above by dropping a failure or an offer.
     db_rules.on_delete("results_are_kept", "assessment", "old.voided_by is not null"),
     db_rules.on_delete("offers_are_kept", "offer", "old.status in ('declined', 'withdrawn')"),
+
+    // A rule is checked once for each value that ties a changed row to it. Reaching offers through
+    // their applications had a merge count them all again for each one that it moved. So the
+    // database keeps a copy of each offer's vacancy, and the rules about offers go by that.
+    db.step(
+      "key_application_by_vacancy",
+      """
+        create unique index concurrently if not exists application_in_vacancy
+          on application (vacancy_id, id)
+        """,
+    ),
+    db.step(
+      "drop_application_by_vacancy",
+      "drop index concurrently if exists application_by_vacancy",
+    ),
+    db.step(
+      "add_offer_vacancy",
+      """
+        alter table offer add column vacancy_id bigint,
+          add constraint offer_shares_vacancy foreign key (vacancy_id, application_id)
+            references application (vacancy_id, id) match full on update cascade not valid;
+        create function copy_offer_vacancy() returns trigger language plpgsql as $$
+        begin
+          new.vacancy_id := (select vacancy_id from application where id = new.application_id);
+          return new;
+        end $$;
+        create trigger copy_offer_vacancy before insert or update of application_id on offer
+          for each row execute function copy_offer_vacancy()
+        """,
+    ),
+    db.step(
+      "fill_offer_vacancy",
+      """
+        update offer
+        set vacancy_id = (select vacancy_id from application where id = offer.application_id)
+        where vacancy_id is null
+        """,
+    ),
+    db.step("validate_offer_vacancy", "alter table offer validate constraint offer_shares_vacancy"),
+    db.step(
+      "index_live_offers",
+      """
+        create index concurrently if not exists live_offer_by_vacancy on offer (vacancy_id)
+          where status in ('outstanding', 'accepted')
+        """,
+    ),
+    db_rules.always(
+      "offers_fit_openings_v2",
+      "vacancy",
+      """
+        openings >= (
+          select count(*) from offer
+          where offer.vacancy_id = vacancy.id and offer.status in ('outstanding', 'accepted'))
+        """,
+    ),
+    db_rules.always(
+      "no_offer_is_stranded_v2",
+      "vacancy",
+      """
+        state = 'open' or not exists (
+          select 1 from offer where offer.vacancy_id = vacancy.id and offer.status = 'outstanding')
+        """,
+    ),
+    db_rules.drop("offers_fit_openings"),
+    db_rules.drop("no_offer_is_stranded"),
   ]
 }

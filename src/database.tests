@@ -3,6 +3,7 @@ import keys
 import sql
 import server/scenarios
 import server/test_db
+import ./main
 import ./scene { admin, record, send_sql, test_keys, try_merge, with_two_offices }
 
 with scenarios
@@ -47,6 +48,44 @@ test "the database itself refuses a write that breaks a rule" {
         tx.execute("update vacancy set state = 'merged', merged_into = 2 where id = 1")
       })
     }
+  })
+}
+
+test "the database counts an offer for its application's vacancy, however it got there" {
+  with_two_offices((north, _) => {
+    (first, full, cancelled) =
+      (north.advertise(["medical"]), north.advertise(["medical"]), north.advertise(["medical"]))
+    amina = north.ready(first, "amina")
+    for id in [amina, north.ready(full, "bilal")] { _ = north.offer(id) }
+    (chen, dawa) = (north.ready(full, "chen"), north.ready(cancelled, "dawa"))
+    expect north.client.post("/vacancies/{cancelled}/cancel", "").status() == 200
+
+    targets = [("offers_fit_openings", full, chen), ("no_offer_is_stranded", cancelled, dawa)]
+    for (rule, job, id) in targets {
+      expect breaks(rule, "update application set vacancy_id = {job} where id = {amina}")
+      expect breaks(rule, "update offer set application_id = {id} where application_id = {amina}")
+      expect breaks(rule, "insert into offer (application_id, vacancy_id) values ({id}, {first})")
+    }
+
+    expect breaks("offer_shares_vacancy", "update offer set vacancy_id = {first}")
+    expect breaks("offer_shares_vacancy", "update offer set vacancy_id = null")
+  })
+}
+
+test "an offer from before offers had a vacancy still holds its opening" {
+  old_rows: Sql = """
+    insert into office (name) values ('North');
+    insert into vacancy (office_id, title, openings, steps)
+      select 1, 'Nurse', 1, '[]' from generate_series(1, 2);
+    insert into application (vacancy_id, name, contact)
+      values (1, 'amina', 'amina@example.org'), (1, 'bilal', 'bilal@example.org');
+    insert into offer (application_id) values (1)
+    """
+  test_db.run(main.main, Migrations.steps[..19], inserts: [old_rows], () => {
+    expect breaks("offers_fit_openings", "insert into offer (application_id) values (2)")
+    expect breaks("no_offer_is_stranded", "update vacancy set state = 'cancelled'")
+    expect try_merge(1, 2).text_at("placements.0.standing.status") == "offered"
+    expect breaks("offers_fit_openings", "insert into offer (application_id) values (2)")
   })
 }
 
