@@ -37,7 +37,7 @@ Each role may also use the routes of those above it. A panel member reaches only
 | | `GET /vacancies`, `GET /vacancies/:id` | Filter by `?state=` `open`, `cancelled` or `merged` |
 | | `POST /vacancies` | `office_id`, `title`, `openings`, and `steps` from the catalog, in order |
 | | `PATCH /vacancies/:id` | `title` or `openings` |
-| | `POST /vacancies/:id/cancel` | Refused while an offer is outstanding |
+| | `POST /vacancies/:id/cancel` | Refused while an offer is outstanding, or someone who accepted one isn't `hired` |
 | | `POST /vacancies/:id/applications` | `name`, and `contact`: an email address or a phone number with `+`. A repeat gets the same application |
 | | `POST /applications/:id/withdraw` | |
 | | `PUT` or `DELETE /applications/:id/panel/:member_id` | Assigns or unassigns a panel member |
@@ -64,7 +64,7 @@ NOTES.md has the rules. These are **proved** of the decisions in src/rules/:
 - A step is completed exactly when a pass counts for it and no failure does. A candidate's next step is the first that they haven't completed. They can take that step and no other, unless they've withdrawn or failed one.
 - An offer can be made exactly when the vacancy is open and has an opening free, and the candidate has completed every step, hasn't withdrawn, and has no outstanding or accepted offer.
 - An outstanding or accepted offer can always be declined or withdrawn, and can be accepted exactly when every step is completed. An application can be withdrawn exactly when it has no such offer.
-- An open vacancy's openings can be changed exactly when its outstanding and accepted offers still fit, and it can be cancelled exactly when none is outstanding.
+- An open vacancy's openings can be changed exactly when its outstanding and accepted offers still fit, and it can be cancelled exactly when none is outstanding and it has as many hires as accepted offers. Counting the hires is only tested.
 - A merge is allowed exactly when it's of two different open vacancies, their offers fit the new openings, each equivalence leads from a step of the source to one of the survivor that isn't a required check, and no repeat applicant has two names or two outstanding or accepted offers.
 - A merge keeps the survivor's steps in order, and adds only the source's required checks that it lacked.
 - A merge neither loses nor invents an offer or an assessment. It credits the declared equivalences and no others, and only to the source's results. A completed step stays completed, unless a failure also counts for it.

@@ -103,15 +103,18 @@ fn plan_for_batches(edit tx: Tx) {
     """)
 }
 
-// Visits all of a vacancy's applications, with only some of them in memory at a time.
+pub fn to_vacancy(user: User, id: VacancyId) -> sql.Rows<access.Applications> {
+  user.applications().where("vacancy_id = {id}")
+}
+
+// Visits all of these applications, with only some of them in memory at a time.
 pub fn each_batch(
   edit tx: Tx,
   user: User,
-  id: VacancyId,
+  rows: sql.Rows<access.Applications>,
   visit: fn(edit Tx, [Application]) fails error.Error,
 ) {
   plan_for_batches(edit tx)
-  rows = user.applications().where("vacancy_id = {id}")
   var wanted = db.PageRequest { limit: 100 }
   loop {
     page = page_that_fits(edit tx, user, rows, wanted)
@@ -120,6 +123,19 @@ pub fn each_batch(
     if page.next is none { return }
     wanted.after = page.next
   }
+}
+
+pub fn count_hires(edit tx: Tx, user: User, vacancy: Vacancy) -> Int {
+  accepted = to_vacancy(user, vacancy.id).where("""
+    (select count(*) from {user.offers()}
+      where offer.application_id = application.id and offer.status = 'accepted') > 0
+    """)
+  var hires = 0
+  each_batch(edit tx, user, accepted, (_, batch) => {
+    hires += batch.count(each => each.standing(vacancy.steps.value).status is :hired)
+  })
+
+  hires
 }
 
 pub fn by_contact(

@@ -69,6 +69,22 @@ test "an offer races a withdrawal or a cut in openings, and one of them is refus
   })
 }
 
+test "a cancellation races a void or a merge that sets its hire back, and one of them is refused" {
+  with_two_offices((north, _) => {
+    job = north.advertise(["exam"])
+    (hana, _) = north.hire(job, "hana", ["exam"])
+    merge = scene.merge_request(north.advertise(["medical"]), job, 1, [])
+    rivals = [
+      admin().new_request("POST", "/applications/{hana}/assessments/1/void", ""),
+      admin().new_request("POST", "/merges", merge),
+    ]
+    cancel = north.client.new_request("POST", "/vacancies/{job}/cancel", "")
+    expect race([cancel, rivals[each(0, 1)]]) == [200, 409]
+    is_cancelled = admin().get("/vacancies/{job}").text_at("state") == "cancelled"
+    expect is_cancelled == (standing(hana) == "hired")
+  })
+}
+
 test "an acceptance that races an offer's withdrawal doesn't bring it back" {
   with_two_offices((north, _) => {
     id = north.ready(north.advertise(["medical"]), "amina")

@@ -55,7 +55,8 @@ fn preview(coordinator: Coordinator, edit tx: Tx, request: MergeRequest) -> Repo
 
 fn carry_candidates(edit tx: Tx, user: User, locked: LockedPair, plan: Merge) -> List<United> {
   var all_united = List<United>()
-  applications.each_batch(edit tx, user, plan.source.id, (same, batch) => {
+  moving = applications.to_vacancy(user, plan.source.id)
+  applications.each_batch(edit tx, user, moving, (same, batch) => {
     repeats =
       applications.by_contact(edit same, user, plan.survivor.id, batch.map(each => each.contact))
     carried = batch.map(moved => plan.carry(moved, repeats.get(moved.contact)))
@@ -102,7 +103,7 @@ fn save(edit tx: Tx, locked: LockedPair, carried: [Application], removed_ids: [A
 // This covers the survivor's own candidates too, since the merge may have given them a new check.
 fn placements(edit tx: Tx, user: User, survivor: Vacancy) -> List<Placement> {
   var placed = List<Placement>()
-  applications.each_batch(edit tx, user, survivor.id, (_, batch) => {
+  applications.each_batch(edit tx, user, applications.to_vacancy(user, survivor.id), (_, batch) => {
     placed.append(batch.map(each => Placement {
       application_id: each.id,
       standing: each.standing(survivor.steps.value),

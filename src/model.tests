@@ -224,8 +224,14 @@ fn Job.set_openings(edit self, edit staff: Staff, openings: Int) {
 
 fn Job.cancel(edit self, edit staff: Staff) {
   is_waiting = @entries.any((_, entry) => entry.offer is some(held) and not held.is_accepted)
+  is_unfinished =
+    @entries.any((_, entry) => entry.offer is not none and entry.status(@steps) != "hired")
   reply = staff.send(@recruiters(), "POST", "/vacancies/{@id}/cancel")
-  if is_granted(reply, @is_open() and not is_waiting) { @state = "cancelled" }
+  if is_granted(reply, @is_open() and not is_waiting and not is_unfinished) {
+    @state = "cancelled"
+  } else if @is_open() {
+    expect reply.text_at("code") == if is_waiting { "outstanding_offer" } else { "steps_lacking" }
+  }
 }
 
 fn Job.act(edit self, edit staff: Staff) {

@@ -149,6 +149,16 @@ pub fn Office.settle(self, offer: Str, status: Str) -> Reply {
   @client.patch(offer, json.object().put("status", status).finish())
 }
 
+// Adds a candidate who has passed these steps and accepted an offer. Returns their id and its path.
+pub fn Office.hire(self, job: Int, name: Str, steps: [Str]) -> (Int, Text) {
+  id = @ready(job, name, steps)
+  made = @offer(id)
+  expect @settle(made, "accepted").status() == 200
+  (id, made)
+}
+
+pub fn Office.try_cancel(self, job: Int) -> Reply { @client.post("/vacancies/{job}/cancel", "") }
+
 data SentEquivalence is json.Json { step: Text, counts_as: Text }
 
 pub fn merge_request(source: Int, survivor: Int, openings: Int, equivalent: [(Str, Str)]) -> Text {

@@ -6,6 +6,7 @@ import server/http { Created }
 import server/row
 import server/verbs { Verbs }
 import ./access { OfficeId, Recruiter, VacancyId }
+import ./applications
 import ./catalog
 import ./inputs { Label, Paging }
 import ./offers
@@ -18,7 +19,11 @@ pub fn add_routes(edit router: http.Router<access.Credential>) {
   router.query("GET /vacancies/:id", show_vacancy)
   router.change("POST /vacancies", add_vacancy)
   router.change("PATCH /vacancies/:id", change_vacancy)
-  router.change("POST /vacancies/:id/cancel", cancel_vacancy)
+
+  // This reads the results of everyone who has accepted an offer, however many they are.
+  router.with(http.Options { time_limit: 10m, cpu: 60s }, group => {
+    group.change("POST /vacancies/:id/cancel", cancel_vacancy)
+  })
 }
 
 data Filter is http.Query { state: State? = none }
@@ -72,7 +77,8 @@ fn change_vacancy(
 fn cancel_vacancy(recruiter: Recruiter, edit tx: Tx, id: VacancyId) -> Vacancy {
   locked = recruiter.lock(edit tx, id)
   var changed = locked.vacancy
-  changed.cancel(offers.count(edit tx, locked))
+  hires = applications.count_hires(edit tx, recruiter.user, locked.vacancy)
+  changed.cancel(offers.count(edit tx, locked), hires)
   locked.save(edit tx, changed)
   changed
 }

@@ -1,6 +1,9 @@
 import keys
 import server/scenarios
-import ./scene { admin, is_conflict, new_panel_member, test_keys, with_two_offices }
+import ./scene {
+  admin, is_conflict, new_panel_member, pass, record, standing, test_keys, try_merge,
+  with_two_offices,
+}
 
 with scenarios
 with Keys, keys.KeyChecks = test_keys()
@@ -40,5 +43,60 @@ test "a vacancy can be changed until it's cancelled" {
     expect north.client.get("/vacancies?state=cancelled").text_at("items.0.title") == "Medic"
     expect is_conflict(north.client.patch(path, `{"openings":2}`), "vacancy_removed")
     expect is_conflict(north.client.post("{path}/cancel", ""), "vacancy_removed")
+  })
+}
+
+test "a vacancy isn't cancelled until a hire has passed the check that a merge gave them" {
+  with_two_offices((north, south) => {
+    (source, job) = (north.advertise(["exam"]), south.advertise(["exam", "medical"]))
+    (fay, _) = north.hire(source, "fay", ["exam"])
+    expect try_merge(source, job).status() == 200
+    expect is_conflict(south.try_cancel(job), "steps_lacking")
+    expect south.client.get("/vacancies/{job}").text_at("state") == "open"
+
+    pass(fay, ["medical"])
+    expect south.try_cancel(job).status() == 200
+    expect standing(fay) == "hired"
+  })
+}
+
+test "someone who accepted and then failed stops a cancellation until their offer ends" {
+  with_two_offices((north, south) => {
+    (source, job) = (north.advertise(["exam"]), south.advertise(["exam", "medical"]))
+    (fay, fays_offer) = north.hire(source, "fay", ["exam"])
+    expect try_merge(source, job, openings: 2).status() == 200
+    expect record(south.client, fay, "medical", "failed").status() == 201
+    expect is_conflict(south.try_cancel(job), "steps_lacking")
+
+    gus = south.ready(job, "gus", ["exam", "medical"])
+    made = south.offer(gus)
+    expect is_conflict(south.try_cancel(job), "outstanding_offer")
+    expect south.settle(made, "accepted").status() == 200
+    expect is_conflict(south.try_cancel(job), "steps_lacking")
+
+    expect south.settle(fays_offer, each("withdrawn", "declined")).status() == 200
+    expect south.try_cancel(job).status() == 200
+    expect standing(gus) == "hired"
+  })
+}
+
+test "a hire whose pass is void stops a cancellation" {
+  with_two_offices((north, _) => {
+    job = north.advertise(["exam"])
+    (hana, _) = north.hire(job, "hana", ["exam"])
+    expect admin().post("/applications/{hana}/assessments/1/void", "").status() == 200
+    expect is_conflict(north.try_cancel(job), "steps_lacking")
+  })
+}
+
+test "a vacancy that was once cancelled under an unfinished hire stays cancelled" {
+  with_two_offices((north, _) => {
+    job = north.advertise(["exam"])
+    (hana, made) = north.hire(job, "hana", ["exam"])
+    scene.send_sql("update assessment set voided_by = 1")
+    scene.send_sql("update vacancy set state = 'cancelled'")
+    expect is_conflict(north.try_cancel(job), "vacancy_removed")
+    expect standing(hana) == "in_progress at exam"
+    expect north.settle(made, "withdrawn").status() == 200
   })
 }

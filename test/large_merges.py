@@ -1,10 +1,10 @@
 #!/usr/bin/env python3
-"""Checks that what a merge costs is in proportion to what it carries."""
+"""Checks that what a merge costs is in proportion to what it carries, and cancels a large vacancy."""
 import contextlib
 import itertools
 import time
 
-from service import advertise, call, running, sql
+from service import advertise, call, running, send, sql
 
 # Ten times what a merge needs, so that a slow machine passes.
 MAX_SECONDS_EACH = 0.0025
@@ -60,6 +60,18 @@ def test_repeat_applicants_with_offers(count):
     assert seconds < count * MAX_SECONDS_EACH, f"merging {count} people was slow"
     assert len(report["united"]) == count
     assert [each["standing"]["status"] for each in report["placements"]] == ["offered"] * count
+
+
+def test_the_last_of_many_hires_stops_a_cancellation(count):
+    job = advertise(["exam"], count)
+    sql(people(job, count) + passes(job) + offers(job, "accepted"))
+    last = call("GET", f"/applications/{sql('select max(id) from application')}")
+    path = f"/applications/{last['id']}/assessments"
+    call("POST", f"{path}/{last['assessments'][0]['id']}/void")
+    status, text = send("POST", f"/vacancies/{job}/cancel")
+    assert status == 409 and b"steps_lacking" in text
+    call("POST", path, {"step": "exam", "outcome": "passed"})
+    assert call("POST", f"/vacancies/{job}/cancel")["state"] == "cancelled"
 
 
 def add_busy_pair(count, are_repeats):
@@ -126,6 +138,9 @@ assert sql("select to_regclass('vacancy')") == "", "the database is emptied, so 
 for size in 4000, 8000, 16000:
     with new_service():
         test_repeat_applicants_with_offers(size)
+
+with new_service():
+    test_the_last_of_many_hires_stops_a_cancellation(2000)
 
 for case in itertools.product([True, False], ["none", "from a small pair", "from a large pair", "fresh"]):
     test_reading_grows_in_proportion(*case)

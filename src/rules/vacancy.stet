@@ -57,8 +57,9 @@ pub fn Vacancy.set_openings(edit self, openings: Openings, offers: OfferCounts) 
   @openings = openings
 }
 
-pub fn Vacancy.cancel(edit self, offers: OfferCounts) {
-  claim succeeds == ((old @state) is :open and offers.outstanding == 0)
+// `hires` counts those whose standing is hired. Anyone else who has accepted could never finish.
+pub fn Vacancy.cancel(edit self, offers: OfferCounts, hires: Int) {
+  claim succeeds == ((old @state) is :open and offers.outstanding == 0 and hires == offers.accepted)
   claim if succeeds { identical(self, Vacancy { ..old self, state: :cancelled }) }
 
   @check_open()
@@ -66,6 +67,13 @@ pub fn Vacancy.cancel(edit self, offers: OfferCounts) {
     fail error.conflict(
       "its outstanding offers have to be settled, or carried over by a merge",
       code: "outstanding_offer",
+    )
+  }
+
+  if hires != offers.accepted {
+    fail error.conflict(
+      "everyone who has accepted an offer has to pass every step first, or drop out",
+      code: "steps_lacking",
     )
   }
 
