@@ -27,21 +27,23 @@ pub fn add_routes(edit router: http.Router<access.Credential>) {
 
 pub data Assignment is sql.Row { application_id: ApplicationId, member_id: AccountId }
 
-// Fills in what other tables hold for these rows.
+// Fills in what other tables hold for these rows. If it sorted by id alone, Postgres might walk a
+// whole table in that order.
 pub fn with_details(edit tx: Tx, user: User, rows: [Application]) -> List<Application> {
   var by_id = Map.of(rows, each => (each.id, each))
   ids = by_id.keys()
   assessments = tx.all<Assessment>(
-    "select * from {user.assessments()} where application_id = any({ids}) order by id"
+    "select * from {user.assessments()} where application_id = any({ids}) order by application_id, id"
   )
   for each in take assessments { by_id[each.application_id].assessments.push(each) }
 
-  offers =
-    tx.all<Offer>("select * from {user.offers()} where application_id = any({ids}) order by id")
+  offers = tx.all<Offer>(
+    "select * from {user.offers()} where application_id = any({ids}) order by application_id, id"
+  )
   for each in offers { by_id[each.application_id].offers.push(each) }
 
   assignments = tx.all<Assignment>(
-    "select * from {user.assignments()} where application_id = any({ids}) order by member_id"
+    "select * from {user.assignments()} where application_id = any({ids}) order by application_id, member_id"
   )
   for each in assignments { by_id[each.application_id].panel.push(each.member_id) }
 
@@ -99,7 +101,8 @@ fn detail_sizes(edit tx: Tx, user: User, contacts: [Contact]) -> Map<Contact, In
 fn plan_for_batches(edit tx: Tx) {
   tx.execute("""
     select set_config(name, 'off', true) from unnest(array[
-      'enable_seqscan', 'enable_bitmapscan', 'enable_hashjoin', 'enable_mergejoin', 'jit']) name
+      'enable_seqscan', 'enable_bitmapscan', 'enable_indexonlyscan', 'enable_hashjoin',
+      'enable_mergejoin', 'jit']) name
     """)
 }
 

@@ -2,12 +2,14 @@
 """Checks that what a merge costs is in proportion to what it carries, and cancels a large vacancy."""
 import contextlib
 import itertools
+import os
 import time
 
 from service import advertise, call, running, send, sql
 
 # Ten times what a merge needs, so that a slow machine passes.
 MAX_SECONDS_EACH = 0.0025
+PEOPLE = int(os.environ.get("PEOPLE", 500))
 TABLES = ["vacancy", "application", "assessment", "offer", "assignment"]
 
 
@@ -128,7 +130,8 @@ def rows_read_by_merge(count, are_repeats, statistics):
 
 
 def test_reading_grows_in_proportion(are_repeats, statistics):
-    small, large = [rows_read_by_merge(count, are_repeats, statistics) / count for count in (500, 2000)]
+    counts = PEOPLE, 4 * PEOPLE
+    small, large = [rows_read_by_merge(count, are_repeats, statistics) / count for count in counts]
     print(f"{are_repeats=}, {statistics=}: {small:.0f}, then {large:.0f} rows a person", flush=True)
     assert large < 1.25 * small, "a larger merge reads more for each person"
 
