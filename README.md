@@ -44,7 +44,7 @@ Each role may also use the routes of those above it. A panel member reaches only
 | | `POST /applications/:id/offers` | For a candidate who is `ready` |
 | | `PATCH /applications/:id/offers/:offer_id` | `status`: `accepted`, `declined` or `withdrawn` |
 | Coordinator | `GET /competition` | Candidates whom several vacancies want. Filter by `?vacancy_id=` |
-| | `POST /merges` | As in the example. Reports who was united, and where everyone now stands |
+| | `POST /merges` | As in the example. An equivalence's `step` may also be from a vacancy that was merged into the source. Reports who was united, and where everyone now stands |
 | | `POST /merges/preview` | The same report, with nothing saved |
 | | `POST /applications/:id/assessments/:assessment_id/void` | Sets a result aside |
 | | `PUT /applications/:id/candidate` | Corrects `name` and `contact` |
@@ -60,12 +60,12 @@ A list has up to 100 `items`, or `?limit=`. Pass its `next` as `?after=` until t
 
 ## What's proved, checked and tested
 NOTES.md has the rules. These are **proved** of the decisions in src/rules/:
-- Nobody can be made an offer, accept one or stand as hired unless they passed each of the vacancy's required checks itself, with no failure of it standing. After a merge that covers both vacancies' checks, whatever was declared equivalent.
+- Nobody can be made an offer, accept one or stand as hired unless they passed each of the vacancy's required checks itself, with no failure of it standing. After a merge that covers both vacancies' checks, whatever was declared equivalent in it or in earlier ones.
 - A step is completed exactly when a pass counts for it and no failure does. A candidate's next step is the first that they haven't completed. They can take that step and no other, unless they've withdrawn or failed one.
 - An offer can be made exactly when the vacancy is open and has an opening free, and the candidate has completed every step, hasn't withdrawn, and has no outstanding or accepted offer.
 - An outstanding or accepted offer can always be declined or withdrawn, and can be accepted exactly when every step is completed. An application can be withdrawn exactly when it has no such offer.
 - An open vacancy's openings can be changed exactly when its outstanding and accepted offers still fit, and it can be cancelled exactly when none is outstanding and it has as many hires as accepted offers. Counting the hires is only tested.
-- A merge is allowed exactly when it's of two different open vacancies, their offers fit the new openings, each equivalence leads from a step of the source to one of the survivor that isn't a required check, and no repeat applicant has two names or two outstanding or accepted offers.
+- A merge is allowed exactly when it's of two different open vacancies, their offers fit the new openings, each equivalence leads from a step of the source or of a vacancy merged into it, to one of the survivor that isn't a required check, and no repeat applicant has two names or two outstanding or accepted offers. Finding the vacancies that were merged into the source is only tested.
 - A merge keeps the survivor's steps in order, and adds only the source's required checks that it lacked.
 - A merge neither loses nor invents an offer or an assessment. It credits the declared equivalences and no others, and only to the source's results. A completed step stays completed, unless a failure also counts for it.
 - A carried application belongs to the survivor, has both panels and nobody else, and is withdrawn exactly if each application that it came from was.

@@ -241,5 +241,9 @@ pub Migrations is db.Schema {
     ),
     db_rules.drop("offers_fit_openings"),
     db_rules.drop("no_offer_is_stranded"),
+    db.step(
+      "index_vacancy_by_survivor",
+      "create index concurrently if not exists vacancy_by_survivor on vacancy (merged_into)",
+    ),
   ]
 }

@@ -3,12 +3,13 @@ import json { Json }
 import server/db { Tx }
 import server/http
 import server/verbs { Verbs }
-import ./access { ApplicationId, Coordinator, LockedPair, User, VacancyId }
+import ./access { ApplicationId, Coordinator, Locked, LockedPair, User, VacancyId }
 import ./applications { Assignment }
 import ./offers
 import ./rules/application { Application, Standing }
 import ./rules/merge { Equivalence, Merge }
 import ./rules/offer { OfferStatus }
+import ./rules/steps { Step }
 import ./rules/vacancy { Openings, Vacancy }
 
 pub fn add_routes(edit router: http.Router<access.Credential>) {
@@ -34,8 +35,9 @@ fn merge_vacancies(coordinator: Coordinator, edit tx: Tx, request: MergeRequest)
   user = coordinator.recruiter.user
   locked = coordinator.lock_pair(edit tx, request.source_id, request.survivor_id)
   all_offers = offers.count(edit tx, locked.source).plus(offers.count(edit tx, locked.survivor))
+  earlier = earlier_steps(edit tx, coordinator, locked.source)
   plan = Merge(
-    locked.source.vacancy, locked.survivor.vacancy, request.openings, request.equivalences,
+    locked.source.vacancy, earlier, locked.survivor.vacancy, request.openings, request.equivalences,
     all_offers,
   )
   united = carry_candidates(edit tx, user, locked, plan)
@@ -51,6 +53,20 @@ fn preview(coordinator: Coordinator, edit tx: Tx, request: MergeRequest) -> Repo
     trial.rollback()
     report
   })
+}
+
+// The steps of every vacancy that was merged into this one, directly or through others.
+fn earlier_steps(edit tx: Tx, coordinator: Coordinator, locked: Locked) -> List<Step> {
+  recruiter = coordinator.recruiter
+  tx.all<Step>("""
+    with recursive absorbed as (
+      select id, steps from {recruiter.vacancies()} where merged_into = {locked.vacancy.id}
+      union
+      select vacancy.id, vacancy.steps
+      from {recruiter.vacancies()} join absorbed on vacancy.merged_into = absorbed.id)
+    select * from {recruiter.catalog()}
+    where name in (select jsonb_array_elements(absorbed.steps) ->> 'name' from absorbed)
+    """)
 }
 
 fn carry_candidates(edit tx: Tx, user: User, locked: LockedPair, plan: Merge) -> List<United> {

@@ -150,6 +150,57 @@ test "nothing can be declared equivalent to a required check, or to a step that 
   })
 }
 
+data Chain { source: Int, survivor: Int, gus: Int, ida: Int, jo: Int }
+
+// Gus passed an essay and Ida failed it, two merges before the source. Jo applied to the survivor.
+fn Chain.new(office: scene.Office) -> Chain {
+  first = office.advertise(["essay"])
+  (second, source) = (office.advertise(["interview"]), office.advertise(["interview"]))
+  survivor = office.advertise(["exam", "interview", "medical"])
+  (gus, ida) = (office.ready(first, "gus", ["essay"]), office.apply(first, "ida"))
+  expect record(admin(), ida, "essay", "failed").status() == 201
+  expect try_merge(first, second).status() == 200 and try_merge(second, source).status() == 200
+  Chain { source, survivor, gus, ida, jo: office.apply(survivor, "jo") }
+}
+
+fn Chain.try_merge(self, step: Str, counts_as: Str) -> scenarios.Reply {
+  try_merge(@source, @survivor, equivalent: [(step, counts_as)])
+}
+
+test "a step that an earlier merge dropped can be credited, and isn't added" {
+  with_two_offices((north, _) => {
+    chain = Chain(north)
+    steps = admin().get("/vacancies/{chain.survivor}").json_at("steps")
+    expect chain.try_merge("essay", "exam").json_at("survivor.steps") == steps
+    expect standing(chain.gus) == "in_progress at interview"
+    expect standing(chain.ida) == "failed at exam"
+    expect standing(chain.jo) == "in_progress at exam"
+  })
+}
+
+test "a dropped step can't stand in for a check, and has to be from the source's side" {
+  with_two_offices((north, south) => {
+    chain = Chain(north)
+    expect chain.try_merge("essay", "medical").status() == 400
+    expect try_merge(south.advertise(["screening"]), chain.survivor).status() == 200
+    expect chain.try_merge("screening", "exam").status() == 400
+
+    // It's enough that any one of the vacancies merged into the source had it.
+    expect try_merge(south.advertise(["screening"]), chain.source).status() == 200
+    expect chain.try_merge("screening", "exam").status() == 200
+  })
+}
+
+test "a dropped step earns nothing for a result that's on the survivor's side" {
+  with_two_offices((north, south) => {
+    (chain, other) = (Chain(north), south.advertise(["essay"]))
+    _ = south.ready(other, "jo", ["essay"])
+    expect try_merge(other, chain.survivor).int_at("united.size") == 1
+    expect chain.try_merge("essay", "exam").status() == 200
+    expect standing(chain.jo) == "in_progress at exam"
+  })
+}
+
 test "a preview changes nothing, and gives the same report as the merge and its retry" {
   with_two_offices((north, south) => {
     _ = north.offer(north.ready(north.advertise(["medical"]), "amina"))

@@ -35,6 +35,7 @@ data Job {
   steps: List<Text>,
   openings: Int,
   state: Text = "open",
+  absorbed_steps: List<Text> = [],
   entries: Map<Text, Entry> = Map(),  // By whose address they gave, which may not be their own.
 }
 
@@ -260,8 +261,9 @@ fn Job.act(edit self, edit staff: Staff) {
 // Returns whether the merge was made.
 fn Job.absorb(edit self, edit staff: Staff, source: Job) -> Bool {
   openings = 1 + staff.rng.below(3)
-  (step, counts_as) =
-    (source.steps[staff.rng.below(source.steps.size)], @steps[staff.rng.below(@steps.size)])
+  declarable = source.steps + source.absorbed_steps
+  choices = if staff.rng.below(6) == 0 { copy step_names } else { copy declarable }
+  (step, counts_as) = (choices[staff.rng.below(choices.size)], @steps[staff.rng.below(@steps.size)])
   is_declared = staff.rng.below(3) > 0
   equivalent: List<(Str, Str)> = if is_declared { [(step, counts_as)] } else { [] }
   has_two_offers = source.entries.any((person, entry) => {
@@ -272,7 +274,7 @@ fn Job.absorb(edit self, edit staff: Staff, source: Job) -> Bool {
     @entries.get(person) is some(own) and own.name.owner != entry.name.owner
   })
 
-  expected = if is_declared and is_check(counts_as) {
+  expected = if is_declared and (is_check(counts_as) or not declarable.has(step)) {
     400
   } else if not @is_open() or not source.is_open() {
     409
@@ -287,6 +289,7 @@ fn Job.absorb(edit self, edit staff: Staff, source: Job) -> Bool {
   if expected != 200 { return false }
 
   @openings = openings
+  @absorbed_steps.extend(declarable)
   for name in source.steps {
     if is_check(name) { @steps.push_unique(name) }
   }

@@ -8,7 +8,7 @@ import ./offer { Offer, OfferCounts }
 import ./steps { Step, StepName }
 import ./vacancy { Openings, Vacancy }
 
-// Says that a result of the source's `step` also counts for one of the survivor's.
+// Says that the source's results for `step` also count for one of the survivor's steps.
 pub data Equivalence is Json { step: StepName, counts_as: StepName }
 
 data Credit { step: Step, counts_as: StepName }
@@ -20,9 +20,11 @@ pub type Merge {
   credits: List<Credit>,
 }
 
-// `offers` counts those of both vacancies.
+// `earlier` has the steps of the vacancies that were merged into the source, and `offers` counts
+// those of both the source and the survivor.
 pub fn Merge.new(
   source: Vacancy,
+  earlier: [Step],
   survivor: Vacancy,
   openings: Openings,
   equivalences: [Equivalence],
@@ -33,7 +35,9 @@ pub fn Merge.new(
       and source.state is :open
       and survivor.state is :open
       and offers.outstanding + offers.accepted <= openings
-      and every each in equivalences { each.is_allowed(source.steps.value, survivor.steps.value) })
+      and every each in equivalences {
+        each.is_allowed(source.steps.value + earlier, survivor.steps.value)
+      })
 
   claim if succeeds {
     identical(result.source, Vacancy { ..source, state: :merged, merged_into: survivor.id })
@@ -42,7 +46,7 @@ pub fn Merge.new(
 
   claim every taken: Assessment, step: Step {
     if succeeds {
-      result.honors(taken, step) == is_due(taken, step, source.steps.value, equivalences)
+      result.honors(taken, step) == is_due(taken, step, source.steps.value + earlier, equivalences)
     }
   }
 
@@ -55,7 +59,8 @@ pub fn Merge.new(
   }
 
   error.check(source.id != survivor.id, "a vacancy can't be merged into itself")
-  credits = equivalences.map(each => to_credit(each, source.steps.value, survivor.steps.value))
+  declarable = source.steps.value + earlier
+  credits = equivalences.map(each => to_credit(each, declarable, survivor.steps.value))
 
   source.check_open()
   var grown = survivor
@@ -89,8 +94,9 @@ spec fn step_named(process: [Step], name: StepName) -> Step? {
 }
 
 fn to_credit(declared: Equivalence, source: [Step], survivor: [Step]) -> Credit {
-  step = source.first_where(each => each.name == declared.step)
-    else fail error.bad_request("an equivalence's step has to be one of the source's")
+  step = source.first_where(each => each.name == declared.step) else fail error.bad_request(
+    "an equivalence's step has to be the source's, or that of a vacancy merged into it"
+  )
   target = survivor.first_where(each => each.name == declared.counts_as)
     else fail error.bad_request("an equivalence's counts_as has to be one of the survivor's steps")
   error.check(
@@ -277,6 +283,7 @@ spec fn either_has(moved: Application, repeat: Application?, step: Step, outcome
 // the source and the coordinator declared it equivalent.
 pub proof fn credits_what_was_declared(
   source: Vacancy,
+  earlier: [Step],
   survivor: Vacancy,
   openings: Openings,
   declared: [Equivalence],
@@ -286,12 +293,14 @@ pub proof fn credits_what_was_declared(
   step: Step,
   outcome: Outcome,
 ) {
-  claim if (some(Merge(source, survivor, openings, declared, offers).carry(moved, repeat)) catch _ {
+  claim if (some(
+    Merge(source, earlier, survivor, openings, declared, offers).carry(moved, repeat)
+  ) catch _ {
     none
   }) is some(carried) {
     has_outcome(carried.assessments, step, outcome)
       == ((any taken in moved.assessments {
-        taken.outcome == outcome and is_due(taken, step, source.steps.value, declared)
+        taken.outcome == outcome and is_due(taken, step, source.steps.value + earlier, declared)
       }) or (repeat is some(own) and has_outcome(own.assessments, step, outcome)))
   }
 }
