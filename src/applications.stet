@@ -129,6 +129,7 @@ pub fn each_batch(
 }
 
 pub fn count_hires(edit tx: Tx, user: User, vacancy: Vacancy) -> Int {
+  // With `exists`, Postgres might start from all of the accepted offers for every batch.
   accepted = to_vacancy(user, vacancy.id).where("""
     (select count(*) from {user.offers()}
       where offer.application_id = application.id and offer.status = 'accepted') > 0
