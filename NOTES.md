@@ -1,8 +1,8 @@
 # Notes
 
 ## Open questions
-- **Is another script's comma, such as `،` or `，`, a comma in a name?** No, it's part of a word. So "Rai، Amina" and "Amina Rai" get `names_differ` until a coordinator corrects one of them.
-- **Should writes that wait for a merge leave connections free?** They don't. If they use up a copy's connections (`SQL_POOL`, 16), every office waits until the merge ends, which is about a second for 4,000 people. The alternative is to queue or refuse them before they take one.
+- **Should a merge's request be allowed more than 64 KiB?** It has the same limit as any other, which fits about 4,500 lists of two in `same_people`. Past that, a coordinator has to settle the rest first, by giving each an alias.
+- **Which name should the competition list show for an alias's contact?** It shows the name that's paired with that contact, and not the application's own. If there are several, it's the application's own, or else its first alias's.
 
 ## Rules that must always hold
 1. A candidate has at most one application per vacancy.
@@ -14,6 +14,9 @@
 7. When a vacancy is cancelled, everyone who holds an accepted offer in it is hired.
 8. However many merges someone goes through, nothing stands in for a required check.
 9. Nobody gets the results of someone with another name because the two share a contact.
+10. Applications become one only through a shared name and contact, or on a coordinator's word.
+11. Within a vacancy, a contact belongs to one application, aliases included.
+12. Uniting loses no result, offer, panel member or contact, so a failed check on any of the applications still stops the hire.
 
 ## Other rules
 The owner has decided these:
@@ -23,12 +26,18 @@ The owner has decided these:
 - If someone with an offer lacks a step after a merge, the offer keeps its opening, but can't be accepted until they pass. Someone who had already accepted keeps their offer too, but isn't shown as hired until they pass.
 - Cancelling gets 409 `steps_lacking` while anyone with an accepted offer isn't hired, even if they've failed. If an offer is also outstanding, the code is `outstanding_offer`.
 - If one office passed a candidate and another failed them, the failure stands until a coordinator voids it.
-- If both vacancies have made an offer to one person, the merge is refused until one is declined or withdrawn.
+- Applications can't become one while more than one of them has an outstanding or accepted offer.
+- Uniting gets 400 for the same id twice, and 404 for an unknown one. Its 409s are, in this order, `different_vacancies`, `vacancy_removed` and `two_offers`.
+- In a merge, applications become one when they share a pair or a list in `same_people`, directly or through others, even within one vacancy. The survivor's lowest id is kept, or the source's if it has none.
+- A united application has every panel, and the others' pairs as aliases. It's withdrawn only if all of them were.
+- A merge that's refused for `names_differ` or `two_offers` lists every such clash, and has the first one's code. Other refusals come first. Ids ascend within each clash and each list of lookalikes, and both are sorted by their ids.
+- Reading a removed id gives the application that it became, to whoever may see that one. Anyone else gets 404, and so do writes, and ids that were removed before the service kept track of them.
 - Merged openings don't add up. The offices may have advertised the same posts or different ones, so the coordinator has to give the number.
-- A merge has no limit on its size, and its time grows in proportion to what it carries, offers included. Writes to the two vacancies wait for it.
+- A merge has no limit on its size, and its time grows in proportion to what it carries, offers included, even when it's refused. Writes to the two vacancies wait for it. If they use up a copy's connections (`SQL_POOL`, 16), every office waits.
 - The survivor's office runs a merged vacancy. The other office no longer sees the candidates.
-- Two applicants are the same person when they gave the same email address or phone number, and the same name. Relatives may share a phone, so one contact under two names stops an application, a preview or a merge until a coordinator corrects one of them. Someone who gave two different contacts counts as two people until one is corrected.
-- Word order matters in a name, but case, spacing and invisible marks don't. A name with exactly one comma is read as the words after it, then those before it. In any other, commas count as spaces. Names are stored and shown as typed.
+- Two applicants are the same person when they share a pair: an email address or phone number, and the name that was given with it. An alias counts like an application's own pair. Relatives may share a phone, so one contact under two names stops an application, a preview or a merge until a coordinator corrects one of them, or says that they're one person.
+- Correcting a candidate keeps the aliases, unless the request replaces them. A contact that another application in the vacancy has gets 409 `already_applied`.
+- Word order matters in a name, but case, spacing and invisible marks don't. A name with exactly one comma is read as the words after it, then those before it. In any other, commas count as spaces. Another script's comma, such as `،` or `，`, is part of a word. Names are stored and shown as typed.
 - +44 020… isn't the same number as +44 20…. Only a zero written as `(0)` is dropped, since some countries keep theirs.
 - The coordinator's list of competition has each contact that several vacancies have, with its names and standings. That includes relatives who share it, and a candidate who has failed.
 - Staff may learn how busy the others are. Ids come from counters that all offices share, so a gap shows how many vacancies, applications, assessments or offers were added elsewhere, but not whose.
@@ -38,7 +47,10 @@ These were chosen where the spec is silent:
 - A declared equivalence applies to the removed vacancy's results, failures included. Its credit lasts through later merges.
 - A failed step that isn't a required check stops mattering if the survivor has neither it nor an equivalent.
 - Cancelling a vacancy carries nothing anywhere, not even a failed check. Its hires stay hired.
-- A united application keeps the survivor's id and both panels. The other id is gone. It's withdrawn only if both were.
+- An alias is a repeat if its contact is the same and its name matches, however it's typed. The first spelling is kept, and aliases stay in the order that they were gained.
+- A correction doesn't make the old name and contact an alias. An alias that becomes the application's own pair is no longer listed. `"aliases":null` keeps them.
+- A list in `same_people` may repeat an id, so long as it has two different ones. A removed id in one gets 400, which comes before any 409. A removed `duplicate_id` gets 404.
+- Two applications that share several contacts are one clash. `united` is in order of `removed_id`. Lookalikes include withdrawn applications.
 - An email address has to be bare, with a dot in its domain. One in brackets, or with `mailto:` or a comma, is refused.
 - Applying again reopens a withdrawn application, with its results.
 - An application with an outstanding or accepted offer can't be withdrawn.
