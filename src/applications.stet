@@ -13,6 +13,8 @@ import ./rules/application { Application, Standing }
 import ./rules/assessment { Assessment }
 import ./rules/contact { Contact }
 import ./rules/offer { Offer }
+import ./rules/pair { Pair }
+import ./rules/people { Known }
 import ./rules/vacancy { Vacancy }
 
 pub fn add_routes(edit router: http.Router<access.Credential>) {
@@ -98,7 +100,7 @@ fn detail_sizes(edit tx: Tx, user: User, contacts: [Contact]) -> Map<Contact, In
 // Postgres plans by statistics that lag behind a rush of applicants, and know nothing of the rows
 // that a merge has just moved. It may then read a whole table, or compile a statement, for every
 // batch. This has it look rows up by index until the transaction ends.
-fn plan_for_batches(edit tx: Tx) {
+pub fn plan_for_batches(edit tx: Tx) {
   tx.execute("""
     select set_config(name, 'off', true) from unnest(array[
       'enable_seqscan', 'enable_bitmapscan', 'enable_indexonlyscan', 'enable_hashjoin',
@@ -154,6 +156,16 @@ pub fn by_contact(
   Map.of(with_details(edit tx, user, rows), each => (each.contact, each))
 }
 
+// The pairs in this vacancy that have any of these contacts.
+pub fn known_by(edit tx: Tx, user: User, id: VacancyId, contacts: [Contact]) -> List<Known> {
+  // If it were told the vacancy, Postgres might read all of that one's applications.
+  everywhere = tx.all<Known>("""
+    select id as application_id, vacancy_id, name, contact
+    from {user.applications()} where contact = any({contacts})
+    """)
+  everywhere.filter(each => each.vacancy_id == id)
+}
+
 // Locks the application's vacancy, and returns the application as it then is.
 pub fn lock(edit tx: Tx, user: User, id: ApplicationId) -> (Locked, Application) {
   locked = user.lock_vacancy_of(edit tx, id)
@@ -189,6 +201,8 @@ fn show_application(user: User, edit tx: Tx, id: ApplicationId) -> View {
 
 data Candidate is Json { name: Label, contact: Contact }
 
+fn Candidate.pair(self) -> Pair { Pair { name: @name, contact: @contact } }
+
 // Someone who applies again gets the application that they already have, even if they'd withdrawn
 // it, so that applying again never clears a result.
 fn apply(recruiter: Recruiter, edit tx: Tx, id: VacancyId, candidate: Candidate) -> View {
@@ -200,7 +214,7 @@ fn apply(recruiter: Recruiter, edit tx: Tx, id: VacancyId, candidate: Candidate)
     on conflict (contact, vacancy_id) do update set is_withdrawn = false returning id
     """))
   shown = show_application(recruiter.user, edit tx, added)
-  if not shown.application.value.is_named(candidate.name) {
+  if shown.application.value.pair().key() != candidate.pair().key() {
     fail error.conflict(
       "application {Int(added)} has that contact, under another name",
       code: "names_differ",

@@ -1,4 +1,5 @@
 // A coordinator merges two vacancies. rules/merge.stet decides, and this loads and saves.
+import error
 import json { Json }
 import server/db { Tx }
 import server/http
@@ -9,14 +10,17 @@ import ./offers
 import ./rules/application { Application, Standing }
 import ./rules/merge { Equivalence, Merge }
 import ./rules/offer { OfferStatus }
+import ./rules/people { Clash, Entrant, Known, People, SharedContact }
 import ./rules/steps { Step }
 import ./rules/vacancy { Openings, Vacancy }
 
 pub fn add_routes(edit router: http.Router<access.Credential>) {
   // A merge is one transaction, however many candidates it carries.
-  router.with(http.Options { time_limit: 10m, cpu: 60s }, group => {
-    group.change("POST /merges", merge_vacancies)
-    group.change("POST /merges/preview", preview, key: :ignored)
+  router.with(http.Options { time_limit: 10m, cpu: 60s }, slow => {
+    slow.with_errors(with_clashes, group => {
+      group.change("POST /merges", merge_vacancies)
+      group.change("POST /merges/preview", preview, key: :ignored)
+    })
   })
 }
 
@@ -40,6 +44,9 @@ fn merge_vacancies(coordinator: Coordinator, edit tx: Tx, request: MergeRequest)
     locked.source.vacancy, earlier, locked.survivor.vacancy, request.openings, request.equivalences,
     all_offers,
   )
+  everyone = entrants(edit tx, user, locked.survivor) + entrants(edit tx, user, locked.source)
+  found = People(everyone, shared_contacts(edit tx, user, locked))
+  check_none(found.clashes)
   united = carry_candidates(edit tx, user, locked, plan)
   locked.source.save(edit tx, plan.source)
   locked.survivor.save(edit tx, plan.survivor)
@@ -68,6 +75,60 @@ fn earlier_steps(edit tx: Tx, coordinator: Coordinator, locked: Locked) -> List<
     where name in (select jsonb_array_elements(absorbed.steps) ->> 'name' from absorbed)
     """)
 }
+
+// ## Who is who
+
+fn entrants(edit tx: Tx, user: User, locked: Locked) -> List<Entrant> {
+  applications.plan_for_batches(edit tx)
+
+  // With the statuses in its `where`, Postgres might read all of the live offers for each row.
+  tx.all<Entrant>("""
+    select id, coalesce((
+      select bool_or(status in ('outstanding', 'accepted'))
+      from {user.offers()} where application_id = application.id), false) as holds_opening
+    from {applications.to_vacancy(user, locked.vacancy.id)} order by id
+    """)
+}
+
+fn shared_contacts(edit tx: Tx, user: User, locked: LockedPair) -> List<SharedContact> {
+  var shared = List<SharedContact>()
+  moving = applications.to_vacancy(user, locked.source.vacancy.id)
+  applications.each_batch(edit tx, user, moving, (same, batch) => {
+    ours = batch.map(each => Known {
+      application_id: each.id,
+      vacancy_id: each.vacancy_id,
+      pair: each.pair(),
+    })
+
+    contacts = ours.map(each => each.pair.contact)
+    theirs = applications.known_by(edit same, user, locked.survivor.vacancy.id, contacts)
+    shared.append(people.shared_contacts(ours, theirs))
+  })
+
+  shared
+}
+
+data Refusal is Json { error: Text, code: people.ClashCode, clashes: List<Clash> }
+
+// An error has no room for a list, so this attaches the whole reply for `with_clashes` to send.
+fn check_none(clashes: [Clash]) {
+  first = clashes.first() else return
+  named = first.application_ids.map(id => "{Int(id)}").join(" and ")
+  reason = match first.code {
+    :names_differ => "applications {named} have one contact, but different names"
+    :two_offers => "applications {named} are one candidate's, and each has an offer"
+  }
+
+  reply = json.encode(Refusal { error: reason, code: first.code, clashes })
+  fail error.with_attachment(error.conflict("applications clash"), "refusal", reply.into_bytes())
+}
+
+fn with_clashes(_request: http.Request, failure: error.Error) -> http.Response {
+  [("refusal", reply)] = failure.attachments() else fail failure
+  http.json(failure.status, reply.utf8_lossy())
+}
+
+// ## Carrying
 
 fn carry_candidates(edit tx: Tx, user: User, locked: LockedPair, plan: Merge) -> List<United> {
   var all_united = List<United>()

@@ -283,3 +283,22 @@ test "a father doesn't inherit the check of a son whose name has the same words"
     expect standing(ali) == "ready" and standing(hassan) == "in_progress at safeguarding"
   })
 }
+
+test "a refusal lists every clash in order of their ids, unless something else is wrong too" {
+  with_two_offices((north, south) => {
+    (source, survivor) = (north.advertise(["medical"]), south.advertise(["medical"]))
+    _ = south.offer(south.ready(survivor, "chen"))
+    for name in ["amina", "bilal"] { _ = north.apply(source, name) }
+    _ = north.offer(north.ready(source, "chen"))
+    for name in ["bilal", "amina"] { _ = south.enter(survivor, "relative", "{name}@example.org") }
+
+    crowded = try_merge(source, survivor, openings: 1)
+    expect is_conflict(crowded, "too_few_openings") and not crowded.contains("clashes")
+    refused = try_merge(source, survivor, openings: 2)
+    expect is_conflict(refused, "two_offers") and refused.text_at("error").contains("1 and 4")
+    expect refused.json_at("clashes")
+      == `[{"code":"two_offers","application_ids":[1,4]},`
+        + `{"code":"names_differ","application_ids":[2,6]},`
+        + `{"code":"names_differ","application_ids":[3,5]}]`
+  })
+}

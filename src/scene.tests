@@ -105,10 +105,19 @@ pub fn Office.try_apply(self, job: Int, name: Str) -> Reply {
 
 pub fn Office.apply(self, job: Int, name: Str) -> Int { @try_apply(job, name).int_at("id") }
 
+pub data Given is json.Json { name: Text, contact: Text }
+
+pub fn Office.try_enter(self, job: Int, name: Str, contact: Str) -> Reply {
+  @client.post("/vacancies/{job}/applications", json.encode(Given { name, contact }))
+}
+
+pub fn Office.enter(self, job: Int, name: Str, contact: Str) -> Int {
+  @try_enter(job, name, contact).int_at("id")
+}
+
 // Everyone who applies this way gives the same phone number.
 pub fn Office.try_apply_by_phone(self, job: Int, name: Str) -> Reply {
-  body = json.object().put("name", name).put("contact", "+252615550100").finish()
-  @client.post("/vacancies/{job}/applications", body)
+  @try_enter(job, name, "+252615550100")
 }
 
 pub fn Office.assign(self, id: Int, member: Person) {

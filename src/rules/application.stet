@@ -2,12 +2,12 @@
 import error
 import json { Json }
 import sql { Row }
-import unicode
 import server/row_ids
 import ../access { AccountId, ApplicationId, OfferId, VacancyId }
 import ./assessment { Assessment, first_lacking, has_failed, has_outcome, is_cleared, is_completed }
 import ./contact { Contact }
 import ./offer { Offer, OfferStatus }
+import ./pair { Pair }
 import ./steps { Step, StepName }
 
 pub data Application is Json {
@@ -32,19 +32,7 @@ pub Application is row_ids.Searchable {
   skip contact
 }
 
-// Relatives may share a phone, and one mustn't inherit another's checks. So two applications with
-// one contact are only united if their names agree too.
-pub fn Application.is_named(self, name: Str) -> Bool { name_words(@name) == name_words(name) }
-
-// Order matters, since Hassan Ali may be Ali Hassan's father, but "Rai, Amina" is Amina Rai. A
-// pasted name may bring marks that nobody can see, such as those for right-to-left text.
-fn name_words(name: Str) -> List<Text> {
-  visible = unicode.split_where(name, unicode.is_default_ignorable).join("")
-  key = unicode.name_key(visible)
-  var parts = key.split(',').list()
-  if parts.size == 2 { parts.reverse() }
-  unicode.words(parts.join(" ")).map(word => copy word)
-}
+pub fn Application.pair(self) -> Pair { Pair { name: @name, contact: @contact } }
 
 // The offer that's outstanding or accepted. There's never more than one.
 pub fn Application.live_offer(self) -> Offer? {

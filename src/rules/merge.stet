@@ -145,7 +145,7 @@ fn Merge.credited(self, taken: Assessment, application_id: ApplicationId) -> Ass
 pub fn Merge.carry(self, moved: Application, repeat: Application?) -> Application {
   claim fails
     == (repeat is some(own)
-      and (not own.is_named(moved.name)
+      and (own.pair().key() != moved.pair().key()
         or (moved.live_offer() is not none and own.live_offer() is not none)))
 
   claim if succeeds { result.vacancy_id == @survivor.id }
@@ -229,7 +229,7 @@ pub fn Merge.carry(self, moved: Application, repeat: Application?) -> Applicatio
   }
 
   kept = repeat else Application { ..moved, assessments: [], offers: [] }
-  if repeat is some(own) and not own.is_named(moved.name) {
+  if repeat is some(own) and own.pair().key() != moved.pair().key() {
     fail error.conflict(
       "applications {Int(moved.id)} and {Int(own.id)} have one contact, but different names",
       code: "names_differ",

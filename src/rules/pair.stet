@@ -1,0 +1,21 @@
+// A name, and the contact that it was given with.
+import json { Json }
+import sql { Row }
+import unicode
+import ./contact { Contact }
+
+pub data Pair is Json, Row { name: Text, contact: Contact }
+
+// Two pairs are one person's if their keys are equal. Relatives may share a phone, and one mustn't
+// inherit another's checks, so the contact isn't enough.
+pub fn Pair.key(self) -> (Contact, List<Text>) { (@contact, name_words(@name)) }
+
+// Order matters, since Hassan Ali may be Ali Hassan's father, but "Rai, Amina" is Amina Rai. A
+// pasted name may bring marks that nobody can see, such as those for right-to-left text.
+fn name_words(name: Str) -> List<Text> {
+  visible = unicode.split_where(name, unicode.is_default_ignorable).join("")
+  key = unicode.name_key(visible)
+  var parts = key.split(',').list()
+  if parts.size == 2 { parts.reverse() }
+  unicode.words(parts.join(" ")).map(word => copy word)
+}
