@@ -14,7 +14,7 @@ import ./rules/assessment { Assessment }
 import ./rules/contact { Contact }
 import ./rules/offer { Offer }
 import ./rules/pair { Pair }
-import ./rules/people { Known }
+import ./rules/people { Group, Known }
 import ./rules/vacancy { Vacancy }
 
 pub fn add_routes(edit router: http.Router<access.Credential>) {
@@ -69,10 +69,10 @@ fn page_that_fits(
   wanted: db.PageRequest,
 ) -> Page<Application> {
   page = tx.page<Application>(rows, "id", wanted)
-  sizes = detail_sizes(edit tx, user, page.items.map(each => each.contact))
+  sizes = detail_sizes(edit tx, user, page.items.map(each => each.id))
   var bytes = 0
   for at, each in page.items {
-    bytes += sizes[each.contact]
+    bytes += sizes[each.id]
     if bytes > max_page_bytes and at > 0 {
       return tx.page<Application>(rows, "id", db.PageRequest { ..wanted, limit: at })
     }
@@ -81,20 +81,19 @@ fn page_that_fits(
   page
 }
 
-data DetailSize is sql.Row { contact: Contact, bytes: Int }
+data DetailSize is sql.Row { id: ApplicationId, bytes: Int }
 
-// Roughly how many bytes each candidate's results and offers take. That's in every vacancy that the
-// user can see, since a merge loads a candidate's other application too.
-fn detail_sizes(edit tx: Tx, user: User, contacts: [Contact]) -> Map<Contact, Int> {
+// Roughly how many bytes each application's results and offers take.
+fn detail_sizes(edit tx: Tx, user: User, ids: [ApplicationId]) -> Map<ApplicationId, Int> {
   sizes = tx.all<DetailSize>("""
-    select contact, coalesce(sum(
+    select id,
       (select coalesce(sum(250 + octet_length(notes) + 64 * cardinality(credited_as)), 0)
         from {user.assessments()} where application_id = application.id)
       + (select 100 * count(*) from {user.offers()} where application_id = application.id)
-    ), 0)::bigint as bytes
-    from {user.applications()} where contact = any({contacts}) group by contact
+      as bytes
+    from {user.applications()} where id = any({ids})
     """)
-  Map.of(sizes, each => (each.contact, each.bytes))
+  Map.of(sizes, each => (each.id, each.bytes))
 }
 
 // Postgres plans by statistics that lag behind a rush of applicants, and know nothing of the rows
@@ -112,6 +111,8 @@ pub fn to_vacancy(user: User, id: VacancyId) -> sql.Rows<access.Applications> {
   user.applications().where("vacancy_id = {id}")
 }
 
+const batch_size = 100
+
 // Visits all of these applications, with only some of them in memory at a time.
 pub fn each_batch(
   edit tx: Tx,
@@ -120,7 +121,7 @@ pub fn each_batch(
   visit: fn(edit Tx, [Application]) fails error.Error,
 ) {
   plan_for_batches(edit tx)
-  var wanted = db.PageRequest { limit: 100 }
+  var wanted = db.PageRequest { limit: batch_size }
   loop {
     page = page_that_fits(edit tx, user, rows, wanted)
     batch = with_details(edit tx, user, page.items)
@@ -128,6 +129,41 @@ pub fn each_batch(
     if page.next is none { return }
     wanted.after = page.next
   }
+}
+
+// Like `each_batch`, but a group's applications are always visited together.
+pub fn each_batch_of_groups(
+  edit tx: Tx,
+  user: User,
+  groups: [Group],
+  visit: fn(edit Tx, [List<Application>]) fails error.Error,
+) {
+  plan_for_batches(edit tx)
+  for chunk in groups.chunks(batch_size) {
+    sizes = detail_sizes(edit tx, user, chunk.flat_map(group => group))
+    for batch in batches_that_fit(chunk, sizes) {
+      ids = batch.flat_map(group => group)
+      rows = tx.all<Application>("select * from {user.applications()} where id = any({ids})")
+      by_id = Map.of(with_details(edit tx, user, rows), each => (each.id, each))
+      visit(edit tx, batch.map(group => group.map(id => by_id[id])))
+    }
+  }
+}
+
+fn batches_that_fit(groups: [Group], sizes: Map<ApplicationId, Int>) -> List<List<Group>> {
+  var batches = List<List<Group>>(), bytes = 0
+  for group in groups {
+    needed = group.sum(id => sizes[id])
+    if batches.is_empty() or bytes + needed > max_page_bytes {
+      batches.push([])
+      bytes = 0
+    }
+
+    batches[batches.size - 1].push(group)
+    bytes += needed
+  }
+
+  batches
 }
 
 pub fn count_hires(edit tx: Tx, user: User, vacancy: Vacancy) -> Int {
@@ -144,26 +180,16 @@ pub fn count_hires(edit tx: Tx, user: User, vacancy: Vacancy) -> Int {
   hires
 }
 
-pub fn by_contact(
-  edit tx: Tx,
-  user: User,
-  id: VacancyId,
-  contacts: [Contact],
-) -> Map<Contact, Application> {
-  // If it were told the vacancy, Postgres might read all of that one's applications.
-  rows = tx.all<Application>("select * from {user.applications()} where contact = any({contacts})")
-    .filter(each => each.vacancy_id == id)
-  Map.of(with_details(edit tx, user, rows), each => (each.contact, each))
-}
+data KnownIn is sql.Row { vacancy_id: VacancyId, known: Known }
 
 // The pairs in this vacancy that have any of these contacts.
 pub fn known_by(edit tx: Tx, user: User, id: VacancyId, contacts: [Contact]) -> List<Known> {
   // If it were told the vacancy, Postgres might read all of that one's applications.
-  everywhere = tx.all<Known>("""
+  everywhere = tx.all<KnownIn>("""
     select id as application_id, vacancy_id, name, contact
     from {user.applications()} where contact = any({contacts})
     """)
-  everywhere.filter(each => each.vacancy_id == id)
+  everywhere.filter(each => each.vacancy_id == id).map(each => each.known)
 }
 
 // Locks the application's vacancy, and returns the application as it then is.

@@ -10,7 +10,7 @@ import ./offers
 import ./rules/application { Application, Standing }
 import ./rules/merge { Equivalence, Merge }
 import ./rules/offer { OfferStatus }
-import ./rules/people { Clash, Entrant, Known, People, SharedContact }
+import ./rules/people { Clash, Entrant, Group, Known, People, SharedContact }
 import ./rules/steps { Step }
 import ./rules/vacancy { Openings, Vacancy }
 
@@ -29,6 +29,7 @@ data MergeRequest is Json {
   survivor_id: VacancyId,
   openings: Openings,
   equivalences: List<Equivalence> = [],
+  same_people: List<Group> = [],
 }
 
 data United is Json { removed_id: ApplicationId, kept_id: ApplicationId }
@@ -38,16 +39,24 @@ data Report is Json { survivor: Vacancy, united: List<United>, placements: List<
 fn merge_vacancies(coordinator: Coordinator, edit tx: Tx, request: MergeRequest) -> Report {
   user = coordinator.recruiter.user
   locked = coordinator.lock_pair(edit tx, request.source_id, request.survivor_id)
+  moving = entrants(edit tx, user, locked.source)
+
+  // Of each person's applications, the first in this order is kept.
+  everyone = entrants(edit tx, user, locked.survivor) + moving
+  people.check_same_people(everyone, request.same_people)
+
   all_offers = offers.count(edit tx, locked.source).plus(offers.count(edit tx, locked.survivor))
   earlier = earlier_steps(edit tx, coordinator, locked.source)
   plan = Merge(
     locked.source.vacancy, earlier, locked.survivor.vacancy, request.openings, request.equivalences,
     all_offers,
   )
-  everyone = entrants(edit tx, user, locked.survivor) + entrants(edit tx, user, locked.source)
-  found = People(everyone, shared_contacts(edit tx, user, locked))
+  found = People(everyone, shared_contacts(edit tx, user, locked), request.same_people)
   check_none(found.clashes)
-  united = carry_candidates(edit tx, user, locked, plan)
+
+  moving_ids = Set.of(moving.map(each => each.id))
+  changed = found.groups.filter(group => group.size > 1 or moving_ids.has(group[0]))
+  united = carry_candidates(edit tx, user, locked, plan, changed)
   locked.source.save(edit tx, plan.source)
   locked.survivor.save(edit tx, plan.survivor)
   Report { survivor: plan.survivor, united, placements: placements(edit tx, user, plan.survivor) }
@@ -94,12 +103,7 @@ fn shared_contacts(edit tx: Tx, user: User, locked: LockedPair) -> List<SharedCo
   var shared = List<SharedContact>()
   moving = applications.to_vacancy(user, locked.source.vacancy.id)
   applications.each_batch(edit tx, user, moving, (same, batch) => {
-    ours = batch.map(each => Known {
-      application_id: each.id,
-      vacancy_id: each.vacancy_id,
-      pair: each.pair(),
-    })
-
+    ours = batch.map(each => Known { application_id: each.id, pair: each.pair() })
     contacts = ours.map(each => each.pair.contact)
     theirs = applications.known_by(edit same, user, locked.survivor.vacancy.id, contacts)
     shared.append(people.shared_contacts(ours, theirs))
@@ -130,26 +134,29 @@ fn with_clashes(_request: http.Request, failure: error.Error) -> http.Response {
 
 // ## Carrying
 
-fn carry_candidates(edit tx: Tx, user: User, locked: LockedPair, plan: Merge) -> List<United> {
+fn carry_candidates(
+  edit tx: Tx,
+  user: User,
+  locked: LockedPair,
+  plan: Merge,
+  groups: [Group],
+) -> List<United> {
   var all_united = List<United>()
-  moving = applications.to_vacancy(user, plan.source.id)
-  applications.each_batch(edit tx, user, moving, (same, batch) => {
-    repeats =
-      applications.by_contact(edit same, user, plan.survivor.id, batch.map(each => each.contact))
-    carried = batch.map(moved => plan.carry(moved, repeats.get(moved.contact)))
-    united = batch.filter_map(moved => {
-      repeats.get(moved.contact).map(kept => United { removed_id: moved.id, kept_id: kept.id })
-    })
-
-    save(edit same, locked, carried, united.map(each => each.removed_id))
+  applications.each_batch_of_groups(edit tx, user, groups, (same, batch) => {
+    united = batch.flat_map(removals)
+    save(edit same, locked, batch.map(group => plan.carry(group)), united)
     all_united.append(united)
   })
 
-  all_united
+  all_united.sorted_by(each => each.removed_id)
+}
+
+fn removals(group: List<Application>) -> List<United> {
+  group[1..].map(each => United { removed_id: each.id, kept_id: group[0].id })
 }
 
 // Apart from assignments, these rows all exist. An upsert saves a batch of them in one statement.
-fn save(edit tx: Tx, locked: LockedPair, carried: [Application], removed_ids: [ApplicationId]) {
+fn save(edit tx: Tx, locked: LockedPair, carried: [Application], united: [United]) {
   _ = tx.insert_all(
     locked.applications(),
     carried,
@@ -173,6 +180,8 @@ fn save(edit tx: Tx, locked: LockedPair, carried: [Application], removed_ids: [A
     })),
     "(application_id, member_id) do nothing",
   )
+
+  removed_ids = united.map(each => each.removed_id)
   tx.execute("delete from {locked.assignments()} where application_id = any({removed_ids})")
   tx.execute("delete from {locked.applications()} where id = any({removed_ids})")
 }

@@ -302,3 +302,40 @@ test "a refusal lists every clash in order of their ids, unless something else i
         + `{"code":"names_differ","application_ids":[3,5]}]`
   })
 }
+
+test "each list in same_people needs two different applications to the two vacancies" {
+  with_two_offices((north, south) => {
+    (source, survivor) = (north.advertise(["exam"]), south.advertise(["exam"], openings: 2))
+    for name in ["amina", "bilal"] { _ = south.offer(south.ready(survivor, name, ["exam"])) }
+    _ = north.apply(source, "chen")
+    elsewhere = north.apply(north.advertise(["exam"]), "dawa")
+    before = admin().get("/applications").body
+    lists: List<List<Int>> = [[], [1], [1, 1], [1, 99], [1, 3, elsewhere]]
+    for list in lists {
+      for openings in [1, 2] {
+        expect try_merge(source, survivor, openings, same_people: [[2, 3], list]).status() == 400
+      }
+    }
+
+    expect admin().get("/applications").body == before
+    expect try_merge(source, survivor, 2, same_people: [[3, 3, 1]]).int_at("united.size") == 1
+  })
+}
+
+test "lists that overlap are one person, who keeps the survivor's lowest id or else the source's" {
+  with_two_offices((north, south) => {
+    (source, survivor) = (north.advertise(["essay"]), south.advertise(["exam", "essay"]))
+    for name in ["a", "b", "c"] { _ = north.apply(source, name) }
+    for name in ["d", "e", "a", "f", "g"] { _ = south.apply(survivor, name) }
+    pass(2, ["essay"])
+    pass(8, ["exam", "essay"])
+    _ = admin().post("/applications/8/assessments/2/void", "")
+
+    same_people: List<List<Int>> = [[6, 5], [3, 2], [5, 4], [8, 7]]
+    report = try_merge(source, survivor, equivalent: [("essay", "exam")], same_people: same_people)
+    expect report.json_at("united")
+      == `[{"removed_id":1,"kept_id":4},{"removed_id":3,"kept_id":2},`
+        + `{"removed_id":5,"kept_id":4},{"removed_id":6,"kept_id":4},{"removed_id":8,"kept_id":7}]`
+    expect standing(2) == "ready" and standing(7) == "in_progress at exam"
+  })
+}

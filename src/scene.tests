@@ -170,11 +170,17 @@ pub fn Office.try_cancel(self, job: Int) -> Reply { @client.post("/vacancies/{jo
 
 data SentEquivalence is json.Json { step: Text, counts_as: Text }
 
-pub fn merge_request(source: Int, survivor: Int, openings: Int, equivalent: [(Str, Str)]) -> Text {
+pub fn merge_request(
+  source: Int,
+  survivor: Int,
+  openings: Int,
+  equivalent: [(Str, Str)],
+  same_people: [List<Int>] = [],
+) -> Text {
   body =
     json.object().put("source_id", source).put("survivor_id", survivor).put("openings", openings)
   equivalences = equivalent.map(((step, counts_as)) => SentEquivalence { step, counts_as })
-  body.put("equivalences", equivalences).finish()
+  body.put("equivalences", equivalences).put("same_people", same_people).finish()
 }
 
 pub fn try_merge(
@@ -183,6 +189,10 @@ pub fn try_merge(
   openings: Int = 1,
   equivalent: [(Str, Str)] = [],
   by: TestClient? = none,
+  same_people: [List<Int>] = [],
 ) -> Reply {
-  (by else admin()).post("/merges", merge_request(source, survivor, openings, equivalent))
+  (by else admin()).post(
+    "/merges",
+    merge_request(source, survivor, openings, equivalent, same_people),
+  )
 }

@@ -1,11 +1,12 @@
 // Merging one vacancy, the source, into another, the survivor.
 import error
 import json { Json }
-import ../access { AccountId, ApplicationId }
+import ../access { AccountId }
 import ./application { Application }
 import ./assessment { Assessment, Outcome, has_completed, has_failed, has_outcome, is_result_of }
 import ./offer { Offer, OfferCounts }
 import ./steps { Step, StepName }
+import ./union
 import ./vacancy { Openings, Vacancy }
 
 // Says that the source's results for `step` also count for one of the survivor's steps.
@@ -132,151 +133,124 @@ spec fn Merge.honors(self, taken: Assessment, step: Step) -> Bool {
 }
 
 // Failures are credited as well as passes.
-fn Merge.credited(self, taken: Assessment, application_id: ApplicationId) -> Assessment {
-  claim result == Assessment { ..taken, application_id, credited_as: result.credited_as }
+fn Merge.credited(self, taken: Assessment) -> Assessment {
+  claim result == Assessment { ..taken, credited_as: result.credited_as }
   claim every step: Step { result.counts_for(step) == @honors(taken, step) }
 
   earned = @credits.filter(credit => taken.counts_for(credit.step)).map(credit => credit.counts_as)
-  Assessment { ..taken, application_id, credited_as: taken.credited_as.union(Set.of(earned)) }
+  Assessment { ..taken, credited_as: taken.credited_as.union(Set.of(earned)) }
 }
 
-// Returns the candidate's one application to the survivor. `moved` is theirs in the source, and
-// `repeat` is the one that they already have in the survivor, if they applied to both.
-pub fn Merge.carry(self, moved: Application, repeat: Application?) -> Application {
-  claim fails
-    == (repeat is some(own)
-      and (own.pair().key() != moved.pair().key()
-        or (moved.live_offer() is not none and own.live_offer() is not none)))
+// Whether an application brings this outcome for a step. Only the source's results earn credit.
+spec fn Merge.brings(self, applied: Application, step: Step, outcome: Outcome) -> Bool {
+  if applied.vacancy_id == @survivor.id { return has_outcome(applied.assessments, step, outcome) }
+  any taken in applied.assessments { taken.outcome == outcome and @honors(taken, step) }
+}
 
+fn Merge.in_survivor(self, applied: Application) -> Application {
+  if applied.vacancy_id == @survivor.id { return applied }
+  assessments = applied.assessments.map(each => @credited(each))
+  Application { ..applied, vacancy_id: @survivor.id, assessments }
+}
+
+// Returns a candidate's one application to the survivor. `group` has all of theirs in the two
+// vacancies, beginning with the one to keep.
+pub fn Merge.carry(self, group: [Application]) -> Application {
+  require not group.is_empty()
+
+  claim fails == (group.count(each => each.holds_opening()) > 1)
   claim if succeeds { result.vacancy_id == @survivor.id }
   claim if succeeds {
-    known = repeat else moved
-    result.id == known.id and result.name == known.name and result.contact == known.contact
+    result.id == group[0].id and result.name == group[0].name and result.contact == group[0].contact
   }
 
   claim if succeeds {
-    result.is_withdrawn == (moved.is_withdrawn and (repeat?.is_withdrawn else true))
+    result.is_withdrawn == every each in group { each.is_withdrawn }
   }
 
-  // It has both panels, and nobody else.
+  // It has every panel, and nobody else.
   claim every member: AccountId {
     if succeeds {
-      result.panel.has(member)
-        == (moved.panel.has(member) or (repeat is some(own) and own.panel.has(member)))
+      result.panel.has(member) == any each in group { each.panel.has(member) }
     }
   }
 
-  // Only the source's results earn credit.
   claim every step: Step, outcome: Outcome {
     if succeeds {
       has_outcome(result.assessments, step, outcome)
-        == ((any taken in moved.assessments { taken.outcome == outcome and @honors(taken, step) })
-          or (repeat is some(own) and has_outcome(own.assessments, step, outcome)))
+        == any each in group { @brings(each, step, outcome) }
     }
   }
 
   // Each assessment is kept once, with its notes and its assessor, even if it's void.
   claim if succeeds {
-    result.assessments.size == moved.assessments.size + (repeat?.assessments.size else 0)
-  }
-
-  claim if succeeds and repeat is some(own) {
-    every taken in own.assessments { result.assessments.has(taken) }
+    result.assessments.size == group.sum(each => each.assessments.size)
   }
 
   claim if succeeds {
-    every taken in moved.assessments {
-      any carried in result.assessments {
-        carried
-          == Assessment { ..taken, application_id: result.id, credited_as: carried.credited_as }
+    every each in group {
+      every taken in each.assessments {
+        any carried in result.assessments {
+          carried
+              == Assessment { ..taken, application_id: result.id, credited_as: carried.credited_as }
+            and (each.vacancy_id != @survivor.id or carried.credited_as == taken.credited_as)
+        }
       }
     }
   }
 
-  // So they've passed or failed a step itself exactly if they had in either vacancy.
+  // So they've passed or failed a step itself exactly if they had in any of the applications.
   claim every step: Step, outcome: Outcome {
     if succeeds {
-      has_result(result, step, outcome)
-        == (has_result(moved, step, outcome)
-          or (repeat is some(own) and has_result(own, step, outcome)))
+      has_result(result, step, outcome) == any_has(group, step, outcome)
     }
   }
 
-  // A step that they'd completed in either vacancy stays so, unless they've also failed it.
+  // A step that they'd completed in any of them stays so, unless they've also failed it.
   claim every step: Step {
     if succeeds and not has_failed(result.assessments, step) {
-      if has_completed(moved.assessments, step)
-          or (repeat is some(own) and has_completed(own.assessments, step)) {
-        has_completed(result.assessments, step)
+      every each in group {
+        if has_completed(each.assessments, step) { has_completed(result.assessments, step) }
       }
     }
   }
 
-  // No offer is lost or changed.
+  // No offer is lost, changed or made up.
+  claim if succeeds { result.offers.size == group.sum(each => each.offers.size) }
   claim if succeeds {
-    every made in moved.offers {
-      result.offers.has(Offer { ..made, application_id: result.id })
+    every each in group {
+      every made in each.offers {
+        result.offers.has(Offer { ..made, application_id: result.id })
+      }
     }
   }
 
-  claim if succeeds and repeat is some(own) {
-    every made in own.offers { result.offers.has(made) }
-  }
-
-  // Nor is one made up.
-  claim if succeeds {
-    result.offers.size == moved.offers.size + (repeat?.offers.size else 0)
-  }
-
-  kept = repeat else Application { ..moved, assessments: [], offers: [] }
-  if repeat is some(own) and own.pair().key() != moved.pair().key() {
-    fail error.conflict(
-      "applications {Int(moved.id)} and {Int(own.id)} have one contact, but different names",
-      code: "names_differ",
-    )
-  }
-
-  if moved.live_offer() is not none and kept.live_offer() is not none {
-    fail error.conflict(
-      "applications {Int(moved.id)} and {Int(kept.id)} are one candidate's, and both have an offer",
-      code: "two_offers",
-    )
-  }
-
-  Application {
-    ..kept,
-    vacancy_id: @survivor.id,
-    is_withdrawn: kept.is_withdrawn and moved.is_withdrawn,
-    assessments: kept.assessments + moved.assessments.map(each => @credited(each, kept.id)),
-    offers: kept.offers + moved.offers.map(each => Offer { ..each, application_id: kept.id }),
-    panel: kept.panel + moved.panel.filter(member => not kept.panel.has(member)),
-  }
+  union.unite(group.map(each => @in_survivor(each)))
 }
 
 spec fn has_result(applied: Application, step: Step, outcome: Outcome) -> Bool {
   any each in applied.assessments { is_result_of(each, step, outcome) }
 }
 
+spec fn any_has(group: [Application], step: Step, outcome: Outcome) -> Bool {
+  any each in group { has_result(each, step, outcome) }
+}
+
 // Whatever the coordinator declares, someone who can be offered the job after a merge had really
-// passed each required check of both vacancies, and had failed it in neither.
+// passed each required check of both vacancies, and had failed it in none of their applications.
 pub proof fn nobody_skips_a_check(
   merge: Merge,
   source: [Step],
   survivor: [Step],
   required: Step,
-  moved: Application,
-  repeat: Application?,
+  group: [Application],
 ) {
   require required.is_required_check, source.has(required) or survivor.has(required)
-  claim if (some(merge.carry(moved, repeat)) catch _ { none }) is some(carried)
+  require not group.is_empty()
+  claim if (some(merge.carry(group)) catch _ { none }) is some(carried)
       and carried.standing(merged_steps(source, survivor)).status is :ready | :offered | :hired {
-    either_has(moved, repeat, required, :passed)
-      and not either_has(moved, repeat, required, :failed)
+    any_has(group, required, :passed) and not any_has(group, required, :failed)
   }
-}
-
-spec fn either_has(moved: Application, repeat: Application?, step: Step, outcome: Outcome) -> Bool {
-  has_result(moved, step, outcome) or (repeat is some(own) and has_result(own, step, outcome))
 }
 
 // After a merge, a pass or a failure counts for a step exactly if it did before, or it came from
@@ -288,19 +262,24 @@ pub proof fn credits_what_was_declared(
   openings: Openings,
   declared: [Equivalence],
   offers: OfferCounts,
-  moved: Application,
-  repeat: Application?,
+  group: [Application],
   step: Step,
   outcome: Outcome,
 ) {
+  require not group.is_empty()
   claim if (some(
-    Merge(source, earlier, survivor, openings, declared, offers).carry(moved, repeat)
+    Merge(source, earlier, survivor, openings, declared, offers).carry(group)
   ) catch _ {
     none
   }) is some(carried) {
-    has_outcome(carried.assessments, step, outcome)
-      == ((any taken in moved.assessments {
-        taken.outcome == outcome and is_due(taken, step, source.steps.value + earlier, declared)
-      }) or (repeat is some(own) and has_outcome(own.assessments, step, outcome)))
+    has_outcome(carried.assessments, step, outcome) == any each in group {
+      if each.vacancy_id == survivor.id {
+        has_outcome(each.assessments, step, outcome)
+      } else {
+        any taken in each.assessments {
+          taken.outcome == outcome and is_due(taken, step, source.steps.value + earlier, declared)
+        }
+      }
+    }
   }
 }

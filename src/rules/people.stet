@@ -1,13 +1,14 @@
 // Which of a merge's applications are one person's. This only keeps ids, so that it can hold all of
 // a large merge at once.
+import error
 import graph { UnionFind }
 import json { Json }
 import sql { Row }
-import ../access { ApplicationId, VacancyId }
+import ../access { ApplicationId }
 import ./pair { Pair }
 
 // A pair that an application is known by.
-pub data Known is Row { application_id: ApplicationId, vacancy_id: VacancyId, pair: Pair }
+pub data Known is Row { application_id: ApplicationId, pair: Pair }
 
 // Two applications that have a contact in common, and whether they have a name in common with it.
 pub data SharedContact { one: ApplicationId, other: ApplicationId, is_same_name: Bool }
@@ -31,18 +32,31 @@ pub data Entrant is Row { id: ApplicationId, holds_opening: Bool }
 pub type ClashCode = names_differ | two_offers
 pub data Clash is Json { code: ClashCode, application_ids: List<ApplicationId> }
 
-// Each group is one person's applications, in the order that the entrants were given.
-pub data People { groups: List<List<ApplicationId>>, clashes: List<Clash> }
+// One person's applications.
+pub type Group = List<ApplicationId>
 
-pub fn People.new(entrants: [Entrant], shared: [SharedContact]) -> People {
+// A group's ids are in the order that the entrants were given.
+pub data People { groups: List<Group>, clashes: List<Clash> }
+
+// `same_people` has the groups that a coordinator vouches for.
+pub fn People.new(entrants: [Entrant], shared: [SharedContact], same_people: [Group]) -> People {
   ids = entrants.map(each => each.id)
   links = shared.filter(each => each.is_same_name).map(each => (each.one, each.other))
+    + same_people.flat_map(group => group.map(id => (group[0], id)))
   person_of = number_people(ids, links)
   clashes = name_clashes(shared, person_of) + offer_clashes(entrants, person_of)
   People {
     groups: ids.group_by(id => person_of[id]).values(),
     clashes: clashes.sorted_by(each => each.application_ids),
   }
+}
+
+pub fn check_same_people(entrants: [Entrant], same_people: [Group]) {
+  ids = Set.of(entrants.map(each => each.id))
+  error.check(
+    same_people.all(group => group.any(id => id != group[0]) and group.all(id => ids.has(id))),
+    "each list in same_people needs two or more different applications to these vacancies",
+  )
 }
 
 // Gives two applications the same number if they're linked, directly or through others.
