@@ -238,6 +238,19 @@ fn User.vacancy_of(self, edit tx: Tx, id: ApplicationId) -> VacancyId {
 // ## What belongs to an application
 // Whoever can see an application sees these too.
 
+pub type Aliases {}
+Aliases is tables.Shared { name = "alias" }
+
+pub fn User.aliases(self) -> sql.Rows<Aliases> {
+  Aliases.rows()
+    .read_only()
+    .where("application_id in (select application.id from {@applications()})")
+}
+
+pub fn Locked.aliases(self) -> Writable<Aliases> {
+  Aliases.rows().where("vacancy_id = {@vacancy.id}")
+}
+
 pub type Assessments {}
 pub type AssessmentId = Id<Assessments>
 
@@ -313,6 +326,7 @@ pub fn Coordinator.lock_pair(
 
 // A merge moves rows between vacancies, so these aren't narrowed to one.
 pub fn LockedPair.applications(self) -> Writable<Applications> { Applications.rows() }
+pub fn LockedPair.aliases(self) -> Writable<Aliases> { Aliases.rows() }
 pub fn LockedPair.assessments(self) -> Writable<Assessments> { Assessments.rows() }
 pub fn LockedPair.assignments(self) -> Writable<Assignments> { Assignments.rows() }
 pub fn LockedPair.offers(self) -> Writable<Offers> { Offers.rows() }

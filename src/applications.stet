@@ -29,11 +29,34 @@ pub fn add_routes(edit router: http.Router<access.Credential>) {
 
 pub data Assignment is sql.Row { application_id: ApplicationId, member_id: AccountId }
 
+pub data Alias is sql.Row {
+  application_id: ApplicationId,
+  position: Int,
+  vacancy_id: VacancyId,
+  pair: Pair,
+}
+
+pub fn alias_rows(owner: Application) -> List<Alias> {
+  List.filled_by(owner.aliases.size, position => {
+    Alias {
+      application_id: owner.id,
+      position,
+      vacancy_id: owner.vacancy_id,
+      pair: owner.aliases[position],
+    }
+  })
+}
+
 // Fills in what other tables hold for these rows. If it sorted by id alone, Postgres might walk a
 // whole table in that order.
 pub fn with_details(edit tx: Tx, user: User, rows: [Application]) -> List<Application> {
   var by_id = Map.of(rows, each => (each.id, each))
   ids = by_id.keys()
+  aliases = tx.all<Alias>(
+    "select * from {user.aliases()} where application_id = any({ids}) order by application_id, position"
+  )
+  for each in take aliases { by_id[each.application_id].aliases.push(each.pair) }
+
   assessments = tx.all<Assessment>(
     "select * from {user.assessments()} where application_id = any({ids}) order by application_id, id"
   )
@@ -83,13 +106,15 @@ fn page_that_fits(
 
 data DetailSize is sql.Row { id: ApplicationId, bytes: Int }
 
-// Roughly how many bytes each application's results and offers take.
+// Roughly how many bytes each application's aliases, results and offers take.
 fn detail_sizes(edit tx: Tx, user: User, ids: [ApplicationId]) -> Map<ApplicationId, Int> {
   sizes = tx.all<DetailSize>("""
     select id,
       (select coalesce(sum(250 + octet_length(notes) + 64 * cardinality(credited_as)), 0)
         from {user.assessments()} where application_id = application.id)
       + (select 100 * count(*) from {user.offers()} where application_id = application.id)
+      + (select coalesce(sum(100 + octet_length(alias.name) + octet_length(alias.contact)), 0)
+        from {user.aliases()} where application_id = application.id)
       as bytes
     from {user.applications()} where id = any({ids})
     """)
@@ -188,6 +213,9 @@ pub fn known_by(edit tx: Tx, user: User, id: VacancyId, contacts: [Contact]) -> 
   everywhere = tx.all<KnownIn>("""
     select id as application_id, vacancy_id, name, contact
     from {user.applications()} where contact = any({contacts})
+    union all
+    select application_id, vacancy_id, name, contact
+    from {user.aliases()} where contact = any({contacts})
     """)
   everywhere.filter(each => each.vacancy_id == id).map(each => each.known)
 }
@@ -234,43 +262,54 @@ fn Candidate.pair(self) -> Pair { Pair { name: @name, contact: @contact } }
 fn apply(recruiter: Recruiter, edit tx: Tx, id: VacancyId, candidate: Candidate) -> View {
   locked = recruiter.lock(edit tx, id)
   locked.vacancy.check_open()
-  added = row.required(tx.execute_one<ApplicationId>("""
-    insert into {locked.applications()} (vacancy_id, name, contact)
-    values ({id}, {candidate.name}, {candidate.contact})
-    on conflict (contact, vacancy_id) do update set is_withdrawn = false returning id
-    """))
-  shown = show_application(recruiter.user, edit tx, added)
-  if shown.application.value.pair().key() != candidate.pair().key() {
+  known = known_by(edit tx, recruiter.user, id, [candidate.contact])
+  earlier = known.first()?.application_id else {
+    added = row.required(tx.execute_one<ApplicationId>("""
+      insert into {locked.applications()} (vacancy_id, name, contact)
+      values ({id}, {candidate.name}, {candidate.contact}) returning id
+      """))
+    return show_application(recruiter.user, edit tx, added)
+  }
+
+  key = candidate.pair().key()
+  if not known.any(each => each.pair.key() == key) {
     fail error.conflict(
-      "application {Int(added)} has that contact, under another name",
+      "application {Int(earlier)} has that contact, under another name",
       code: "names_differ",
     )
   }
 
-  shown
+  tx.must_change("update {locked.applications()} set is_withdrawn = false where id = {earlier}")
+  show_application(recruiter.user, edit tx, earlier)
 }
+
+data Correction is Json { name: Label, contact: Contact, aliases: List<Candidate>? = none }
 
 // This is only for coordinators, since it could hand one person's checks to another.
 fn correct_candidate(
   coordinator: Coordinator,
   edit tx: Tx,
   id: ApplicationId,
-  candidate: Candidate,
+  correction: Correction,
 ) -> View {
   user = coordinator.recruiter.user
-  locked = user.lock_vacancy_of(edit tx, id)
+  (locked, found) = lock(edit tx, user, id)
   locked.vacancy.check_open()
-  other = tx.one<Int>(
-    "select id from {locked.applications()} where contact = {candidate.contact} and id <> {id}"
-  )
-  if other is not none {
+  var corrected = Application { ..found, name: correction.name, contact: correction.contact }
+  if correction.aliases is some(given) { corrected.aliases = given.map(each => each.pair()) }
+  corrected.aliases = pair.others(corrected.pair(), corrected.aliases)
+
+  contacts = corrected.pairs().map(each => each.contact)
+  if known_by(edit tx, user, locked.vacancy.id, contacts).any(each => each.application_id != id) {
     fail error.conflict("that candidate has another application", code: "already_applied")
   }
 
   tx.must_change("""
-    update {locked.applications()} set name = {candidate.name}, contact = {candidate.contact}
+    update {locked.applications()} set name = {corrected.name}, contact = {corrected.contact}
     where id = {id}
     """)
+  tx.execute("delete from {locked.aliases()} where application_id = {id}")
+  _ = tx.insert_all(locked.aliases(), alias_rows(corrected))
   show_application(user, edit tx, id)
 }
 

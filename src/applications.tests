@@ -1,7 +1,10 @@
 import keys
 import tasks
 import server/scenarios
-import ./scene { admin, is_conflict, test_keys, with_two_offices }
+import ./scene {
+  Given, admin, aliases_of, dev_by_email, dev_by_phone, is_conflict, test_keys, try_correct,
+  with_two_offices,
+}
 
 with scenarios
 with Keys, keys.KeyChecks = test_keys()
@@ -71,7 +74,7 @@ test "someone who shares a candidate's phone isn't given their application" {
 }
 
 // What can pile up in an application, as it's merged or made offers again and again.
-type Bulk = notes | credits | results | offers
+type Bulk = notes | credits | results | offers | aliases
 
 // Gives each application to this vacancy about 0.9 MB.
 fn pile_up(bulk: Bulk, job: Int) {
@@ -82,6 +85,11 @@ fn pile_up(bulk: Bulk, job: Int) {
     :offers => return scene.send_sql("""
       insert into offer (application_id, status)
       select id, 'declined' from application, generate_series(1, 10000) where vacancy_id = {job}
+      """)
+    :aliases => return scene.send_sql("""
+      insert into alias (application_id, position, vacancy_id, name, contact)
+      select id, n, vacancy_id, repeat('🚑', 200), n || contact
+      from application, generate_series(1, 1000) n where vacancy_id = {job}
       """)
   }
 
@@ -149,5 +157,56 @@ test "a name's words have to be in the same order, but one comma puts its last w
     for name in ["Rai Amina K.", "Rai, K. Amina", "Amina, K. Rai"] {
       expect is_conflict(north.try_apply_by_phone(job, name), "names_differ")
     }
+  })
+}
+
+test "a correction keeps or replaces the aliases, and can't take another application's contact" {
+  with_two_offices((north, _) => {
+    job = north.advertise(["exam"])
+    dev = north.enter(job, "Dev Lama", "dev@example.org")
+    expect try_correct(dev, dev_by_email, [dev_by_phone]).status() == 200
+    eli = north.enter(job, "Eli Noor", "eli@example.org")
+    eli_by_email = Given { name: "Eli Noor", contact: "eli@example.org" }
+    eli_by_phone = Given { ..dev_by_phone, name: "Eli Noor" }
+    expect is_conflict(try_correct(eli, eli_by_phone), "already_applied")
+    for alias in [eli_by_phone, dev_by_email] {
+      expect is_conflict(try_correct(eli, eli_by_email, [alias]), "already_applied")
+    }
+
+    renamed = Given { ..dev_by_email, name: "Dev K. Lama" }
+    expect try_correct(dev, renamed).json_at("aliases") == json.encode([dev_by_phone])
+    expect try_correct(dev, renamed, []).json_at("aliases") == "[]"
+    expect try_correct(eli, eli_by_phone).status() == 200
+  })
+}
+
+test "aliases don't repeat each other or the application's own pair, however they're typed" {
+  with_two_offices((north, _) => {
+    dev = north.enter(north.advertise(["exam"]), "Dev Lama", "dev@example.org")
+    longer = Given { ..dev_by_email, name: "Dev K. Lama" }
+    _ = try_correct(dev, dev_by_email, [
+      dev_by_phone,
+      Given { name: "LAMA, Dev", contact: "Dev@Example.org" },
+      longer,
+      Given { name: "dev  lama", contact: "+977 980 000 0001" },
+    ])
+    expect aliases_of(dev) == [dev_by_phone, longer]
+    _ = try_correct(dev, dev_by_phone)
+    expect aliases_of(dev) == [longer]
+  })
+}
+
+test "someone can apply again by an alias, whose name only counts with its contact" {
+  with_two_offices((north, _) => {
+    job = north.advertise(["exam"])
+    dev = north.apply(job, "dev")
+    _ = try_correct(dev, Given { ..dev_by_email, name: "Dev K. Lama" }, [dev_by_phone])
+    _ = north.client.post("/applications/{dev}/withdraw", "")
+    expect is_conflict(north.try_enter(job, "Dev K. Lama", "+9779800000001"), "names_differ")
+    expect is_conflict(north.try_enter(job, "Dev Lama", "dev@example.org"), "names_differ")
+    expect scene.standing(dev) == "withdrawn at exam"
+    expect north.enter(job, "Lama, Dev", "+9779800000001") == dev
+    expect scene.standing(dev) == "in_progress at exam"
+    expect north.enter(north.advertise(["exam"]), "Eli Noor", "+9779800000001") != dev
   })
 }

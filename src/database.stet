@@ -245,5 +245,48 @@ pub Migrations is db.Schema {
       "index_vacancy_by_survivor",
       "create index concurrently if not exists vacancy_by_survivor on vacancy (merged_into)",
     ),
+    db.step(
+      "create_alias",
+      """
+        create table alias (
+          application_id bigint not null,
+          position bigint not null,
+          vacancy_id bigint not null,
+          name text not null,
+          contact text not null,
+          primary key (application_id, position),
+          constraint alias_shares_vacancy foreign key (vacancy_id, application_id)
+            references application (vacancy_id, id) on update cascade);
+        create index alias_by_contact on alias (contact)
+        """,
+    ),
+
+    // No index can span two tables, so writers take turns at the vacancy and then look. The setting
+    // keeps a connection from holding on to a plan that it made while there were few aliases.
+    db.step(
+      "contact_has_one_owner",
+      """
+        create function contact_has_one_owner() returns trigger language plpgsql
+        set enable_seqscan = off as $$
+        begin
+          perform from vacancy where id = new.vacancy_id for no key update;
+          if (
+            select count(distinct id) filter (where vacancy_id = new.vacancy_id) from (
+              select id, vacancy_id from application where contact = new.contact
+              union all
+              select application_id, vacancy_id from alias where contact = new.contact) owner
+            ) > 1
+          then
+            raise exception 'vacancy % breaks contact_has_one_owner', new.vacancy_id
+              using errcode = 'check_violation', constraint = 'contact_has_one_owner';
+          end if;
+          return null;
+        end $$;
+        create trigger contact_has_one_owner after insert or update of contact, vacancy_id
+          on application for each row execute function contact_has_one_owner();
+        create trigger contact_has_one_owner after insert or update
+          on alias for each row execute function contact_has_one_owner()
+        """,
+    ),
   ]
 }

@@ -154,3 +154,25 @@ test "the database refuses to drop a check, a result or an offer" {
     expect breaks("offers_are_kept", "delete from offer")
   })
 }
+
+test "the database gives a contact to one application in a vacancy, aliases included" {
+  with_two_offices((north, _) => {
+    (job, other) = (north.advertise(["exam"]), north.advertise(["exam"]))
+    (dev, eli) = (north.apply(job, "dev"), north.apply(job, "eli"))
+    outsider = north.apply(other, "fay")
+    fay = scene.Given { name: "fay", contact: "fay@example.org" }
+    expect scene.try_correct(dev, scene.dev_by_email, [scene.dev_by_phone]).status() == 200
+    expect scene.try_correct(outsider, fay, [scene.dev_by_phone]).status() == 200
+
+    rule: Str = "contact_has_one_owner"
+    for taken in ["dev@example.org", "+9779800000001"] {
+      expect breaks(rule, "insert into alias values ({eli}, 0, {job}, 'eli', {taken})")
+    }
+
+    expect breaks(rule, "update alias set contact = 'eli@example.org'")
+    expect breaks(rule, "insert into application values (9, {job}, 'gus', '+9779800000001')")
+    expect breaks(rule, "update application set contact = '+9779800000001' where id = {eli}")
+    expect breaks(rule, "update application set vacancy_id = {job} where id = {outsider}")
+    expect breaks("alias_shares_vacancy", "delete from application where id = {dev}")
+  })
+}

@@ -103,7 +103,7 @@ fn shared_contacts(edit tx: Tx, user: User, locked: LockedPair) -> List<SharedCo
   var shared = List<SharedContact>()
   moving = applications.to_vacancy(user, locked.source.vacancy.id)
   applications.each_batch(edit tx, user, moving, (same, batch) => {
-    ours = batch.map(each => Known { application_id: each.id, pair: each.pair() })
+    ours = batch.flat_map(each => each.pairs().map(pair => Known { application_id: each.id, pair }))
     contacts = ours.map(each => each.pair.contact)
     theirs = applications.known_by(edit same, user, locked.survivor.vacancy.id, contacts)
     shared.append(people.shared_contacts(ours, theirs))
@@ -155,7 +155,8 @@ fn removals(group: List<Application>) -> List<United> {
   group[1..].map(each => United { removed_id: each.id, kept_id: group[0].id })
 }
 
-// Apart from assignments, these rows all exist. An upsert saves a batch of them in one statement.
+// Apart from aliases and assignments, these rows all exist. An upsert saves a batch of them in one
+// statement.
 fn save(edit tx: Tx, locked: LockedPair, carried: [Application], united: [United]) {
   _ = tx.insert_all(
     locked.applications(),
@@ -182,8 +183,13 @@ fn save(edit tx: Tx, locked: LockedPair, carried: [Application], united: [United
   )
 
   removed_ids = united.map(each => each.removed_id)
+  all_ids = removed_ids + carried.map(each => each.id)
+  tx.execute("delete from {locked.aliases()} where application_id = any({all_ids})")
   tx.execute("delete from {locked.assignments()} where application_id = any({removed_ids})")
   tx.execute("delete from {locked.applications()} where id = any({removed_ids})")
+
+  // This comes last, since the removed applications had these contacts until now.
+  _ = tx.insert_all(locked.aliases(), carried.flat_map(applications.alias_rows))
 }
 
 // This covers the survivor's own candidates too, since the merge may have given them a new check.

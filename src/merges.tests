@@ -1,8 +1,8 @@
 import keys
 import server/scenarios
 import ./scene {
-  admin, is_conflict, new_panel_member, pass, record, standing, test_keys, try_merge,
-  with_two_offices,
+  Given, admin, aliases_of, dev_by_email, dev_by_phone, try_correct, is_conflict, new_panel_member,
+  pass, record, standing, test_keys, try_merge, with_two_offices,
 }
 
 with scenarios
@@ -337,5 +337,43 @@ test "lists that overlap are one person, who keeps the survivor's lowest id or e
       == `[{"removed_id":1,"kept_id":4},{"removed_id":3,"kept_id":2},`
         + `{"removed_id":5,"kept_id":4},{"removed_id":6,"kept_id":4},{"removed_id":8,"kept_id":7}]`
     expect standing(2) == "ready" and standing(7) == "in_progress at exam"
+  })
+}
+
+test "an alias in the source unites two of the survivor's applications, unless both have offers" {
+  has_offers = each(false, true)
+  with_two_offices((north, south) => {
+    (source, survivor) = (north.advertise(["essay"]), south.advertise(["exam"], openings: 2))
+    for given in [dev_by_email, dev_by_phone] {
+      id = south.enter(survivor, given.name, given.contact)
+      if has_offers {
+        pass(id, ["exam"])
+        _ = south.offer(id)
+      }
+    }
+
+    moved = north.enter(source, "Dev Lama", "+9779800000001")
+    expect try_correct(moved, dev_by_phone, [dev_by_email]).status() == 200
+    pass(moved, ["essay"])
+
+    reply = try_merge(source, survivor, 2, [("essay", "exam")])
+    if has_offers {
+      expect is_conflict(reply, "two_offers")
+      expect reply.json_at("clashes") == `[{"code":"two_offers","application_ids":[1,2]}]`
+    } else {
+      expect reply.json_at("united")
+        == `[{"removed_id":2,"kept_id":1},{"removed_id":3,"kept_id":1}]`
+      expect standing(1) == "ready" and aliases_of(1) == [dev_by_phone]
+    }
+  })
+}
+
+test "an application that only moves takes its aliases along" {
+  with_two_offices((north, south) => {
+    (source, survivor) = (north.advertise(["exam"]), south.advertise(["exam"]))
+    dev = north.apply(source, "dev")
+    _ = try_correct(dev, dev_by_email, [dev_by_phone])
+    expect try_merge(source, survivor).status() == 200
+    expect south.enter(survivor, "Dev Lama", "+9779800000001") == dev
   })
 }

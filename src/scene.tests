@@ -115,6 +115,20 @@ pub fn Office.enter(self, job: Int, name: Str, contact: Str) -> Int {
   @try_enter(job, name, contact).int_at("id")
 }
 
+data SentCorrection is json.Json { name: Text, contact: Text, aliases: List<Given>? }
+
+pub fn try_correct(id: Int, own: Given, aliases: List<Given>? = none) -> Reply {
+  body = json.encode(SentCorrection { name: own.name, contact: own.contact, aliases })
+  admin().put("/applications/{id}/candidate", body)
+}
+
+pub fn aliases_of(id: Int) -> List<Given> {
+  json.decode<List<Given>>(admin().get("/applications/{id}").json_at("aliases"))
+}
+
+pub const dev_by_email = Given { name: "Dev Lama", contact: "dev@example.org" }
+pub const dev_by_phone = Given { name: "Dev Lama", contact: "+9779800000001" }
+
 // Everyone who applies this way gives the same phone number.
 pub fn Office.try_apply_by_phone(self, job: Int, name: Str) -> Reply {
   @try_enter(job, name, "+252615550100")

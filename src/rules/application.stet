@@ -15,6 +15,7 @@ pub data Application is Json {
   vacancy_id: VacancyId,
   name: Text,
   contact: Contact,
+  aliases: List<Pair> = [],
   is_withdrawn: Bool,
   assessments: List<Assessment> = [],
   offers: List<Offer> = [],
@@ -22,6 +23,7 @@ pub data Application is Json {
 }
 
 pub Application is Row {
+  skip aliases
   skip assessments
   skip offers
   skip panel
@@ -30,9 +32,18 @@ pub Application is Row {
 pub Application is row_ids.Searchable {
   skip name
   skip contact
+  skip aliases
 }
 
 pub fn Application.pair(self) -> Pair { Pair { name: @name, contact: @contact } }
+
+// All that it's known by, beginning with its own pair.
+pub fn Application.pairs(self) -> List<Pair> { [@pair()] + @aliases }
+
+pub spec fn Application.is_known_by(self, given: Pair) -> Bool {
+  Pair { name: @name, contact: @contact }.key() == given.key()
+    or any alias in @aliases { alias.key() == given.key() }
+}
 
 // The offer that's outstanding or accepted. There's never more than one.
 pub fn Application.live_offer(self) -> Offer? {

@@ -5,6 +5,7 @@ import ../access { AccountId }
 import ./application { Application }
 import ./assessment { Assessment, Outcome, has_completed, has_failed, has_outcome, is_result_of }
 import ./offer { Offer, OfferCounts }
+import ./pair { Pair }
 import ./steps { Step, StepName }
 import ./union
 import ./vacancy { Openings, Vacancy }
@@ -166,6 +167,13 @@ pub fn Merge.carry(self, group: [Application]) -> Application {
 
   claim if succeeds {
     result.is_withdrawn == every each in group { each.is_withdrawn }
+  }
+
+  // It's known by every name and contact that any of them was, and by no other.
+  claim every given: Pair {
+    if succeeds {
+      result.is_known_by(given) == any each in group { each.is_known_by(given) }
+    }
   }
 
   // It has every panel, and nobody else.

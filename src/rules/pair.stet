@@ -10,6 +10,26 @@ pub data Pair is Json, Row { name: Text, contact: Contact }
 // inherit another's checks, so the contact isn't enough.
 pub fn Pair.key(self) -> (Contact, List<Text>) { (@contact, name_words(@name)) }
 
+// The pairs that differ from `own`, each in its first spelling.
+pub fn others(own: Pair, pairs: [Pair]) -> List<Pair> {
+  claim every given in pairs {
+    given.key() == own.key() or any kept in result { kept.key() == given.key() }
+  }
+
+  claim every kept in result { pairs.has(kept) and kept.key() != own.key() }
+  claim result.all_distinct(kept => kept.key())
+
+  var seen = Set.of([own.key()]), found = List<Pair>()
+  for given in pairs {
+    key = given.key()
+    if seen.has(key) { continue }
+    seen.add(key)
+    found.push(given)
+  }
+
+  found
+}
+
 // Order matters, since Hassan Ali may be Ali Hassan's father, but "Rai, Amina" is Amina Rai. A
 // pasted name may bring marks that nobody can see, such as those for right-to-left text.
 fn name_words(name: Str) -> List<Text> {

@@ -4,6 +4,7 @@ import ../access { AccountId }
 import ./application { Application }
 import ./assessment { Assessment, Outcome, has_outcome }
 import ./offer { Offer }
+import ./pair { Pair }
 import ./steps { Step }
 
 // The first application is kept, and gains all that the others have.
@@ -20,6 +21,13 @@ pub fn unite(group: [Application]) -> Application {
 
   claim if succeeds {
     result.is_withdrawn == every each in group { each.is_withdrawn }
+  }
+
+  // It's known by every name and contact that any of them was, and by no other.
+  claim every given: Pair {
+    if succeeds {
+      result.is_known_by(given) == any each in group { each.is_known_by(given) }
+    }
   }
 
   // It has every panel, and nobody else.
@@ -67,6 +75,7 @@ pub fn unite(group: [Application]) -> Application {
   application_id = kept.id
   Application {
     ..kept,
+    aliases: pair.others(kept.pair(), group.flat_map(each => each.pairs())),
     is_withdrawn: group.all(each => each.is_withdrawn),
     assessments: group
       .flat_map(each => each.assessments)
