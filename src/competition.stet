@@ -15,13 +15,13 @@ pub fn add_routes(edit router: http.Router<access.Credential>) {
 }
 
 data Filter is http.Query { vacancy_id: VacancyId? = none }
-data Overlap is Row { contact: Text, vacancy_ids: List<VacancyId> }
+data Overlap is Row { contact: Text, ids: List<ApplicationId>, vacancy_ids: List<VacancyId> }
 
 data Contest is Json { contact: Text, applications: List<Entry> }
 
 data Entry is Json {
   id: ApplicationId,
-  name: Text,
+  name: Text,  // The one that was given with this contact.
   vacancy_id: VacancyId,
   title: Text,
   office_id: OfficeId,
@@ -37,13 +37,22 @@ fn list_contests(
   paging: Paging,
 ) -> Page<Contest> {
   user = coordinator.recruiter.user
+  competing = user.applications().where("""
+    not is_withdrawn and (
+      vacancy_id in (select vacancy.id from {coordinator.recruiter.vacancies()} where vacancy.state = 'open')
+      or exists (
+        select 1 from {user.offers()}
+        where offer.application_id = application.id and offer.status = 'accepted'))
+    """)
+
+  // An application may have one contact under several names, and doesn't compete with itself.
   var overlaps: sql.Rows<Overlap> = """
-    select application.contact, array_agg(application.vacancy_id) as vacancy_ids
-    from {user.applications()} join {coordinator.recruiter.vacancies()} on vacancy.id = application.vacancy_id
-    where not application.is_withdrawn and (vacancy.state = 'open' or exists (
-      select 1 from {user.offers()}
-      where offer.application_id = application.id and offer.status = 'accepted'))
-    group by application.contact having count(*) > 1
+    select contact, array_agg(id) as ids, array_agg(vacancy_id) as vacancy_ids from (
+      select id, vacancy_id, contact from {competing}
+      union all
+      select application_id, vacancy_id, contact from {user.aliases()}
+      where application_id in (select id from {competing})) known
+    group by contact having min(id) < max(id)
     """
   if filter.vacancy_id is some(id) { overlaps = overlaps.where("{id} = any(vacancy_ids)") }
   page = tx.page<Overlap>(overlaps, "contact", paging.page())
@@ -51,16 +60,17 @@ fn list_contests(
 }
 
 fn load_contest(edit tx: Tx, user: User, overlap: Overlap) -> Contest {
-  rows = tx.all<Application>("""
-    select * from {user.applications()}
-    where contact = {overlap.contact} and vacancy_id = any({overlap.vacancy_ids}) order by vacancy_id
-    """)
+  rows = tx.all<Application>(
+    "select * from {user.applications()} where id = any({overlap.ids}) order by vacancy_id"
+  )
   vacancies = applications.vacancies_of(edit tx, user, rows)
   entries = applications.with_details(edit tx, user, rows).map(each => {
     vacancy = vacancies[each.vacancy_id]
+    given = each.pairs().first_where(pair => pair.contact.text() == overlap.contact)
+      else panic("it was found by this contact, in the same snapshot")
     Entry {
       id: each.id,
-      name: each.name,
+      name: given.name,
       vacancy_id: vacancy.id,
       title: vacancy.title,
       office_id: vacancy.office_id,

@@ -45,3 +45,24 @@ test "withdrawing or cancelling ends a competition, except for someone who was h
     expect left.int_at("items.size") == 1 and left.contains("amina")
   })
 }
+
+test "an alias competes like an application's own pair, under the name that goes with it" {
+  with_two_offices((north, south) => {
+    (first, second) = (north.advertise(["exam"]), south.advertise(["exam"]))
+    (dev, rival) = (north.apply(first, "dev"), south.apply(second, "lama"))
+    longer = scene.Given { name: "Dev K. Lama", contact: "dev@example.org" }
+    by_phone = scene.dev_by_phone
+    _ = scene.try_correct(dev, longer, [by_phone, scene.Given { ..by_phone, name: "D. Lama" }])
+    expect admin().get("/competition").int_at("items.size") == 0
+
+    _ = scene.try_correct(rival, scene.dev_by_email, [by_phone])
+    shown = admin().get("/competition?vacancy_id={second}")
+    expect shown.int_at("items.size") == 2 and shown.int_at("items.0.applications.size") == 2
+    expect shown.text_at("items.0.contact") == by_phone.contact
+    expect shown.text_at("items.0.applications.0.name") == "Dev Lama"
+    expect shown.text_at("items.1.applications.0.name") == "Dev K. Lama"
+
+    _ = north.client.post(each("/applications/1/withdraw", "/vacancies/1/cancel"), "")
+    expect admin().get("/competition").int_at("items.size") == 0
+  })
+}
