@@ -324,6 +324,11 @@ pub fn Coordinator.lock_pair(
   }
 }
 
+// Uniting two applications is saved as a merge is, with one vacancy on both sides.
+pub fn Coordinator.within_one(self, locked: Locked) -> LockedPair {
+  LockedPair { source: locked, survivor: locked }
+}
+
 // A merge moves rows between vacancies, so these aren't narrowed to one.
 pub fn LockedPair.applications(self) -> Writable<Applications> { Applications.rows() }
 pub fn LockedPair.aliases(self) -> Writable<Aliases> { Aliases.rows() }

@@ -227,7 +227,7 @@ pub fn lock(edit tx: Tx, user: User, id: ApplicationId) -> (Locked, Application)
   (locked, with_details(edit tx, user, [found])[0])
 }
 
-data View is Json { application: format.Flat<Application>, standing: Standing }
+pub data View is Json { application: format.Flat<Application>, standing: Standing }
 
 fn views(edit tx: Tx, user: User, rows: [Application]) -> List<View> {
   vacancies = vacancies_of(edit tx, user, rows)
@@ -235,6 +235,11 @@ fn views(edit tx: Tx, user: User, rows: [Application]) -> List<View> {
     standing = each.standing(vacancies[each.vacancy_id].steps.value)
     View { application: format.Flat(each), standing }
   })
+}
+
+pub fn view(edit tx: Tx, user: User, id: ApplicationId) -> View {
+  found = error.found(tx.find<Application>(user.applications(), id))
+  views(edit tx, user, [found])[0]
 }
 
 // ## Handlers
@@ -248,10 +253,7 @@ fn list_applications(user: User, edit tx: Tx, filter: Filter, paging: Paging) ->
   Page { items: views(edit tx, user, page.items), next: page.next }
 }
 
-fn show_application(user: User, edit tx: Tx, id: ApplicationId) -> View {
-  found = error.found(tx.find<Application>(user.applications(), id))
-  views(edit tx, user, [found])[0]
-}
+fn show_application(user: User, edit tx: Tx, id: ApplicationId) -> View { view(edit tx, user, id) }
 
 data Candidate is Json { name: Label, contact: Contact }
 
@@ -268,7 +270,7 @@ fn apply(recruiter: Recruiter, edit tx: Tx, id: VacancyId, candidate: Candidate)
       insert into {locked.applications()} (vacancy_id, name, contact)
       values ({id}, {candidate.name}, {candidate.contact}) returning id
       """))
-    return show_application(recruiter.user, edit tx, added)
+    return view(edit tx, recruiter.user, added)
   }
 
   key = candidate.pair().key()
@@ -280,7 +282,7 @@ fn apply(recruiter: Recruiter, edit tx: Tx, id: VacancyId, candidate: Candidate)
   }
 
   tx.must_change("update {locked.applications()} set is_withdrawn = false where id = {earlier}")
-  show_application(recruiter.user, edit tx, earlier)
+  view(edit tx, recruiter.user, earlier)
 }
 
 data Correction is Json { name: Label, contact: Contact, aliases: List<Candidate>? = none }
@@ -310,7 +312,7 @@ fn correct_candidate(
     """)
   tx.execute("delete from {locked.aliases()} where application_id = {id}")
   _ = tx.insert_all(locked.aliases(), alias_rows(corrected))
-  show_application(user, edit tx, id)
+  view(edit tx, user, id)
 }
 
 fn withdraw(recruiter: Recruiter, edit tx: Tx, id: ApplicationId) -> View {
@@ -318,5 +320,5 @@ fn withdraw(recruiter: Recruiter, edit tx: Tx, id: ApplicationId) -> View {
   locked.vacancy.check_open()
   found.check_can_withdraw()
   tx.must_change("update {locked.applications()} set is_withdrawn = true where id = {id}")
-  show_application(recruiter.user, edit tx, id)
+  view(edit tx, recruiter.user, id)
 }

@@ -95,6 +95,39 @@ test "an acceptance that races an offer's withdrawal doesn't bring it back" {
   })
 }
 
+test "of two opposite unions, one is made" {
+  with_two_offices((north, _) => {
+    job = north.advertise(["medical"])
+    (dev, lama) = (north.ready(job, "dev"), north.apply(job, "lama"))
+    expect race([scene.unite_request(dev, lama), scene.unite_request(lama, dev)]) == [200, 404]
+    left = admin().get("/applications")
+    expect left.int_at("items.size") == 1 and left.text_at("items.0.standing.status") == "ready"
+  })
+}
+
+test "a failure that races a union is kept, or else refused" {
+  with_two_offices((north, _) => {
+    job = north.advertise(["medical"])
+    (dev, lama) = (north.ready(job, "dev"), north.apply(job, "lama"))
+    body = `{"step":"medical","outcome":"failed"}`
+    failure = north.client.new_request("POST", "/applications/{lama}/assessments", body)
+    statuses = race([scene.unite_request(dev, lama), failure])
+    expect statuses is [200, 201 | 404]
+    expect standing(dev) == if statuses[1] == 201 { "failed at medical" } else { "ready" }
+  })
+}
+
+test "of an alias and an application that want one contact, one is refused" {
+  with_two_offices((north, _) => {
+    job = north.advertise(["medical"])
+    body = `{"name":"dev","contact":"dev@example.org",`
+      + `"aliases":[{"name":"dev","contact":"eli@example.org"}]}`
+    correct = admin().new_request("PUT", "/applications/{north.apply(job, "dev")}/candidate", body)
+    apply = admin().new_request("POST", "/vacancies/{job}/applications", scene.candidate("eli"))
+    expect race([correct, apply]) == [200, 409]
+  })
+}
+
 test "whatever fails, a merge is made whole or not at all" {
   set_time_limit(5m)
   with_two_offices((north, south) => {
@@ -128,6 +161,7 @@ fn set_up_office(name: Str) -> Customer {
     _ = record(office.client, id, "essay")
   }
 
+  _ = scene.try_unite(ready, office.apply(job, "{name}-duplicate"))
   _ = admin().post("/accounts", `{"name":"deputy","role":"coordinator"}`)
   _ = office.settle(office.offer(hired), "accepted")
   merge = scene.merge_request(office.advertise(["exam"]), job, 3, [("exam", "essay")])
@@ -146,6 +180,7 @@ fn set_up_office(name: Str) -> Customer {
       "/merges/*",
       "/competition",
       "/applications/:id/candidate",
+      "/applications/:id/unite",
       "/applications/:id/assessments/:assessment_id/void",
     ],
     refused: [
@@ -154,6 +189,7 @@ fn set_up_office(name: Str) -> Customer {
     never_sees: [
       ([member.client], "select contact from application where id <> {assigned}"),
       ([member.client], "select name from application where id in ({ready}, {hired})"),
+      ([member.client], "select contact from alias"),
     ],
     never_changes: [
       ([member.client], "select * from assessment where application_id <> {assigned}"),

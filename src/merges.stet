@@ -1,17 +1,19 @@
-// A coordinator merges two vacancies. rules/merge.stet decides, and this loads and saves.
+// A coordinator merges two vacancies, or unites two applications. rules/ decides, and this loads
+// and saves.
 import error
 import json { Json }
 import server/db { Tx }
 import server/http
 import server/verbs { Verbs }
 import ./access { ApplicationId, Coordinator, Locked, LockedPair, User, VacancyId }
-import ./applications { Assignment }
+import ./applications { Assignment, View }
 import ./offers
 import ./rules/application { Application, Standing }
 import ./rules/merge { Equivalence, Merge }
 import ./rules/offer { OfferStatus }
 import ./rules/people { Clash, Entrant, Group, Known, People, SharedContact }
 import ./rules/steps { Step }
+import ./rules/union
 import ./rules/vacancy { Openings, Vacancy }
 
 pub fn add_routes(edit router: http.Router<access.Credential>) {
@@ -20,6 +22,7 @@ pub fn add_routes(edit router: http.Router<access.Credential>) {
     slow.with_errors(with_clashes, group => {
       group.change("POST /merges", merge_vacancies)
       group.change("POST /merges/preview", preview, key: :ignored)
+      group.change("POST /applications/:id/unite", unite)
     })
   })
 }
@@ -83,6 +86,26 @@ fn earlier_steps(edit tx: Tx, coordinator: Coordinator, locked: Locked) -> List<
     select * from {recruiter.catalog()}
     where name in (select jsonb_array_elements(absorbed.steps) ->> 'name' from absorbed)
     """)
+}
+
+data UnionRequest is Json { duplicate_id: ApplicationId }
+
+fn unite(coordinator: Coordinator, edit tx: Tx, id: ApplicationId, request: UnionRequest) -> View {
+  error.check(id != request.duplicate_id, "an application can't be united with itself")
+  user = coordinator.recruiter.user
+
+  // A later merge on this connection may reuse the plans of these statements.
+  applications.plan_for_batches(edit tx)
+  (locked, kept) = applications.lock(edit tx, user, id)
+  duplicate = error.found(tx.find<Application>(user.applications(), request.duplicate_id))
+  if duplicate.vacancy_id != kept.vacancy_id {
+    fail error.conflict("the applications are to different vacancies", code: "different_vacancies")
+  }
+
+  locked.vacancy.check_open()
+  group = [kept] + applications.with_details(edit tx, user, [duplicate])
+  save(edit tx, coordinator.within_one(locked), [union.unite(group)], removals(group))
+  applications.view(edit tx, user, id)
 }
 
 // ## Who is who

@@ -2,7 +2,7 @@ import keys
 import server/scenarios
 import ./scene {
   Given, admin, aliases_of, dev_by_email, dev_by_phone, try_correct, is_conflict, new_panel_member,
-  pass, record, standing, test_keys, try_merge, with_two_offices,
+  pass, record, standing, test_keys, try_merge, try_unite, with_two_offices,
 }
 
 with scenarios
@@ -375,5 +375,75 @@ test "an application that only moves takes its aliases along" {
     _ = try_correct(dev, dev_by_email, [dev_by_phone])
     expect try_merge(source, survivor).status() == 200
     expect south.enter(survivor, "Dev Lama", "+9779800000001") == dev
+  })
+}
+
+// ## Uniting
+
+// Dev failed safeguarding on application 1, and has been hired on 2. Returns Pat, who's on 1's
+// panel.
+fn enter_dev_twice(south: scene.Office) -> scene.Person {
+  job = south.advertise(["exam", "safeguarding"])
+  (pat, quinn) = (new_panel_member("pat"), new_panel_member("quinn"))
+  south.assign(south.enter(job, "Dev Lama", "dev@example.org"), pat)
+  pass(1, ["exam"])
+  expect record(admin(), 1, "safeguarding", "failed").status() == 201
+  south.assign(south.enter(job, "Dev K. Lama", "+9779800000001"), quinn)
+  pass(2, ["exam", "safeguarding"])
+  expect south.settle(south.offer(2), "accepted").status() == 200
+  pat
+}
+
+test "a united application has all that both had, so a failed check stops its hire" {
+  with_two_offices((_, south) => {
+    pat = enter_dev_twice(south)
+    expect scene.unite_request(2, 1, by: south.client).send().status() == 403
+    kept = try_unite(2, 1)
+    expect kept.status() == 200 and kept.body == admin().get("/applications/2").body
+    expect kept.text_at("name") == "Dev K. Lama" and kept.text_at("contact") == "+9779800000001"
+    expect kept.int_at("assessments.size") == 4 and kept.text_at("offers.0.status") == "accepted"
+    expect kept.json_at("panel") == json.encode([pat.id, pat.id + 1])
+    expect kept.json_at("aliases") == `[{"name":"Dev Lama","contact":"dev@example.org"}]`
+    expect admin().get("/applications").int_at("items.size") == 1
+
+    expect standing(2) == "failed at safeguarding"
+    expect admin().post("/applications/2/assessments/2/void", "").status() == 200
+    expect standing(2) == "hired"
+  })
+}
+
+test "uniting takes two applications to one open vacancy, with at most one offer" {
+  with_two_offices((north, south) => {
+    job = south.advertise(["exam"], openings: 2)
+    made = ["amina", "bilal"].map(name => south.offer(south.ready(job, name, ["exam"])))
+    _ = north.apply(north.advertise(["exam"]), "chen")
+    before = admin().get("/applications").body
+    expect try_unite(1, 1).status() == 400
+    expect try_unite(1, 99).status() == 404 and try_unite(99, 1).status() == 404
+    expect is_conflict(try_unite(1, 3), "different_vacancies")
+    expect is_conflict(try_unite(1, 2), "two_offers")
+    expect admin().get("/applications").body == before
+
+    status: Str = each("declined", "accepted")
+    for path in made { _ = south.settle(path, status) }
+    expect south.try_cancel(job).status() == 200
+    expect is_conflict(try_unite(1, 2), "vacancy_removed")
+    expect is_conflict(try_unite(1, 3), "different_vacancies")
+  })
+}
+
+test "a father isn't matched by his son's alias, since that name goes with another contact" {
+  with_two_offices((north, south) => {
+    (source, survivor) = (north.advertise(["safeguarding"]), south.advertise(["safeguarding"]))
+    pass(north.enter(source, "Ali Hassan", "+252615550100"), ["safeguarding"])
+    expect try_unite(1, north.enter(source, "Hassan Ali", "ali@example.org")).status() == 200
+    father = south.enter(survivor, "Hassan Ali", "+252615550100")
+    refused = try_merge(source, survivor)
+    expect is_conflict(refused, "names_differ")
+    expect refused.json_at("clashes") == `[{"code":"names_differ","application_ids":[1,3]}]`
+
+    _ = try_correct(father, Given { name: "Hassan Ali", contact: "+252615550101" })
+    expect try_merge(source, survivor).json_at("united") == "[]"
+    expect standing(father) == "in_progress at safeguarding"
   })
 }

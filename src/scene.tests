@@ -182,6 +182,13 @@ pub fn Office.hire(self, job: Int, name: Str, steps: [Str]) -> (Int, Text) {
 
 pub fn Office.try_cancel(self, job: Int) -> Reply { @client.post("/vacancies/{job}/cancel", "") }
 
+pub fn unite_request(kept: Int, duplicate: Int, by: TestClient? = none) -> scenarios.Call {
+  body = json.object().put("duplicate_id", duplicate).finish()
+  (by else admin()).new_request("POST", "/applications/{kept}/unite", body)
+}
+
+pub fn try_unite(kept: Int, duplicate: Int) -> Reply { unite_request(kept, duplicate).send() }
+
 data SentEquivalence is json.Json { step: Text, counts_as: Text }
 
 pub fn merge_request(
