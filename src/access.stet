@@ -209,6 +209,20 @@ pub fn User.applications(self) -> sql.Rows<Applications> {
   })
 }
 
+pub type Removals {}
+Removals is tables.Shared { name = "removal" }
+
+// The application that a removed one has become, if the user can see it.
+pub fn User.successor_of(self, edit tx: Tx, removed: ApplicationId) -> ApplicationId? {
+  tx.one<ApplicationId>("""
+    with recursive later as (
+      select kept_id from {Removals.rows()} where removed_id = {removed}
+      union
+      select removal.kept_id from {Removals.rows()} join later on removal.removed_id = later.kept_id)
+    select id from {@applications()} where id = any(array(select kept_id from later))
+    """)
+}
+
 // The vacancies that the user's candidates applied to.
 pub fn User.vacancies(self) -> sql.Rows<Vacancies> {
   Vacancies.rows()
@@ -335,3 +349,4 @@ pub fn LockedPair.aliases(self) -> Writable<Aliases> { Aliases.rows() }
 pub fn LockedPair.assessments(self) -> Writable<Assessments> { Assessments.rows() }
 pub fn LockedPair.assignments(self) -> Writable<Assignments> { Assignments.rows() }
 pub fn LockedPair.offers(self) -> Writable<Offers> { Offers.rows() }
+pub fn LockedPair.removals(self) -> Writable<Removals> { Removals.rows() }

@@ -253,7 +253,11 @@ fn list_applications(user: User, edit tx: Tx, filter: Filter, paging: Paging) ->
   Page { items: views(edit tx, user, page.items), next: page.next }
 }
 
-fn show_application(user: User, edit tx: Tx, id: ApplicationId) -> View { view(edit tx, user, id) }
+// Panels have old ids in their paperwork, so reading follows a removed id. Writing never does.
+fn show_application(user: User, edit tx: Tx, id: ApplicationId) -> View {
+  current = user.successor_of(edit tx, id) else id
+  view(edit tx, user, current)
+}
 
 data Candidate is Json { name: Label, contact: Contact }
 

@@ -288,5 +288,11 @@ pub Migrations is db.Schema {
           on alias for each row execute function contact_has_one_owner()
         """,
     ),
+
+    // The kept application may be removed in its turn, so these rows form chains.
+    db.step(
+      "create_removal",
+      "create table removal (removed_id bigint primary key, kept_id bigint not null)",
+    ),
   ]
 }

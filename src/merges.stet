@@ -2,6 +2,7 @@
 // and saves.
 import error
 import json { Json }
+import sql
 import server/db { Tx }
 import server/http
 import server/verbs { Verbs }
@@ -35,7 +36,7 @@ data MergeRequest is Json {
   same_people: List<Group> = [],
 }
 
-data United is Json { removed_id: ApplicationId, kept_id: ApplicationId }
+data United is Json, sql.Row { removed_id: ApplicationId, kept_id: ApplicationId }
 data Placement is Json { application_id: ApplicationId, standing: Standing, offer: OfferStatus? }
 data Report is Json { survivor: Vacancy, united: List<United>, placements: List<Placement> }
 
@@ -205,6 +206,7 @@ fn save(edit tx: Tx, locked: LockedPair, carried: [Application], united: [United
     "(application_id, member_id) do nothing",
   )
 
+  _ = tx.insert_all(locked.removals(), united)
   removed_ids = united.map(each => each.removed_id)
   all_ids = removed_ids + carried.map(each => each.id)
   tx.execute("delete from {locked.aliases()} where application_id = any({all_ids})")

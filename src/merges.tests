@@ -447,3 +447,56 @@ test "a father isn't matched by his son's alias, since that name goes with anoth
     expect standing(father) == "in_progress at safeguarding"
   })
 }
+
+test "a removed id and its contact lead to the application that it became" {
+  with_two_offices((north, south) => {
+    pat = enter_dev_twice(south)
+    expect try_unite(2, 1).status() == 200
+    _ = admin().post("/applications/2/assessments/2/void", "")
+    expect pat.client.get("/applications/1").int_at("id") == 2
+    hidden = north.client.get("/applications/1")
+    expect hidden.status() == 404 and hidden.body == north.client.get("/applications/99").body
+    expect south.enter(1, "Lama, Dev", "dev@example.org") == 2
+    expect is_conflict(south.try_enter(1, "Dev K. Lama", "dev@example.org"), "names_differ")
+
+    survivor = north.advertise(["exam"])
+    kept = north.enter(survivor, "Dev Lama", "dev@example.org")
+    contests = admin().get("/competition")
+    expect contests.int_at("items.size") == 1
+    expect contests.text_at("items.0.contact") == "dev@example.org"
+    expect [0, 1].map(at => contests.int_at("items.0.applications.{at}.id")) == [2, kept]
+
+    expect try_merge(1, survivor).int_at("united.0.kept_id") == kept
+    expect standing(kept) == "hired"
+    expect aliases_of(kept) == [Given { name: "Dev K. Lama", contact: "+9779800000001" }]
+    for path in ["/applications/1", "/applications/2"] {
+      expect admin().get(path).body == admin().get("/applications/{kept}").body
+      expect south.client.get(path).status() == 404
+    }
+  })
+}
+
+test "a write to a removed id gets 404" {
+  with_two_offices((north, south) => {
+    pat = enter_dev_twice(south)
+    united = try_unite(2, 1).body
+    writes: List<(Text, Text, Text)> = [
+      ("POST", "withdraw", ""),
+      ("PUT", "candidate", scene.candidate("dev")),
+      ("POST", "unite", `{"duplicate_id":2}`),
+      ("POST", "assessments", `{"step":"exam","outcome":"passed"}`),
+      ("POST", "assessments/2/void", ""),
+      ("POST", "offers", ""),
+      ("PATCH", "offers/1", `{"status":"declined"}`),
+      ("PUT", "panel/{pat.id}", ""),
+      ("DELETE", "panel/{pat.id}", ""),
+    ]
+    for (method, path, body) in writes {
+      expect admin().call(method, "/applications/1/{path}", body).status() == 404
+    }
+
+    expect try_unite(2, 1).status() == 404
+    expect try_merge(north.advertise(["exam"]), 1, same_people: [[1, 2]]).status() == 400
+    expect admin().get("/applications/2").body == united
+  })
+}
