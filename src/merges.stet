@@ -12,6 +12,7 @@ import ./offers
 import ./rules/application { Application, Standing }
 import ./rules/merge { Equivalence, Merge }
 import ./rules/offer { OfferStatus }
+import ./rules/pair { name_words }
 import ./rules/people { Clash, Entrant, Group, Known, People, SharedContact }
 import ./rules/steps { Step }
 import ./rules/union
@@ -38,7 +39,13 @@ data MergeRequest is Json {
 
 data United is Json, sql.Row { removed_id: ApplicationId, kept_id: ApplicationId }
 data Placement is Json { application_id: ApplicationId, standing: Standing, offer: OfferStatus? }
-data Report is Json { survivor: Vacancy, united: List<United>, placements: List<Placement> }
+
+data Report is Json {
+  survivor: Vacancy,
+  united: List<United>,
+  placements: List<Placement>,
+  lookalikes: List<Group>,
+}
 
 fn merge_vacancies(coordinator: Coordinator, edit tx: Tx, request: MergeRequest) -> Report {
   user = coordinator.recruiter.user
@@ -63,7 +70,7 @@ fn merge_vacancies(coordinator: Coordinator, edit tx: Tx, request: MergeRequest)
   united = carry_candidates(edit tx, user, locked, plan, changed)
   locked.source.save(edit tx, plan.source)
   locked.survivor.save(edit tx, plan.survivor)
-  Report { survivor: plan.survivor, united, placements: placements(edit tx, user, plan.survivor) }
+  report_on(edit tx, user, plan.survivor, united)
 }
 
 // This makes the merge and undoes it, so a preview can't differ from the real thing.
@@ -127,7 +134,8 @@ fn shared_contacts(edit tx: Tx, user: User, locked: LockedPair) -> List<SharedCo
   var shared = List<SharedContact>()
   moving = applications.to_vacancy(user, locked.source.vacancy.id)
   applications.each_batch(edit tx, user, moving, (same, batch) => {
-    ours = batch.flat_map(each => each.pairs().map(pair => Known { application_id: each.id, pair }))
+    ours = batch.flat_map(each => each.pairs()
+      .map(given => Known { application_id: each.id, pair: given }))
     contacts = ours.map(each => each.pair.contact)
     theirs = applications.known_by(edit same, user, locked.survivor.vacancy.id, contacts)
     shared.append(people.shared_contacts(ours, theirs))
@@ -218,15 +226,21 @@ fn save(edit tx: Tx, locked: LockedPair, carried: [Application], united: [United
 }
 
 // This covers the survivor's own candidates too, since the merge may have given them a new check.
-fn placements(edit tx: Tx, user: User, survivor: Vacancy) -> List<Placement> {
-  var placed = List<Placement>()
+fn report_on(edit tx: Tx, user: User, survivor: Vacancy, take united: List<United>) -> Report {
+  var placements = List<Placement>(), by_name = Map<Text, Group>()
   applications.each_batch(edit tx, user, applications.to_vacancy(user, survivor.id), (_, batch) => {
-    placed.append(batch.map(each => Placement {
+    for each in batch {
+      by_name.get_or_insert(name_words(each.name).join(" "), []).push(each.id)
+    }
+
+    placements.append(batch.map(each => Placement {
       application_id: each.id,
       standing: each.standing(survivor.steps.value),
       offer: each.live_offer()?.status,
     }))
   })
 
-  placed
+  // The batches came in order of id, so these are sorted.
+  lookalikes = by_name.values().filter(ids => ids.size > 1)
+  Report { survivor, united, placements, lookalikes }
 }

@@ -378,6 +378,55 @@ test "an application that only moves takes its aliases along" {
   })
 }
 
+test "a coordinator settles every clash at once, and is shown who else looks alike" {
+  with_two_offices((north, south) => {
+    (source, survivor) = (north.advertise(["exam"]), south.advertise(["exam"]))
+    _ = north.enter(source, "Amina Rai", "amina@example.org")
+    _ = north.enter(source, "Ben Oro", "ben@example.org")
+    _ = north.enter(source, "Chen Wu", "chen@example.org")
+    _ = south.enter(survivor, "Amina K. Rai", "amina@example.org")
+    _ = south.enter(survivor, "Ben Oro", "ben@example.org")
+    _ = south.enter(survivor, "Wu, Chen", "+8613800000001")
+    for id in [2, 5] { pass(id, ["exam"]) }
+    (first_offer, _) = (north.offer(2), south.offer(5))
+
+    for path in ["/merges/preview", "/merges"] {
+      refused = admin().post(path, scene.merge_request(source, survivor, 2, []))
+      expect is_conflict(refused, "names_differ")
+      expect refused.json_at("clashes")
+        == `[{"code":"names_differ","application_ids":[1,4]},`
+          + `{"code":"two_offers","application_ids":[2,5]}]`
+    }
+
+    expect north.settle(first_offer, "declined").status() == 200
+    previewed =
+      admin().post("/merges/preview", scene.merge_request(source, survivor, 2, [], [[1, 4]]))
+    expect previewed.json_at("united")
+      == `[{"removed_id":1,"kept_id":4},{"removed_id":2,"kept_id":5}]`
+    expect previewed.json_at("lookalikes") == "[[3,6]]"
+    expect admin().get("/applications/1").int_at("id") == 1
+
+    report = try_merge(source, survivor, same_people: [[1, 4], [3, 6]])
+    expect report.int_at("placements.size") == 3 and report.json_at("lookalikes") == "[]"
+    expect [0, 1, 2].map(at => report.int_at("placements.{at}.application_id")) == [4, 5, 6]
+    expect [4, 5, 6].map(id => aliases_of(id).size) == [1, 0, 1]
+  })
+}
+
+test "lookalikes go by their own names, in order, from either vacancy" {
+  with_two_offices((north, south) => {
+    (source, survivor) = (north.advertise(["exam"]), south.advertise(["exam"]))
+    for at, name in ["Zara Wu", "Ali Hassan", "Hassan, Ali", "Hassan Ali", "ZARA WU"] {
+      _ = south.enter(survivor, name, "{at}@example.org")
+    }
+
+    _ = north.enter(source, "Wu, Zara", "zara@example.org")
+    alias = Given { name: "Hassan Ali", contact: "hassan@example.org" }
+    expect try_correct(north.apply(source, "dev"), dev_by_email, [alias]).status() == 200
+    expect try_merge(source, survivor).json_at("lookalikes") == "[[1,5,6],[2,3]]"
+  })
+}
+
 // ## Uniting
 
 // Dev failed safeguarding on application 1, and has been hired on 2. Returns Pat, who's on 1's

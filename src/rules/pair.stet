@@ -32,7 +32,7 @@ pub fn others(own: Pair, pairs: [Pair]) -> List<Pair> {
 
 // Order matters, since Hassan Ali may be Ali Hassan's father, but "Rai, Amina" is Amina Rai. A
 // pasted name may bring marks that nobody can see, such as those for right-to-left text.
-fn name_words(name: Str) -> List<Text> {
+pub fn name_words(name: Str) -> List<Text> {
   visible = unicode.split_where(name, unicode.is_default_ignorable).join("")
   key = unicode.name_key(visible)
   var parts = key.split(',').list()
