@@ -4,12 +4,13 @@ import json
 import keys
 import random
 import server/scenarios { Reply, TestClient }
-import ./scene { Office, admin, test_keys, with_two_offices }
+import ./scene { Given, Office, admin, test_keys, with_two_offices }
 
 with scenarios
 with Keys, keys.KeyChecks = test_keys()
 
-const people: List<Text> = ["amina", "bilal", "chen"]
+// Amina has two addresses.
+const mailboxes: List<Text> = ["amina", "amina2", "bilal", "chen"]
 const step_names: List<Text> = ["essay", "exam", "medical", "safeguarding"]
 
 fn is_check(step: Str) -> Bool { step == "medical" or step == "safeguarding" }
@@ -17,12 +18,16 @@ fn is_check(step: Str) -> Bool { step == "medical" or step == "safeguarding" }
 data Result { id: Int, steps: List<Text>, is_pass: Bool }
 data Held { id: Int, is_accepted: Bool }
 
-// What was typed, and whose name it is.
-data Name { typed: Text, owner: Text }
+// The name that was typed, whose name it is, and the address that they gave with it.
+data Pair { typed: Text, owner: Text, mailbox: Text }
+
+fn Pair.matches(self, other: Pair) -> Bool { @owner == other.owner and @mailbox == other.mailbox }
+fn Pair.given(self) -> Given { Given { name: @typed, contact: "{@mailbox}@example.org" } }
 
 data Entry {
   id: Int,
-  name: Name,
+  pairs: List<Pair>,  // Its own, and then its aliases.
+  old_ids: List<Int> = [],
   results: List<Result> = [],
   offer: Held? = none,
   is_withdrawn: Bool = false,
@@ -36,7 +41,25 @@ data Job {
   openings: Int,
   state: Text = "open",
   absorbed_steps: List<Text> = [],
-  entries: Map<Text, Entry> = Map(),  // By whose address they gave, which may not be their own.
+  entries: Map<Int, Entry> = Map(),
+}
+
+fn Entry.uses_mailbox(self, mailbox: Text) -> Bool { @pairs.any(own => own.mailbox == mailbox) }
+fn Entry.answers_to(self, pair: Pair) -> Bool { @pairs.any(own => own.matches(pair)) }
+
+fn Entry.learn(edit self, pairs: [Pair]) {
+  for pair in pairs {
+    if not @answers_to(pair) { @pairs.push(pair) }
+  }
+}
+
+fn Entry.absorb(edit self, other: Entry) {
+  @learn(other.pairs)
+  @old_ids.extend(other.old_ids + [other.id])
+  @results.extend(other.results)
+  @panel.add_all(other.panel)
+  if not other.is_withdrawn { @is_withdrawn = false }
+  if other.offer is not none { @offer = other.offer }
 }
 
 fn Entry.has(self, step: Text, is_pass: Bool) -> Bool {
@@ -58,6 +81,10 @@ fn Entry.status(self, steps: [Text]) -> Text {
 fn Job.offers(self) -> Int { @entries.count((_, entry) => entry.offer is not none) }
 
 fn Job.is_open(self) -> Bool { @state == "open" }
+
+fn Job.owner_of(self, mailbox: Text) -> Int? {
+  @entries.values().first_where(entry => entry.uses_mailbox(mailbox))?.id
+}
 
 // ## Who may do what
 
@@ -114,40 +141,75 @@ fn is_granted(reply: Reply, is_allowed: Bool, status: Int = 200) -> Bool {
 }
 
 // Now and then it's a relative who gives someone's address.
-fn draw_candidate(edit rng: random.Rng, person: Text) -> (Name, Text) {
-  name = match rng.below(32) {
-    0 => Name { typed: "relative", owner: "relative" }
-    1 => Name { typed: "rai {person}", owner: "{person}'s father" }
-    2..=9 => Name { typed: "Rai, {person}", owner: person }
-    else => Name { typed: "{person} rai", owner: person }
-  }
-
-  (name, json.object().put("name", name.typed).put("contact", "{person}@example.org").finish())
-}
-
-fn Job.apply(edit self, edit staff: Staff, person: Text) {
-  (name, body) = draw_candidate(edit staff.rng, person)
-  is_same_person = (@entries.get(person)?.name else name).owner == name.owner
-  reply = staff.send(@recruiters(), "POST", "/vacancies/{@id}/applications", body)
-  if is_granted(reply, @is_open() and is_same_person) {
-    @entries.get_or_insert(person, Entry { id: reply.int_at("id"), name }).is_withdrawn = false
+fn draw_pair(edit rng: random.Rng, mailbox: Text) -> Pair {
+  person = mailbox.trim_suffix("2")
+  match rng.below(32) {
+    0 => Pair { typed: "relative", owner: "relative", mailbox }
+    1 => Pair { typed: "rai {person}", owner: "{person}'s father", mailbox }
+    2..=9 => Pair { typed: "Rai, {person}", owner: person, mailbox }
+    else => Pair { typed: "{person} rai", owner: person, mailbox }
   }
 }
 
-fn Job.correct(edit self, edit staff: Staff, person: Text) {
-  other = if staff.rng.below(2) == 0 { person } else { people[staff.rng.below(people.size)] }
-  (name, body) = draw_candidate(edit staff.rng, other)
+fn draw_mailbox(edit rng: random.Rng) -> Text { mailboxes[rng.below(mailboxes.size)] }
+
+fn Job.apply(edit self, edit staff: Staff, mailbox: Text) {
+  pair = draw_pair(edit staff.rng, mailbox)
+  earlier = @owner_of(mailbox)
+  is_relative = earlier is some(id) and not @entries[id].answers_to(pair)
   reply =
-    staff.send(coordinators_only, "PUT", "/applications/{@entries[person].id}/candidate", body)
-  if is_granted(reply, @is_open() and (other == person or not @entries.has(other))) {
-    corrected = Entry { ..@entries[person], name }
-    _ = @entries.swap_remove(person)
-    @entries[other] = corrected
+    staff.send(@recruiters(), "POST", "/vacancies/{@id}/applications", json.encode(pair.given()))
+  if is_granted(reply, @is_open() and not is_relative) {
+    id = reply.int_at("id")
+    expect if earlier is none { not @entries.has(id) } else { earlier == id }
+    @entries.get_or_insert(id, Entry { id, pairs: [pair] }).is_withdrawn = false
   }
 }
 
-fn Job.assess(edit self, edit staff: Staff, person: Text) {
-  entry = @entries[person]
+fn Job.correct(edit self, edit staff: Staff, id: Int) {
+  var corrected = @entries[id]
+  mailbox = if staff.rng.below(2) == 0 {
+    corrected.pairs[0].mailbox
+  } else {
+    draw_mailbox(edit staff.rng)
+  }
+
+  own = draw_pair(edit staff.rng, mailbox)
+  var aliases = copy corrected.pairs[1..]
+  var body = json.object().put("name", own.typed).put("contact", own.given().contact)
+  if staff.rng.below(2) == 0 {
+    aliases.clear()
+    for other in mailboxes {
+      if staff.rng.below(5) == 0 { aliases.push(draw_pair(edit staff.rng, other)) }
+    }
+
+    body = body.put("aliases", aliases.map(each => each.given()))
+  }
+
+  corrected.pairs = [own]
+  corrected.learn(aliases)
+  is_free = corrected.pairs.all(pair => (@owner_of(pair.mailbox) else id) == id)
+  reply = staff.send(coordinators_only, "PUT", "/applications/{id}/candidate", body.finish())
+  if is_granted(reply, @is_open() and is_free) { @entries[id] = corrected }
+}
+
+fn Job.unite(edit self, edit staff: Staff, id: Int) {
+  duplicate = @entries.values()[staff.rng.below(@entries.size)]
+  body = json.object().put("duplicate_id", duplicate.id).finish()
+  reply = staff.send(coordinators_only, "POST", "/applications/{id}/unite", body)
+  if duplicate.id == id {
+    expect reply.status() == 400
+  } else if is_granted(
+    reply,
+    @is_open() and (duplicate.offer is none or @entries[id].offer is none),
+  ) {
+    @entries[id].absorb(duplicate)
+    _ = @entries.swap_remove(duplicate.id)
+  }
+}
+
+fn Job.assess(edit self, edit staff: Staff, id: Int) {
+  entry = @entries[id]
   lacking = entry.lacks(@steps)
   step = if staff.rng.below(5) > 0 and lacking.size > 0 {
     lacking[0]
@@ -161,56 +223,56 @@ fn Job.assess(edit self, edit staff: Staff, person: Text) {
     staff.send(@panel_of(entry), "POST", "/applications/{entry.id}/assessments", body.finish())
   is_next = entry.status(@steps) == "in_progress" and lacking[0] == step
   if is_granted(reply, @is_open() and is_next, 201) {
-    @entries[person].results.push(Result { id: reply.int_at("id"), steps: [step], is_pass })
+    @entries[id].results.push(Result { id: reply.int_at("id"), steps: [step], is_pass })
   }
 }
 
-fn Job.void(edit self, edit staff: Staff, person: Text) {
-  entry = @entries[person]
-  id = staff.rng.choice(entry.results)?.id else return
-  reply = staff.send(coordinators_only, "POST", "/applications/{entry.id}/assessments/{id}/void")
-  if is_granted(reply, @is_open()) { @entries[person].results.retain(result => result.id != id) }
+fn Job.void(edit self, edit staff: Staff, id: Int) {
+  entry = @entries[id]
+  taken = staff.rng.choice(entry.results)?.id else return
+  reply = staff.send(coordinators_only, "POST", "/applications/{id}/assessments/{taken}/void")
+  if is_granted(reply, @is_open()) { @entries[id].results.retain(result => result.id != taken) }
 }
 
-fn Job.offer(edit self, edit staff: Staff, person: Text) {
-  entry = @entries[person]
+fn Job.offer(edit self, edit staff: Staff, id: Int) {
+  entry = @entries[id]
   reply = staff.send(@recruiters(), "POST", "/applications/{entry.id}/offers")
   if is_granted(
     reply,
     @is_open() and entry.status(@steps) == "ready" and @offers() < @openings,
     201,
   ) {
-    @entries[person].offer = Held { id: reply.int_at("id"), is_accepted: false }
+    @entries[id].offer = Held { id: reply.int_at("id"), is_accepted: false }
   }
 }
 
-fn Job.settle(edit self, edit staff: Staff, person: Text, status: Str) {
-  entry = @entries[person]
+fn Job.settle(edit self, edit staff: Staff, id: Int, status: Str) {
+  entry = @entries[id]
   held = entry.offer else return
   body = json.object().put("status", status).finish()
   reply = staff.send(@recruiters(), "PATCH", "/applications/{entry.id}/offers/{held.id}", body)
   is_accepted = status == "accepted"
   if is_granted(reply, not is_accepted or entry.lacks(@steps).is_empty()) {
-    @entries[person].offer = if is_accepted { Held { ..held, is_accepted } } else { none }
+    @entries[id].offer = if is_accepted { Held { ..held, is_accepted } } else { none }
   }
 }
 
-fn Job.withdraw(edit self, edit staff: Staff, person: Text) {
-  entry = @entries[person]
+fn Job.withdraw(edit self, edit staff: Staff, id: Int) {
+  entry = @entries[id]
   reply = staff.send(@recruiters(), "POST", "/applications/{entry.id}/withdraw")
-  if is_granted(reply, @is_open() and entry.offer is none) { @entries[person].is_withdrawn = true }
+  if is_granted(reply, @is_open() and entry.offer is none) { @entries[id].is_withdrawn = true }
 }
 
-fn Job.assign(edit self, edit staff: Staff, person: Text, member: Int) {
-  reply = staff.send(@recruiters(), "PUT", "/applications/{@entries[person].id}/panel/{member}")
-  if is_granted(reply, @is_open(), 204) { @entries[person].panel.add(member) }
+fn Job.assign(edit self, edit staff: Staff, id: Int, member: Int) {
+  reply = staff.send(@recruiters(), "PUT", "/applications/{id}/panel/{member}")
+  if is_granted(reply, @is_open(), 204) { @entries[id].panel.add(member) }
 }
 
-fn Job.unassign(edit self, edit staff: Staff, person: Text, member: Int) {
-  entry = @entries[person]
+fn Job.unassign(edit self, edit staff: Staff, id: Int, member: Int) {
+  entry = @entries[id]
   reply = staff.send(@recruiters(), "DELETE", "/applications/{entry.id}/panel/{member}")
   expect reply.status() == if entry.panel.has(member) { 204 } else { 404 }
-  _ = @entries[person].panel.swap_remove(member)
+  _ = @entries[id].panel.swap_remove(member)
 }
 
 fn Job.set_openings(edit self, edit staff: Staff, openings: Int) {
@@ -236,27 +298,68 @@ fn Job.cancel(edit self, edit staff: Staff) {
 }
 
 fn Job.act(edit self, edit staff: Staff) {
-  person = people[staff.rng.below(people.size)]
+  mailbox = draw_mailbox(edit staff.rng)
   member = staff.member_ids[staff.rng.below(staff.member_ids.size)]
-  if not @entries.has(person) { return @apply(edit staff, person) }
-  match staff.rng.below(23) {
-    0..=6 => @assess(edit staff, person)
-    7..=10 => @offer(edit staff, person)
-    11 | 12 => @settle(edit staff, person, "accepted")
-    13 => @settle(
-      edit staff,
-      person,
-      if staff.rng.below(2) == 0 { "declined" } else { "withdrawn" },
-    )
-    14 => @withdraw(edit staff, person)
-    15 => @void(edit staff, person)
-    16 | 17 => @apply(edit staff, person)
-    18 => @correct(edit staff, person)
-    19 | 20 => @assign(edit staff, person, member)
-    21 => @unassign(edit staff, person, member)
+  id = @owner_of(mailbox) else return @apply(edit staff, mailbox)
+  match staff.rng.below(24) {
+    0..=6 => @assess(edit staff, id)
+    7..=10 => @offer(edit staff, id)
+    11 | 12 => @settle(edit staff, id, "accepted")
+    13 => @settle(edit staff, id, if staff.rng.below(2) == 0 { "declined" } else { "withdrawn" })
+    14 => @withdraw(edit staff, id)
+    15 => @void(edit staff, id)
+    16 | 17 => @apply(edit staff, mailbox)
+    18 => @correct(edit staff, id)
+    19 | 20 => @assign(edit staff, id, member)
+    21 => @unassign(edit staff, id, member)
+    22 => @unite(edit staff, id)
     else => @set_openings(edit staff, 1 + staff.rng.below(2))
   }
 }
+
+fn are_linked(one: Entry, other: Entry, same_people: [List<Int>]) -> Bool {
+  one.pairs.any(pair => other.answers_to(pair))
+    or same_people.any(list => list.has(one.id) and list.has(other.id))
+}
+
+// Each person's entries, in the order given.
+fn people_among(entries: [Entry], same_people: [List<Int>]) -> List<List<Entry>> {
+  var people = List<List<Entry>>()
+  for start in entries {
+    var group: List<Entry> = [start]
+    for _ in entries {
+      group = entries.filter(one => group.any(other => are_linked(one, other, same_people)))
+    }
+
+    people.push_unique(group)
+  }
+
+  people
+}
+
+data Clash is json.Json { code: Text, application_ids: List<Int> }
+
+fn clashes_among(people: [List<Entry>]) -> List<Clash> {
+  var clashes = List<Clash>()
+  for group in people {
+    holders = group.filter(entry => entry.offer is not none).map(entry => entry.id).sorted()
+    if holders.size > 1 {
+      clashes.push(Clash { code: "two_offers", application_ids: holders })
+    }
+
+    for other in people.filter(each => each != group).flat_map(each => each) {
+      for one in group {
+        if one.id < other.id and one.pairs.any(pair => other.uses_mailbox(pair.mailbox)) {
+          clashes.push(Clash { code: "names_differ", application_ids: [one.id, other.id] })
+        }
+      }
+    }
+  }
+
+  clashes.sorted_by(clash => clash.application_ids)
+}
+
+fn Job.in_order(self) -> List<Entry> { @entries.values().sorted_by(entry => entry.id) }
 
 // Returns whether the merge was made.
 fn Job.absorb(edit self, edit staff: Staff, source: Job) -> Bool {
@@ -266,26 +369,31 @@ fn Job.absorb(edit self, edit staff: Staff, source: Job) -> Bool {
   (step, counts_as) = (choices[staff.rng.below(choices.size)], @steps[staff.rng.below(@steps.size)])
   is_declared = staff.rng.below(3) > 0
   equivalent: List<(Str, Str)> = if is_declared { [(step, counts_as)] } else { [] }
-  has_two_offers = source.entries.any((person, entry) => {
-    entry.offer is not none and @entries.get(person)?.offer is not none
+  everyone = @in_order() + source.in_order()
+  same_people = List.filled_by(max(staff.rng.below(6) - 3, 0), _ => {
+    List.filled_by(2 + staff.rng.below(2), _ => everyone[staff.rng.below(everyone.size)].id)
   })
 
-  has_two_names = source.entries.any((person, entry) => {
-    @entries.get(person) is some(own) and own.name.owner != entry.name.owner
-  })
-
+  people = people_among(everyone, same_people)
+  clashes = clashes_among(people)
   expected = if is_declared and (is_check(counts_as) or not declarable.has(step)) {
     400
-  } else if not @is_open() or not source.is_open() {
-    409
-  } else if has_two_offers or has_two_names or @offers() + source.offers() > openings {
+  } else if same_people.any(list => Set.of(list).size < 2) {
+    400
+  } else if not @is_open() or not source.is_open() or @offers() + source.offers() > openings {
     409
   } else {
     200
   }
 
-  body = scene.merge_request(source.id, @id, openings, equivalent)
-  expect staff.send(coordinators_only, "POST", "/merges", body).status() == expected
+  body = scene.merge_request(source.id, @id, openings, equivalent, same_people)
+  reply = staff.send(coordinators_only, "POST", "/merges", body)
+  if expected == 200 and clashes.first() is some(first) {
+    expect scene.is_conflict(reply, first.code) and reply.json_at("clashes") == json.encode(clashes)
+    return false
+  }
+
+  expect reply.status() == expected and not reply.contains("clashes")
   if expected != 200 { return false }
 
   @openings = openings
@@ -294,18 +402,24 @@ fn Job.absorb(edit self, edit staff: Staff, source: Job) -> Bool {
     if is_check(name) { @steps.push_unique(name) }
   }
 
-  for person, moved in source.entries {
-    edit entry =
-      @entries.get_or_insert(person, Entry { id: moved.id, name: moved.name, is_withdrawn: true })
-    entry.panel.add_all(moved.panel)
-    if not moved.is_withdrawn { entry.is_withdrawn = false }
-    if moved.offer is not none { entry.offer = moved.offer }
-    for result in moved.results {
-      var carried = result
-      if is_declared and result.steps.has(step) { carried.steps.push(counts_as) }
-      entry.results.push(carried)
+  @entries = Map()
+  for group in people {
+    var carried = copy group
+    for edit entry in carried {
+      for edit result in entry.results {
+        if is_declared and source.entries.has(entry.id) and result.steps.has(step) {
+          result.steps.push(counts_as)
+        }
+      }
     }
+
+    edit kept = @entries.get_or_insert(carried[0].id, carried[0])
+    for other in carried[1..] { kept.absorb(other) }
   }
+
+  namesakes = @in_order().group_by(entry => entry.pairs[0].owner).values()
+  lookalikes = namesakes.filter(group => group.size > 1).map(group => group.map(entry => entry.id))
+  expect reply.json_at("lookalikes") == json.encode(lookalikes)
 
   Job { ..source, state: "merged", entries: Map() }.compare(staff.everyone)
   true
@@ -332,9 +446,22 @@ fn Job.compare(self, viewers: [Caller]) {
   }
 }
 
+fn Job.compare_old_ids(self, viewers: [Caller]) {
+  for _, entry in @entries {
+    for old_id in entry.old_ids {
+      for viewer in viewers {
+        reply = viewer.client.get("/applications/{old_id}")
+        expect reply.status() == (viewer.refusal(@panel_of(entry)) else 200)
+        if reply.status() == 200 { expect reply.int_at("id") == entry.id }
+      }
+    }
+  }
+}
+
 fn Job.compare_application(self, shown: json.Node) {
-  entry = @entries[shown.at("contact").text().trim_suffix("@example.org")]
-  expect shown.at("id").int() == entry.id and shown.at("name").text() == entry.name.typed
+  entry = @entries[shown.at("id").int()]
+  own = Given { name: shown.at("name").text(), contact: shown.at("contact").text() }
+  expect [own] + shown.at("aliases").decode<List<Given>>() == entry.pairs.map(pair => pair.given())
   expect shown.at("panel").items().map(member => member.int()) == entry.panel.keys().sorted()
   expect shown.at("standing").at("status").text() == entry.status(@steps)
   expect shown.at("standing").at("next_step").opt_text() == entry.lacks(@steps).first()
@@ -365,6 +492,7 @@ test "the server agrees with the model, as three vacancies are merged into one" 
       // Little can follow a cancellation, so most of them come late.
       if staff.rng.below(if turn < 180 { 500 } else { 12 }) == 0 { job.cancel(edit staff) }
       job.compare([coordinator(), staff.anyone()])
+      if turn % 20 == 19 { job.compare_old_ids(staff.everyone) }
       if turn >= 80 and turn % 10 == 0 and jobs.size > 1 {
         if jobs[0].absorb(edit staff, copy jobs[1]) {
           jobs[0].compare(staff.everyone)
