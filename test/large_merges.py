@@ -2,6 +2,7 @@
 """Checks that what a merge costs is in proportion to what it carries, and cancels a large vacancy."""
 import contextlib
 import itertools
+import json
 import os
 import time
 
@@ -10,7 +11,7 @@ from service import advertise, call, running, send, sql
 # Ten times what a merge needs, so that a slow machine passes.
 MAX_SECONDS_EACH = 0.0025
 PEOPLE = int(os.environ.get("PEOPLE", 500))
-TABLES = ["vacancy", "application", "assessment", "offer", "assignment"]
+TABLES = ["vacancy", "application", "assessment", "offer", "assignment", "alias", "removal"]
 
 
 @contextlib.contextmanager
@@ -22,10 +23,24 @@ def new_service():
         yield
 
 
-def people(job, count):
+# In SQL, what the nth person gives.
+EMAIL = "'candidate' || n || '@example.org'"
+PHONE = "'+' || 9779800000000 + n"
+NEXT_PHONE = f"{PHONE} + 1"
+
+
+def people(job, count, contact=EMAIL, name="Amina"):
     return f"""
         insert into application (vacancy_id, name, contact)
-        select {job}, 'Amina', 'candidate' || n || '@example.org' from generate_series(1, {count}) n;
+        select {job}, '{name}', {contact} from generate_series(1, {count}) n;
+    """
+
+
+def aliases(job, contact=PHONE):
+    return f"""
+        insert into alias (application_id, position, vacancy_id, name, contact)
+        select id, 0, vacancy_id, name, {contact}
+        from (select *, row_number() over (order by id) as n from application where vacancy_id = {job}) numbered;
     """
 
 
@@ -47,21 +62,56 @@ def offers(job, status, last_digits="0-9"):
     """
 
 
-def merge(source, survivor, openings):
-    return call("POST", "/merges", {"source_id": source, "survivor_id": survivor, "openings": openings})
+def merge(source, survivor, openings=1, expected=200):
+    status, text = send("POST", "/merges", {"source_id": source, "survivor_id": survivor, "openings": openings})
+    assert status == expected, text[:200]
+    return json.loads(text)
+
+
+@contextlib.contextmanager
+def in_time(count, what):
+    began = time.monotonic()
+    yield
+    seconds = time.monotonic() - began
+    print(f"{count} {what}: {seconds:.2f} s", flush=True)
+    assert seconds < count * MAX_SECONDS_EACH, f"merging {count} {what} was slow"
 
 
 def test_repeat_applicants_with_offers(count):
     source, survivor = advertise(["exam"], count), advertise(["exam"])
     sql(people(source, count) + people(survivor, count) + passes(source) + offers(source, "outstanding"))
-
-    began = time.monotonic()
-    report = merge(source, survivor, count)
-    seconds = time.monotonic() - began
-    print(f"{count} people: {seconds:.2f} s", flush=True)
-    assert seconds < count * MAX_SECONDS_EACH, f"merging {count} people was slow"
+    with in_time(count, "people"):
+        report = merge(source, survivor, count)
     assert len(report["united"]) == count
     assert [each["standing"]["status"] for each in report["placements"]] == ["offered"] * count
+
+
+def test_people_known_by_an_alias(count):
+    source, survivor = advertise(["exam"]), advertise(["exam"])
+    sql(people(source, count) + aliases(source) + people(survivor, count, PHONE))
+    with in_time(count, "people with aliases"):
+        report = merge(source, survivor)
+    assert len(report["united"]) == count
+    assert report["lookalikes"] == [[each["kept_id"] for each in report["united"]]]
+
+
+def test_everyone_clashes(count):
+    source, survivor = advertise(["exam"]), advertise(["exam"])
+    sql(people(source, count) + people(survivor, count, name="Bilal"))
+    with in_time(count, "people who clash"):
+        refusal = merge(source, survivor, expected=409)
+    assert [each["code"] for each in refusal["clashes"]] == ["names_differ"] * count
+
+
+def test_a_chain_of_aliases_is_one_person(count):
+    source, survivor = advertise(["exam"]), advertise(["exam"])
+    sql(people(source, count) + aliases(source) + passes(source) + people(survivor, count))
+    sql(aliases(survivor, NEXT_PHONE))
+    with in_time(count, "links of a chain"):
+        report = merge(source, survivor)
+    kept = call("GET", f"/applications/{report['united'][0]['removed_id']}")
+    assert len(report["placements"]) == 1
+    assert len(kept["aliases"]) == 2 * count and len(kept["assessments"]) == count
 
 
 def test_the_last_of_many_hires_stops_a_cancellation(count):
@@ -81,7 +131,7 @@ def add_busy_pair(count, are_repeats):
     source, survivor = advertise(["exam"], 100_000), advertise(["exam"], 100_000)
     sql("".join([
         people(source, count), people(survivor, count if are_repeats else 0),
-        *[passes(job) + panels(job) + offers(job, "declined") for job in (source, survivor)],
+        *[aliases(job) + passes(job) + panels(job) + offers(job, "declined") for job in (source, survivor)],
         offers(source, "outstanding", "0-2"), offers(source, "accepted", "3-5"),
         offers(survivor, "outstanding", "6-7"), offers(survivor, "accepted", "8-9"),
     ]))
@@ -95,6 +145,9 @@ def use_routes(job):
         path = f"/applications/{call('POST', f'/vacancies/{job}/applications', body)['id']}"
         call("POST", f"{path}/assessments", {"step": "exam", "outcome": "passed"})
         call("POST", f"{path}/offers")
+        call("PUT", f"{path}/candidate", {**body, "aliases": [{**body, "name": "Amina Rai"}]})
+        duplicate = call("POST", f"/vacancies/{job}/applications", {**body, "contact": f"twice{number}@example.org"})
+        call("POST", f"{path}/unite", {"duplicate_id": duplicate["id"]})
 
 
 def rows_read(by="%"):
@@ -141,6 +194,11 @@ assert sql("select to_regclass('vacancy')") == "", "the database is emptied, so 
 for size in 4000, 8000, 16000:
     with new_service():
         test_repeat_applicants_with_offers(size)
+
+for test in test_people_known_by_an_alias, test_everyone_clashes, test_a_chain_of_aliases_is_one_person:
+    for size in 8 * PEOPLE, 16 * PEOPLE:
+        with new_service():
+            test(size)
 
 with new_service():
     test_the_last_of_many_hires_stops_a_cancellation(2000)
