@@ -255,7 +255,11 @@ fn list_applications(user: User, edit tx: Tx, filter: Filter, paging: Paging) ->
 
 // Panels have old ids in their paperwork, so reading follows a removed id. Writing never does.
 fn show_application(user: User, edit tx: Tx, id: ApplicationId) -> View {
-  current = user.successor_of(edit tx, id) else id
+  if tx.find<Application>(user.applications(), id) is some(found) {
+    return views(edit tx, user, [found])[0]
+  }
+
+  current = error.found(user.successor_of(edit tx, id))
   view(edit tx, user, current)
 }
 

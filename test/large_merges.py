@@ -8,7 +8,7 @@ import time
 
 from service import advertise, call, running, send, sql
 
-# Ten times what a merge needs, so that a slow machine passes.
+# About five times what a merge needs, so that a slow machine passes.
 MAX_SECONDS_EACH = 0.0025
 PEOPLE = int(os.environ.get("PEOPLE", 500))
 TABLES = ["vacancy", "application", "assessment", "offer", "assignment", "alias", "removal"]
