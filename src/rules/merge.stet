@@ -3,11 +3,11 @@ import error
 import json { Json }
 import ../access { AccountId }
 import ./application { Application }
-import ./assessment { Assessment, Outcome, has_completed, has_failed, has_outcome, is_result_of }
+import ./assessment { Assessment, Outcome, has_completed, has_failed, has_outcome }
 import ./offer { Offer, OfferCounts }
 import ./pair { Pair }
 import ./steps { Step, StepName }
-import ./union
+import ./union { any_has, has_result }
 import ./vacancy { Openings, Vacancy }
 
 // Says that the source's results for `step` also count for one of the survivor's steps.
@@ -149,6 +149,14 @@ spec fn Merge.brings(self, applied: Application, step: Step, outcome: Outcome) -
 }
 
 fn Merge.in_survivor(self, applied: Application) -> Application {
+  claim every step: Step, outcome: Outcome {
+    has_outcome(result.assessments, step, outcome) == @brings(applied, step, outcome)
+  }
+
+  claim every step: Step, outcome: Outcome {
+    has_result(result, step, outcome) == has_result(applied, step, outcome)
+  }
+
   if applied.vacancy_id == @survivor.id { return applied }
   assessments = applied.assessments.map(each => @credited(each))
   Application { ..applied, vacancy_id: @survivor.id, assessments }
@@ -233,15 +241,21 @@ pub fn Merge.carry(self, group: [Application]) -> Application {
     }
   }
 
-  union.unite(group.map(each => @in_survivor(each)))
-}
+  arrived = group.map(each => @in_survivor(each))
+  prove every at in 0..group.size { arrived[at].assessments.size == group[at].assessments.size }
+  prove arrived.sum(each => each.assessments.size) == group.sum(each => each.assessments.size)
+  prove every step: Step, outcome: Outcome {
+    (any each in arrived { has_outcome(each.assessments, step, outcome) })
+      == any each in group { @brings(each, step, outcome) }
+  }
 
-spec fn has_result(applied: Application, step: Step, outcome: Outcome) -> Bool {
-  any each in applied.assessments { is_result_of(each, step, outcome) }
-}
+  prove every at in 0..group.size { arrived[at].offers.size == group[at].offers.size }
+  prove arrived.sum(each => each.offers.size) == group.sum(each => each.offers.size)
+  prove every step: Step, outcome: Outcome {
+    any_has(arrived, step, outcome) == any_has(group, step, outcome)
+  }
 
-spec fn any_has(group: [Application], step: Step, outcome: Outcome) -> Bool {
-  any each in group { has_result(each, step, outcome) }
+  union.unite(arrived)
 }
 
 // Whatever the coordinator declares, someone who can be offered the job after a merge had really

@@ -20,7 +20,15 @@ pub fn others(own: Pair, pairs: [Pair]) -> List<Pair> {
   claim result.all_distinct(kept => kept.key())
 
   var seen = Set.of([own.key()]), found = List<Pair>()
-  for given in pairs {
+  for at, given in pairs {
+    invariant every known: (Contact, List<Text>) {
+      seen.has(known) == (known == own.key() or any kept in found { kept.key() == known })
+    }
+
+    invariant every done in pairs[..at] { seen.has(done.key()) }
+    invariant every kept in found { pairs.has(kept) and kept.key() != own.key() }
+    invariant found.all_distinct(kept => kept.key())
+
     key = given.key()
     if seen.has(key) { continue }
     seen.add(key)

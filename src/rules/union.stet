@@ -1,8 +1,8 @@
 // Making one application of several that are one person's.
 import error
-import ../access { AccountId }
+import ../access { AccountId, ApplicationId }
 import ./application { Application }
-import ./assessment { Assessment, Outcome, has_outcome }
+import ./assessment { Assessment, Outcome, has_outcome, is_result_of }
 import ./offer { Offer }
 import ./pair { Pair }
 import ./steps { Step }
@@ -57,6 +57,12 @@ pub fn unite(group: [Application]) -> Application {
     }
   }
 
+  claim every step: Step, outcome: Outcome {
+    if succeeds {
+      has_result(result, step, outcome) == any_has(group, step, outcome)
+    }
+  }
+
   // No offer is lost, changed or made up.
   claim if succeeds { result.offers.size == group.sum(each => each.offers.size) }
   claim if succeeds {
@@ -72,17 +78,46 @@ pub fn unite(group: [Application]) -> Application {
   }
 
   kept = group[0]
-  application_id = kept.id
   Application {
     ..kept,
     aliases: pair.others(kept.pair(), group.flat_map(each => each.pairs())),
     is_withdrawn: group.all(each => each.is_withdrawn),
-    assessments: group
-      .flat_map(each => each.assessments)
-      .map(taken => Assessment { ..taken, application_id }),
-    offers: group.flat_map(each => each.offers).map(made => Offer { ..made, application_id }),
+    assessments: all_assessments(group, kept.id),
+    offers: all_offers(group, kept.id),
     panel: Set.of(group.flat_map(each => each.panel)).keys(),
   }
+}
+
+pub spec fn has_result(applied: Application, step: Step, outcome: Outcome) -> Bool {
+  any each in applied.assessments { is_result_of(each, step, outcome) }
+}
+
+pub spec fn any_has(group: [Application], step: Step, outcome: Outcome) -> Bool {
+  any each in group { has_result(each, step, outcome) }
+}
+
+fn all_assessments(group: [Application], application_id: ApplicationId) -> List<Assessment> {
+  claim result.size == group.sum(each => each.assessments.size)
+  claim every each in group {
+    every taken in each.assessments { result.has(Assessment { ..taken, application_id }) }
+  }
+
+  claim every carried in result {
+    any each in group {
+      any taken in each.assessments { carried == Assessment { ..taken, application_id } }
+    }
+  }
+
+  group.flat_map(each => each.assessments).map(taken => Assessment { ..taken, application_id })
+}
+
+fn all_offers(group: [Application], application_id: ApplicationId) -> List<Offer> {
+  claim result.size == group.sum(each => each.offers.size)
+  claim every each in group {
+    every made in each.offers { result.has(Offer { ..made, application_id }) }
+  }
+
+  group.flat_map(each => each.offers).map(made => Offer { ..made, application_id })
 }
 
 // A failure on any of the applications stops the hire, whatever the others had passed.
