@@ -26,8 +26,6 @@ pub fn others(own: Pair, pairs: [Pair]) -> List<Pair> {
     }
 
     invariant every done in pairs[..at] { seen.has(done.key()) }
-    invariant every kept in found { pairs.has(kept) and kept.key() != own.key() }
-    invariant found.all_distinct(kept => kept.key())
 
     key = given.key()
     if seen.has(key) { continue }

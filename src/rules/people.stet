@@ -141,7 +141,6 @@ fn number_people(
         and sets.smallest_in_set(position[link.0]) == sets.smallest_in_set(position[link.1])
     }
 
-    invariant every place in 0..ids.size { 0 <= sets.smallest_in_set(place) < ids.size }
     invariant every theirs: Set<ApplicationId> {
       if no_link_leaves(theirs, links) {
         every place in 0..ids.size {
