@@ -50,14 +50,14 @@ data Report is Json {
 fn merge_vacancies(coordinator: Coordinator, edit tx: Tx, request: MergeRequest) -> Report {
   user = coordinator.recruiter.user
   locked = coordinator.lock_pair(edit tx, request.source_id, request.survivor_id)
+  all_offers = offers.count(edit tx, locked.source).plus(offers.count(edit tx, locked.survivor))
+  earlier = earlier_steps(edit tx, coordinator, locked.source)
   moving = entrants(edit tx, user, locked.source)
 
   // Of each person's applications, the first in this order is kept.
   everyone = entrants(edit tx, user, locked.survivor) + moving
   people.check_same_people(everyone, request.same_people)
 
-  all_offers = offers.count(edit tx, locked.source).plus(offers.count(edit tx, locked.survivor))
-  earlier = earlier_steps(edit tx, coordinator, locked.source)
   plan = Merge(
     locked.source.vacancy, earlier, locked.survivor.vacancy, request.openings, request.equivalences,
     all_offers,
