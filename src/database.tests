@@ -176,3 +176,17 @@ test "the database gives a contact to one application in a vacancy, aliases incl
     expect breaks("alias_shares_vacancy", "delete from application where id = {dev}")
   })
 }
+
+test "applications from before aliases can be united, and an id that was removed then gets 404" {
+  old_rows: Sql = """
+    insert into office (name) values ('North');
+    insert into vacancy (office_id, title, openings, steps) values (1, 'Nurse', 1, '[]');
+    insert into application (id, vacancy_id, name, contact)
+      values (2, 1, 'amina', 'amina@example.org'), (3, 1, 'amina', '<amina@example.org>')
+    """
+  test_db.run(main.main, Migrations.steps[..30], inserts: [old_rows], () => {
+    expect admin().get("/applications/1").status() == 404
+    expect admin().get("/applications/2").json_at("aliases") == "[]"
+    expect scene.try_unite(2, 3).text_at("aliases.0.contact") == "<amina@example.org>"
+  })
+}
