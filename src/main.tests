@@ -189,7 +189,7 @@ fn set_up_office(name: Str) -> Customer {
     never_sees: [
       ([member.client], "select contact from application where id <> {assigned}"),
       ([member.client], "select name from application where id in ({ready}, {hired})"),
-      ([member.client], "select contact from alias"),
+      ([member.client], "select contact from alias where application_id <> {assigned}"),
     ],
     never_changes: [
       ([member.client], "select * from assessment where application_id <> {assigned}"),
