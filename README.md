@@ -89,5 +89,5 @@ The rest is **only tested**:
 - **That the routes ask the rules, and load, save and show the right rows.** That includes refusing changes to a removed vacancy's candidates. Random histories, in which every role acts, are compared with a plain model. There are also generated requests, races, failures during a merge, and two real servers on one database.
 - **That nothing is saved with a token once it's revoked or replaced,** even by a request that had begun.
 - **That lists and merges fit in memory,** with the longest steps and notes. One person's applications are loaded together, so a merge fails, with nothing saved, if theirs hold much over 60 MB. The scripts need `psql`.
-- **That a merge's cost is in proportion to what it carries.** A script times merges of up to 16,000 people, and of 8,000 with aliases or clashes. It also counts the rows that Postgres reads, with its statistics fresh, stale and missing.
+- **That a merge's cost is in proportion to what it carries.** A script times merges of up to 16,000 people, and of 8,000 with aliases or clashes. Another counts the rows that Postgres reads, with its statistics fresh, stale and missing.
 - **Matching contacts and names,** lookalikes, following a removed id, and the coordinator's list of who is competing for whom.

@@ -21,6 +21,15 @@ fn hide(edit worlds: Worlds, outsiders: [TestClient], make_secret: fn() -> Reply
   made
 }
 
+// A correction that got as far as `already_applied` would show who else has a contact.
+fn probe_by_correcting(outsiders: [TestClient], id: Int) {
+  body = `{"name":"amina","contact":"amina@example.org",`
+    + `"aliases":[{"name":"chen","contact":"chen@example.org"}]}`
+  for client in outsiders {
+    expect client.put("/applications/{id}/candidate", body).status() == 403
+  }
+}
+
 test "a panel member's replies don't depend on candidates who aren't assigned to them" {
   set_time_limit(15m)
   two_worlds.run(with_catalog, worlds => {
@@ -67,6 +76,7 @@ test "an office can't tell that its candidates also applied to another" {
       )
     })
 
+    probe_by_correcting([north.client, pat.client], amina)
     for name in ["amina", "bilal", "chen", "dawa"] {
       id = north.apply(job, name)
       north.assign(id, pat)
@@ -96,6 +106,8 @@ test "an office can't tell which of its candidates the survivor of a merge also 
 
     // In one world her application is united and deleted, and in the other it only moves.
     expect try_merge(source, survivor).status() == 200
+    expect north.client.get("/applications/{amina}").status() == 404
+    probe_by_correcting([north.client], amina)
     expect north.try_offer(amina).status() == 404
     expect north.try_apply(source, "amina").status() == 409
   })
@@ -133,5 +145,6 @@ test "repeating a write doesn't tell anyone whether its application has since be
     _ = hide(edit worlds, [north.client, pat.client], () => south.try_apply(survivor, "amina"))
     expect try_merge(source, survivor).status() == 200
     for call in sent.calls { _ = call.send() }
+    probe_by_correcting([north.client, pat.client], applied.int_at("id"))
   })
 }
