@@ -1,8 +1,7 @@
 # Notes
 
 ## Open questions
-- **Should a merge's request be allowed more than 64 KiB?** It has the same limit as any other, which fits about 4,500 lists of two in `same_people`. Past that, a coordinator has to settle the rest first, by giving each an alias.
-- **Which name should the competition list show for an alias's contact?** It shows the name that's paired with that contact, and not the application's own. If there are several, it's the application's own, or else its first alias's.
+- **Should anyone be able to drop a required check from a vacancy?** The ticket lets a recruiter drop any step, and says that a dropped step's failure stops counting. For a required check, that would let someone be hired who had failed it or never taken it, even one that a merge brought along, against rules 2 and 12. So a list that leaves out one of the vacancy's required checks gets 409 `required_check`, whoever sends it. That holds even if the vacancy has no candidates yet, or all have passed, since more may apply. Checks can be added and moved, but one that's added by mistake can only be shed by advertising again.
 
 ## Rules that must always hold
 1. A candidate has at most one application per vacancy.
@@ -17,13 +16,17 @@
 10. Applications become one only through a shared name and contact, or on a coordinator's word.
 11. Within a vacancy, a contact belongs to one application, aliases included.
 12. Uniting loses no result, offer, panel member or contact, so a failed check on any of the applications still stops the hire.
+13. Changing a vacancy's steps deletes no result, credit or offer.
+14. Each candidate is at the first step of the current list that they still lack.
 
 ## Other rules
 The owner has decided these:
+- Whoever may change a vacancy's title may replace its steps, with 1 to 50 different ones from the catalog. Every candidate stands by the new list at once. A refused request changes nothing, not even the title.
+- A dropped step's results stay on the application, but neither a pass nor a failure of it affects the standing. If it's put back they count again, and so does any credit for it from a merge.
 - Both vacancies' required checks survive a merge. One that only the removed vacancy had is added to the end of the survivor's steps, for all of its candidates.
 - Assessments are equivalent if they're of the same step in the shared catalog, or the coordinator declares them so for one merge.
-- An equivalence may start from a step of the removed vacancy, or of any vacancy that was merged into that one, directly or through others. Any other step gets 400. Declaring a step doesn't add it to the survivor.
-- If someone with an offer lacks a step after a merge, the offer keeps its opening, but can't be accepted until they pass. Someone who had already accepted keeps their offer too, but isn't shown as hired until they pass.
+- A merge goes by the steps that each vacancy has at the time, and not by any that it has dropped. An equivalence may start from a step of the removed vacancy, or of any vacancy that was merged into that one, directly or through others. Any other step gets 400. Declaring a step doesn't add it to the survivor.
+- If someone with an offer lacks a step after a merge or a change of steps, the offer keeps its opening, but can't be accepted until they pass. Someone who had already accepted keeps their offer too, but isn't shown as hired until they pass.
 - Cancelling gets 409 `steps_lacking` while anyone with an accepted offer isn't hired, even if they've failed. If an offer is also outstanding, the code is `outstanding_offer`.
 - If one office passed a candidate and another failed them, the failure stands until a coordinator voids it.
 - Applications can't become one while more than one of them has an outstanding or accepted offer.
@@ -34,16 +37,20 @@ The owner has decided these:
 - Reading a removed id gives the application that it became, to whoever may see that one. Anyone else gets 404, and so do writes, and ids that were removed before the service kept track of them.
 - Merged openings don't add up. The offices may have advertised the same posts or different ones, so the coordinator has to give the number.
 - A merge has no limit on its size, and its time grows in proportion to what it carries, offers included, even when it's refused. Writes to the two vacancies wait for it. If they use up a copy's connections (`SQL_POOL`, 16), every office waits.
+- A merge's request has up to 64 KiB, like any other, which fits about 4,500 lists of two in `same_people`.
 - The survivor's office runs a merged vacancy. The other office no longer sees the candidates.
 - Two applicants are the same person when they share a pair: an email address or phone number, and the name that was given with it. An alias counts like an application's own pair. Relatives may share a phone, so one contact under two names stops an application, a preview or a merge until a coordinator corrects one of them, or says that they're one person.
 - Correcting a candidate keeps the aliases, unless the request replaces them. A contact that another application in the vacancy has gets 409 `already_applied`.
 - Word order matters in a name, but case, spacing and invisible marks don't. A name with exactly one comma is read as the words after it, then those before it. In any other, commas count as spaces. Another script's comma, such as `،` or `，`, is part of a word. Names are stored and shown as typed.
 - +44 020… isn't the same number as +44 20…. Only a zero written as `(0)` is dropped, since some countries keep theirs.
-- The coordinator's list of competition has each contact that several vacancies have, with its names and standings. That includes relatives who share it, and a candidate who has failed.
+- The coordinator's list of competition has each contact that several vacancies have, with its names and standings. That includes relatives who share it, and a candidate who has failed. It shows the name that's paired with the contact: the application's own if that is, or else its first such alias's.
 - Staff may learn how busy the others are. Ids come from counters that all offices share, so a gap shows how many vacancies, applications, assessments or offers were added elsewhere, but not whose.
 
 These were chosen where the spec is silent:
-- A vacancy's steps only change by a merge, and a step in the catalog never changes.
+- A step in the catalog never changes.
+- A change of steps gets any 400 first, and then `vacancy_removed`, `too_few_openings` and `required_check`, in that order.
+- Credit belongs to the step that it was given for. If an essay was credited as the exam, dropping the essay leaves that credit counting, whether it's a pass or a failure.
+- A merge's checks can take a vacancy past 50 steps. Its title and openings can still be changed, but a new list has to fit in 50.
 - A declared equivalence applies to the removed vacancy's results, failures included. Its credit lasts through later merges.
 - A failed step that isn't a required check stops mattering if the survivor has neither it nor an equivalent.
 - Cancelling a vacancy carries nothing anywhere, not even a failed check. Its hires stay hired.
