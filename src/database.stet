@@ -294,5 +294,16 @@ pub Migrations is db.Schema {
       "create_removal",
       "create table removal (removed_id bigint primary key, kept_id bigint not null)",
     ),
+
+    // An open vacancy may drop a step, unless it's a required check.
+    db_rules.on_update(
+      "vacancy_keeps_checks",
+      "vacancy",
+      """
+        new.steps @> jsonb_path_query_array(old.steps, '$[*] ? (@.is_required_check == true)')
+          and (old.state = 'open' or new.steps @> old.steps)
+        """,
+    ),
+    db_rules.drop("vacancy_keeps_steps"),
   ]
 }

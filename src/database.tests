@@ -141,9 +141,9 @@ test "the database refuses to drop a check, a result or an offer" {
   with_two_offices((north, _) => {
     (strict, lax) = (north.advertise(["medical", "safeguarding"]), north.advertise(["medical"]))
     _ = north.offer(north.ready(lax, "amina"))
-    expect breaks("vacancy_keeps_steps", "update vacancy set steps = steps - 1")
+    expect breaks("vacancy_keeps_checks", "update vacancy set steps = steps - 1")
     expect breaks(
-      "vacancy_keeps_steps",
+      "vacancy_keeps_checks",
       "update vacancy set steps = replace(steps::text, 'true', 'false')::jsonb",
     )
     expect breaks(
@@ -152,6 +152,15 @@ test "the database refuses to drop a check, a result or an offer" {
     )
     expect breaks("results_are_kept", "delete from assessment")
     expect breaks("offers_are_kept", "delete from offer")
+  })
+}
+
+test "the database lets a vacancy drop any other step, until it's removed" {
+  with_two_offices((north, _) => {
+    job = north.advertise(["essay", "exam", "medical"])
+    send_sql("update vacancy set steps = steps - 0")
+    expect north.try_cancel(job).text_at("steps.0.name") == "exam"
+    expect breaks("vacancy_keeps_checks", "update vacancy set steps = steps - 0")
   })
 }
 
