@@ -95,6 +95,16 @@ pub fn Office.advertise(self, steps: [Str], openings: Int = 1) -> Int {
   @try_advertise(steps, openings).int_at("id")
 }
 
+pub fn steps_request(steps: [Str]) -> Text { json.object().put("steps", steps).finish() }
+
+pub fn Office.try_set_steps(self, job: Int, steps: [Str]) -> Reply {
+  @client.patch("/vacancies/{job}", steps_request(steps))
+}
+
+pub fn Office.set_steps(self, job: Int, steps: [Str]) {
+  expect @try_set_steps(job, steps).status() == 200
+}
+
 pub fn candidate(name: Str) -> Text {
   json.object().put("name", name).put("contact", "{name}@example.org").finish()
 }

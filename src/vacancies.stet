@@ -57,7 +57,9 @@ fn add_vacancy(recruiter: Recruiter, edit tx: Tx, new: NewVacancy) -> Created<Va
     """)))
 }
 
-data Details is Json { title: Label, openings: Openings }
+// A patch isn't applied to the current steps, since a merge can leave more than a request may name.
+// So `steps` is none if it was left out, and some(none) if it was null.
+data Details is Json { title: Label, openings: Openings, steps: StepNames?? = none }
 
 fn change_vacancy(
   recruiter: Recruiter,
@@ -68,7 +70,13 @@ fn change_vacancy(
   locked = recruiter.lock(edit tx, id)
   var changed = locked.vacancy
   details = patch.applied_to(Details { title: changed.title, openings: changed.openings })
+  process = details.steps.map(given => {
+    names = error.check_field("steps", given, "can't be null")
+    names.map(name => catalog.find_step(edit tx, recruiter, name))
+  })
+
   changed.set_openings(details.openings, offers.count(edit tx, locked))
+  if process is some(steps) { changed.set_steps(steps) }
   changed.title = details.title
   locked.save(edit tx, changed)
   changed

@@ -1,3 +1,4 @@
+import json
 import keys
 import server/scenarios
 import ./scene {
@@ -98,5 +99,140 @@ test "a vacancy that was once cancelled under an unfinished hire stays cancelled
     expect is_conflict(north.try_cancel(job), "vacancy_removed")
     expect standing(hana) == "in_progress at exam"
     expect north.settle(made, "withdrawn").status() == 200
+  })
+}
+
+// ## Changing steps
+
+fn step_names(vacancy: scenarios.Reply) -> List<Text> {
+  json.parse(vacancy.body).at("steps").items().map(step => step.at("name").text())
+}
+
+test "new steps place everyone at once, and a dropped step's results count once it's back" {
+  with_two_offices((north, _) => {
+    job = north.advertise(["exam", "interview", "safeguarding"])
+    amina = north.ready(job, "amina", ["exam"])
+    (ben, chen) = (north.apply(job, "ben"), north.apply(job, "chen"))
+    expect record(admin(), ben, "exam", "failed").status() == 201
+
+    changed = north.try_set_steps(job, ["interview", "safeguarding"])
+    expect changed.status() == 200 and step_names(changed) == ["interview", "safeguarding"]
+    expect changed.body == north.client.get("/vacancies/{job}").body
+    for id in [amina, ben, chen] { expect standing(id) == "in_progress at interview" }
+    for (id, outcome) in [(amina, "passed"), (ben, "failed")] {
+      shown = north.client.get("/applications/{id}")
+      expect shown.text_at("assessments.0.step") == "exam"
+      expect shown.text_at("assessments.0.outcome") == outcome
+    }
+
+    expect is_conflict(record(north.client, chen, "exam"), "not_next_step")
+    for id in [amina, chen] {
+      pass(id, ["interview", "safeguarding"])
+      expect standing(id) == "ready"
+    }
+
+    north.set_steps(job, ["interview", "exam", "safeguarding"])
+    expect [amina, ben, chen].map(id => standing(id))
+      == ["ready", "failed at interview", "in_progress at exam"]
+  })
+}
+
+test "an offer or a hire keeps its opening, and waits for a step that's added" {
+  with_two_offices((north, _) => {
+    job = north.advertise(["exam"], openings: 2)
+    (dev, _) = north.hire(job, "dev", ["exam"])
+    eli = north.ready(job, "eli", ["exam"])
+    elis_offer = north.offer(eli)
+
+    added: Str = each("safeguarding", "interview")
+    north.set_steps(job, ["exam", added])
+    for (id, status) in [(dev, "accepted"), (eli, "outstanding")] {
+      expect standing(id) == "in_progress at {added}"
+      expect north.client.get("/applications/{id}").text_at("offers.0.status") == status
+    }
+
+    expect is_conflict(north.settle(elis_offer, "accepted"), "steps_lacking")
+    expect is_conflict(
+      north.try_offer(north.ready(job, "fay", ["exam", added])),
+      "too_few_openings",
+    )
+    pass(dev, [added])
+    expect standing(dev) == "hired"
+  })
+}
+
+test "a refused change of steps changes nothing, and a request without them leaves them alone" {
+  with_two_offices((north, south) => {
+    job = north.advertise(["exam"], openings: 3)
+    for name in ["amina", "ben"] { _ = north.offer(north.ready(job, name, ["exam"])) }
+    path = "/vacancies/{job}"
+    before = north.client.get(path).body
+
+    for steps in [`[]`, `["exam","exam"]`, `null`, `["juggling"]`, `[null]`, `"exam"`] {
+      for others in ["", `"title":"Midwife",`, `"openings":1,`] {
+        expect north.client.patch(path, `{` + others + `"steps":` + steps + `}`).status() == 400
+      }
+    }
+
+    crowded = north.client.patch(path, `{"title":"Midwife","openings":1,"steps":["interview"]}`)
+    expect is_conflict(crowded, "too_few_openings")
+    expect south.try_set_steps(job, ["interview"]).status() == 404
+    pat = new_panel_member("pat")
+    expect pat.client.patch(path, scene.steps_request(["interview"])).status() == 403
+    expect north.client.get(path).body == before
+
+    renamed = north.client.patch(path, `{"title":"Midwife"}`)
+    expect renamed.text_at("title") == "Midwife" and step_names(renamed) == ["exam"]
+    _ = north.client.patch(path, `{"title":"Medic","openings":2,"steps":["essay"]}`)
+    saved = north.client.get(path)
+    expect saved.text_at("title") == "Medic" and saved.int_at("openings") == 2
+    expect step_names(saved) == ["essay"]
+  })
+}
+
+test "a required check can be moved, but nobody can drop it to hire someone who failed it" {
+  with_two_offices((north, _) => {
+    job = north.advertise(["safeguarding", "exam"])
+    ben = north.apply(job, "ben")
+    expect record(admin(), ben, "safeguarding", "failed").status() == 201
+    path = "/vacancies/{job}"
+    before = admin().get(path).body
+    for client in [north.client, admin()] {
+      for body in [`{"title":"Midwife","steps":["exam"]}`, `{"steps":["medical","exam"]}`] {
+        expect is_conflict(client.patch(path, body), "required_check")
+      }
+    }
+
+    expect admin().get(path).body == before
+    north.set_steps(job, ["exam", "safeguarding"])
+    expect standing(ben) == "failed at exam"
+  })
+}
+
+test "a cancelled vacancy's steps can't be changed" {
+  with_two_offices((north, _) => {
+    job = north.advertise(["medical"])
+    expect north.try_cancel(job).status() == 200
+    expect is_conflict(north.try_set_steps(job, [each("medical", "exam")]), "vacancy_removed")
+    expect north.try_set_steps(job, ["juggling"]).status() == 400
+  })
+}
+
+test "a new list has up to 50 steps, and a vacancy that a merge took past that can be renamed" {
+  with_two_offices((north, _) => {
+    names = List.filled_by(50, n => "step-{n}")
+    for name in names {
+      body = json.object().put("name", name).put("is_required_check", false).finish()
+      expect admin().post("/steps", body).status() == 201
+    }
+
+    fifty = names.map(name => name[..])
+    job = north.advertise(["exam"])
+    north.set_steps(job, fifty)
+    expect try_merge(north.advertise(["medical"]), job).status() == 200
+    renamed = north.client.patch("/vacancies/{job}", `{"title":"Midwife"}`)
+    expect renamed.status() == 200 and step_names(renamed) == names + ["medical"]
+    expect north.try_set_steps(job, fifty + ["medical"]).status() == 400
+    north.set_steps(job, fifty[1..] + ["medical"])
   })
 }

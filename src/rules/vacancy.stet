@@ -1,4 +1,4 @@
-// A vacancy, and the limits that its offers put on it.
+// A vacancy, and the limits that its offers and required checks put on it.
 import error
 import json { Json }
 import sql { Row }
@@ -55,6 +55,16 @@ pub fn Vacancy.set_openings(edit self, openings: Openings, offers: OfferCounts) 
   @check_open()
   check_room(openings, offers.total())
   @openings = openings
+}
+
+// A required check can't be dropped, or someone who lacks it or has failed it could be hired.
+pub fn Vacancy.set_steps(edit self, process: [Step]) {
+  @check_open()
+  if @steps.value.any(step => step.is_required_check and not process.has(step)) {
+    fail error.conflict("the steps have to keep each of its required checks", code: "required_check")
+  }
+
+  @steps = json.AsText(process)
 }
 
 // `hires` counts those whose standing is hired. Anyone else who has accepted could never finish.
