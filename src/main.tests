@@ -7,7 +7,8 @@ import server/request_search
 import server/scenarios { Call }
 import server/test_db
 import ./scene {
-  admin, new_panel_member, record, standing, test_keys, try_merge, with_catalog, with_two_offices,
+  admin, new_panel_member, pass, record, standing, test_keys, try_merge, with_catalog,
+  with_two_offices,
 }
 
 with scenarios
@@ -69,7 +70,7 @@ test "an offer races a withdrawal or a cut in openings, and one of them is refus
   })
 }
 
-test "a cancellation races a void or a merge that sets its hire back, and one of them is refused" {
+test "a cancellation races a write that sets its hire back, and one of them is refused" {
   with_two_offices((north, _) => {
     job = north.advertise(["exam"])
     (hana, _) = north.hire(job, "hana", ["exam"])
@@ -77,11 +78,43 @@ test "a cancellation races a void or a merge that sets its hire back, and one of
     rivals = [
       admin().new_request("POST", "/applications/{hana}/assessments/1/void", ""),
       admin().new_request("POST", "/merges", merge),
+      admin().new_request("PATCH", "/vacancies/{job}", scene.steps_request(["exam", "essay"])),
     ]
     cancel = north.client.new_request("POST", "/vacancies/{job}/cancel", "")
-    expect race([cancel, rivals[each(0, 1)]]) == [200, 409]
+    expect race([cancel, rivals[each(0..3)]]) == [200, 409]
     is_cancelled = admin().get("/vacancies/{job}").text_at("state") == "cancelled"
     expect is_cancelled == (standing(hana) == "hired")
+  })
+}
+
+test "a change of steps doesn't overwrite a check that's added at the same time" {
+  with_two_offices((north, _) => {
+    job = north.advertise(["exam"])
+    path = "/vacancies/{job}"
+    rivals = [
+      admin().new_request(
+        "POST",
+        "/merges",
+        scene.merge_request(north.advertise(["medical"]), job, 1, []),
+      ),
+      admin().new_request("PATCH", path, scene.steps_request(["essay", "medical"])),
+    ]
+    change = north.client.new_request("PATCH", path, scene.steps_request(["essay"]))
+    expect race([change, rivals[each(0, 1)]]) is [200, 200 | 409]
+    expect admin().get(path).text_at("steps.1.name") == "medical"
+  })
+}
+
+test "an acceptance that races a new check doesn't make a hire" {
+  with_two_offices((north, _) => {
+    job = north.advertise(["exam"])
+    id = north.ready(job, "amina", ["exam"])
+    accept = admin().new_request("PATCH", north.offer(id), `{"status":"accepted"}`)
+    steps = scene.steps_request(["exam", "medical"])
+    statuses = race([accept, north.client.new_request("PATCH", "/vacancies/{job}", steps)])
+    expect statuses is [200, 200 | 409] and standing(id) == "in_progress at medical"
+    pass(id, ["medical"])
+    expect standing(id) == if statuses[1] == 200 { "hired" } else { "offered" }
   })
 }
 
@@ -149,6 +182,7 @@ test "whatever fails, a merge is made whole or not at all" {
 fn set_up_office(name: Str) -> Customer {
   (office, member) = (scene.staffed_office(name), new_panel_member("{name} panel"))
   job = office.advertise(["medical", "essay"], openings: 3)
+  office.set_steps(job, ["medical", "essay"])
   assigned = office.apply(job, "{name}-assigned")
   office.assign(assigned, member)
   (ready, hired) = (office.apply(job, "{name}-ready"), office.apply(job, "{name}-hired"))

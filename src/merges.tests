@@ -427,6 +427,70 @@ test "lookalikes go by their own names, in order, from either vacancy" {
   })
 }
 
+// ## Changed steps
+
+test "credit counts again when its step is put back, and a merged vacancy's steps are final" {
+  with_two_offices((north, south) => {
+    (survivor, source) = (north.advertise(["exam"]), south.advertise(["essay"]))
+    fay = south.ready(source, "fay", ["essay"])
+    expect try_merge(source, survivor, equivalent: [("essay", "exam")]).status() == 200
+    expect standing(fay) == "ready"
+    north.set_steps(survivor, ["interview"])
+    expect standing(fay) == "in_progress at interview"
+    north.set_steps(survivor, ["exam"])
+    expect standing(fay) == "ready"
+    late = admin().patch("/vacancies/{source}", scene.steps_request(["exam"]))
+    expect is_conflict(late, "vacancy_removed")
+  })
+}
+
+test "credit outlasts the step that earned it, for a pass or a failure" {
+  with_two_offices((north, south) => {
+    (survivor, source) = (north.advertise(["essay", "exam"]), south.advertise(["essay"]))
+    (fay, ida) = (south.ready(source, "fay", ["essay"]), south.apply(source, "ida"))
+    expect record(admin(), ida, "essay", "failed").status() == 201
+    expect try_merge(source, survivor, equivalent: [("essay", "exam")]).status() == 200
+    north.set_steps(survivor, ["exam"])
+    expect standing(fay) == "ready" and standing(ida) == "failed at exam"
+  })
+}
+
+test "a step that the source has dropped can't start an equivalence until it's put back" {
+  with_two_offices((north, south) => {
+    (source, survivor) = (north.advertise(["essay", "interview"]), south.advertise(["exam"]))
+    gus = north.ready(source, "gus", ["essay"])
+    north.set_steps(source, ["interview"])
+    body = scene.merge_request(source, survivor, 1, [("essay", "exam")])
+    expect admin().post("/merges/preview", body).status() == 400
+    north.set_steps(source, ["interview", "essay"])
+    expect admin().post("/merges", body).status() == 200
+    expect standing(gus) == "ready"
+  })
+}
+
+test "a step of a vacancy that was merged into the source still starts one, whatever it drops" {
+  with_two_offices((north, _) => {
+    chain = Chain(north)
+    for step in ["essay", "screening"] { north.set_steps(chain.source, [step]) }
+    expect chain.try_merge("essay", "exam").status() == 200
+    expect standing(chain.gus) == "in_progress at interview"
+  })
+}
+
+test "a check that was added goes through a merge, and the survivor can't drop it" {
+  with_two_offices((north, south) => {
+    (source, survivor) = (north.advertise(["exam"]), south.advertise(["exam"]))
+    (fay, _) = north.hire(source, "fay", ["exam"])
+    north.set_steps(source, ["exam", "safeguarding"])
+    expect try_merge(source, survivor).status() == 200
+    expect is_conflict(south.try_set_steps(survivor, ["exam"]), "required_check")
+    expect standing(fay) == "in_progress at safeguarding"
+    south.set_steps(survivor, ["safeguarding"])
+    pass(fay, ["safeguarding"])
+    expect standing(fay) == "hired"
+  })
+}
+
 // ## Uniting
 
 // Dev failed safeguarding on application 1, and has been hired on 2. Returns Pat, who's on 1's
