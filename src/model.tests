@@ -285,6 +285,26 @@ fn Job.set_openings(edit self, edit staff: Staff, openings: Int) {
   if is_granted(reply, @is_open() and @offers() <= openings) { @openings = openings }
 }
 
+// Most lists keep the checks, or few would be granted.
+fn Job.set_steps(edit self, edit staff: Staff) {
+  checks = @steps.filter(step => is_check(step))
+  var steps = step_names.filter(step => staff.rng.below(if is_check(step) { 8 } else { 2 }) == 0)
+  if staff.rng.below(4) > 0 {
+    for name in checks { steps.push_unique(name) }
+  }
+
+  staff.rng.shuffle(edit steps)
+  body = json.object().put("steps", steps).finish()
+  reply = staff.send(@recruiters(), "PATCH", "/vacancies/{@id}", body)
+  if steps.is_empty() {
+    expect reply.status() == 400
+  } else if is_granted(reply, @is_open() and checks.all(name => steps.has(name))) {
+    @steps = steps
+  } else {
+    expect reply.text_at("code") == if @is_open() { "required_check" } else { "vacancy_removed" }
+  }
+}
+
 fn Job.cancel(edit self, edit staff: Staff) {
   is_waiting = @entries.any((_, entry) => entry.offer is some(held) and not held.is_accepted)
   is_unfinished =
@@ -301,7 +321,7 @@ fn Job.act(edit self, edit staff: Staff) {
   mailbox = draw_mailbox(edit staff.rng)
   member = staff.member_ids[staff.rng.below(staff.member_ids.size)]
   id = @owner_of(mailbox) else return @apply(edit staff, mailbox)
-  match staff.rng.below(24) {
+  match staff.rng.below(26) {
     0..=6 => @assess(edit staff, id)
     7..=10 => @offer(edit staff, id)
     11 | 12 => @settle(edit staff, id, "accepted")
@@ -313,6 +333,7 @@ fn Job.act(edit self, edit staff: Staff) {
     19 | 20 => @assign(edit staff, id, member)
     21 => @unassign(edit staff, id, member)
     22 => @unite(edit staff, id)
+    23 | 24 => @set_steps(edit staff)
     else => @set_openings(edit staff, 1 + staff.rng.below(2))
   }
 }
@@ -465,6 +486,21 @@ fn Job.compare_application(self, shown: json.Node) {
   expect shown.at("panel").items().map(member => member.int()) == entry.panel.keys().sorted()
   expect shown.at("standing").at("status").text() == entry.status(@steps)
   expect shown.at("standing").at("next_step").opt_text() == entry.lacks(@steps).first()
+
+  // Every result, credit and live offer is still there, whatever the steps now are.
+  counted = shown.at("assessments").items().filter(taken => taken.at("voided_by").opt_int() is none)
+  expect counted.map(taken => taken.at("id").int()) == entry.results.map(each => each.id).sorted()
+  for at, result in entry.results.sorted_by(each => each.id) {
+    credits = counted[at].at("credited_as").decode<List<Text>>()
+    expect Set.of(credits + [counted[at].at("step").text()]) == Set.of(result.steps)
+  }
+
+  if entry.offer is some(held) {
+    status: Str = if held.is_accepted { "accepted" } else { "outstanding" }
+    expect shown.at("offers")
+      .items()
+      .any(made => made.at("id").int() == held.id and made.at("status").text() == status)
+  }
 }
 
 fn Job.new(edit rng: random.Rng, office: Office) -> Job {
@@ -485,12 +521,12 @@ test "the server agrees with the model, as three vacancies are merged into one" 
     for office in [north, south, south] { jobs.push(Job(edit staff.rng, office)) }
     staff.rng.shuffle(edit jobs)
 
-    for turn in 0..220 {
+    for turn in 0..240 {
       edit job = jobs[staff.rng.below(jobs.size)]
       job.act(edit staff)
 
       // Little can follow a cancellation, so most of them come late.
-      if staff.rng.below(if turn < 180 { 500 } else { 12 }) == 0 { job.cancel(edit staff) }
+      if staff.rng.below(if turn < 200 { 500 } else { 12 }) == 0 { job.cancel(edit staff) }
       job.compare([coordinator(), staff.anyone()])
       if turn % 20 == 19 { job.compare_old_ids(staff.everyone) }
       if turn >= 80 and turn % 10 == 0 and jobs.size > 1 {
