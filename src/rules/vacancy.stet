@@ -4,6 +4,7 @@ import json { Json }
 import sql { Row }
 import ../access { OfficeId, VacancyId }
 import ../inputs { Label }
+import ./application { Application }
 import ./offer { OfferCounts }
 import ./steps { Step }
 
@@ -59,9 +60,21 @@ pub fn Vacancy.set_openings(edit self, openings: Openings, offers: OfferCounts) 
 
 // A required check can't be dropped, or someone who lacks it or has failed it could be hired.
 pub fn Vacancy.set_steps(edit self, process: [Step]) {
+  claim succeeds
+    == ((old @state) is :open and every step in old @steps.value {
+      if step.is_required_check { process.has(step) }
+    })
+
+  claim if succeeds {
+    @steps.value == process and identical(self, Vacancy { ..old self, steps: @steps })
+  }
+
   @check_open()
   if @steps.value.any(step => step.is_required_check and not process.has(step)) {
-    fail error.conflict("the steps have to keep each of its required checks", code: "required_check")
+    fail error.conflict(
+      "the steps have to keep each of its required checks",
+      code: "required_check",
+    )
   }
 
   @steps = json.AsText(process)
@@ -88,4 +101,19 @@ pub fn Vacancy.cancel(edit self, offers: OfferCounts, hires: Int) {
   }
 
   @state = :cancelled
+}
+
+// Whatever list a recruiter sends, someone who can then be offered the job or hired has passed each
+// check that the vacancy required before it, and each that it requires now.
+pub proof fn no_change_skips_a_check(before: Vacancy, process: [Step], applied: Application) {
+  claim if with_steps(before, process) is some(after)
+      and applied.standing(after.steps.value).status is :ready | :offered | :hired {
+    applied.has_cleared(before.steps.value) and applied.has_cleared(process)
+  }
+}
+
+spec fn with_steps(before: Vacancy, process: [Step]) -> Vacancy? {
+  var after = before
+  after.set_steps(process) catch _ { return none }
+  after
 }
