@@ -164,6 +164,22 @@ test "the database lets a vacancy drop any other step, until it's removed" {
   })
 }
 
+test "a vacancy from before steps could be dropped can drop one, but not a check" {
+  old_rows: Sql = """
+    insert into office (name) values ('North');
+    insert into step values ('exam', false), ('medical', true);
+    insert into vacancy (office_id, title, openings, steps)
+      select 1, 'Nurse', 1, jsonb_agg(step order by name) from step;
+    insert into application (vacancy_id, name, contact) values (1, 'amina', 'amina@example.org')
+    """
+  test_db.run(main.main, Migrations.steps[..33], inserts: [old_rows], () => {
+    expect scene.standing(1) == "in_progress at exam"
+    expect admin().patch("/vacancies/1", scene.steps_request(["medical"])).status() == 200
+    expect scene.standing(1) == "in_progress at medical"
+    expect breaks("vacancy_keeps_checks", "update vacancy set steps = '[]'")
+  })
+}
+
 test "the database gives a contact to one application in a vacancy, aliases included" {
   with_two_offices((north, _) => {
     (job, other) = (north.advertise(["exam"]), north.advertise(["exam"]))

@@ -67,6 +67,10 @@ def test_the_largest_applications(steps):
     listed = timed("GET", f"/applications?vacancy_id={survivor}")["items"]
     assert [each["notes"] for each in listed[0]["assessments"]] == [notes] * 100
 
+    changed = timed("PATCH", f"/vacancies/{survivor}", {"title": label, "steps": steps[::-1]})
+    assert [each["name"] for each in changed["steps"]] == steps[::-1]
+    assert call("GET", f"/applications/{listed[0]['id']}", server=1) == listed[0]
+
 
 def test_three_offices_wrote_at_length(steps):
     first, second, third, bare, survivor = jobs = [advertise(steps) for _ in range(5)]
