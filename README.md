@@ -36,7 +36,7 @@ Each role may also use the routes of those above it. A panel member reaches only
 | Recruiter | `GET /offices`, `GET /accounts`, `GET /steps` | |
 | | `GET /vacancies`, `GET /vacancies/:id` | Filter by `?state=` `open`, `cancelled` or `merged` |
 | | `POST /vacancies` | `office_id`, `title`, `openings`, and `steps` from the catalog, in order |
-| | `PATCH /vacancies/:id` | `title` or `openings` |
+| | `PATCH /vacancies/:id` | `title`, `openings` or `steps`, which is the whole new list, in order |
 | | `POST /vacancies/:id/cancel` | Refused while an offer is outstanding, or someone who accepted one isn't `hired` |
 | | `POST /vacancies/:id/applications` | `name`, and `contact`: an email address or a phone number with `+`. A repeat gets the same application |
 | | `POST /applications/:id/withdraw` | |
@@ -53,11 +53,13 @@ Each role may also use the routes of those above it. A panel member reaches only
 | | `POST /accounts` | `name`, `role` (`panel_member`, `recruiter` or `coordinator`), and a recruiter's `office_id` |
 | | `POST` or `DELETE /accounts/:id/token` | Issues or revokes a bearer token |
 
-A `standing` has the `next_step`, if one is lacking, and a `status`: `in_progress`, `failed`, `ready`, `offered`, `hired` or `withdrawn`. **Go by `hired`, and not by an accepted offer,** since a merge can add a check after someone has accepted.
+A `standing` has the `next_step`, if one is lacking, and a `status`: `in_progress`, `failed`, `ready`, `offered`, `hired` or `withdrawn`. **Go by `hired`, and not by an accepted offer,** since a merge or a change of steps can add one after someone has accepted.
+
+When a vacancy's steps change, every candidate stands by the new list at once. A dropped step's results stay on the application, and count again if it's put back. **A required check can be added or moved, but never dropped:** a list that leaves one out gets 409 `required_check`.
 
 A candidate is known by their contact and their name, whose words have to be in the same order, though "Rai, Amina" is "Amina Rai". **Two people with the same name and contact can't be told apart,** so they'd share their results. An application's `aliases` are the other pairs of `name` and `contact` that it's known by. Each counts like its own, but a name only counts with the contact that it's paired with.
 
-A merge unites applications that share a pair or a list in `same_people`. If it's refused for `names_differ` or `two_offers`, its `clashes` lists them all, each with a `code` and `application_ids`. A report's `lookalikes` are lists of applications whose own names match. They're only a hint, and **nothing finds someone whose name and contact both differ. Uniting can't be undone,** so preview a merge first.
+A merge unites applications that share a pair or a list in `same_people`. Its request has up to 64 KiB, so **`same_people` fits about 4,500 lists of two,** with five-digit ids and no spaces. If it's refused for `names_differ` or `two_offers`, its `clashes` lists them all, each with a `code` and `application_ids`. A report's `lookalikes` are lists of applications whose own names match. They're only a hint, and **nothing finds someone whose name and contact both differ. Uniting can't be undone,** so preview a merge first.
 
 A list has up to 100 `items`, or `?limit=`. Pass its `next` as `?after=` until there's none, since a page of large applications ends early. A refusal has an `error`, and a conflict (409) a `code` too. Send an `Idempotency-Key` header to retry a write safely. `GET /healthz` needs no token.
 
@@ -68,6 +70,7 @@ NOTES.md has the rules. These are **proved** of the decisions in src/rules/:
 - An offer can be made exactly when the vacancy is open and has an opening free, and the candidate has completed every step, hasn't withdrawn, and has no outstanding or accepted offer.
 - An outstanding or accepted offer can always be declined or withdrawn, and can be accepted exactly when every step is completed. An application can be withdrawn exactly when it has no such offer.
 - An open vacancy's openings can be changed exactly when its outstanding and accepted offers still fit, and it can be cancelled exactly when none is outstanding and it has as many hires as accepted offers. Counting the hires is only tested.
+- A vacancy's steps can be replaced exactly when it's open and the new list keeps each of its required checks. It then has just that list, and nobody can be made an offer or stand as hired without passing the checks of both the old list and the new. Checking the list's size and names is only tested.
 - Apart from clashes and `same_people`, a merge is allowed exactly when it's of two different open vacancies, their offers fit the new openings, and each equivalence leads from a step of the source or of a vacancy merged into it, to one of the survivor that isn't a required check. Finding the vacancies that were merged into the source is only tested.
 - A merge makes applications one only if shared pairs or the coordinator's lists tie them together. There's a clash if two that were found to share a contact would stay apart, or if two with an outstanding or accepted offer would become one. Finding every shared contact, checking and honoring `same_people`, choosing the kept id, and the exact list of clashes are only tested.
 - A merge keeps the survivor's steps in order, and adds only the source's required checks that it lacked.
@@ -80,13 +83,13 @@ Those proofs stop at the rows and counts that a decision is given. They don't co
 The **database checks** these at run time, whichever route writes:
 - A contact has one application per vacancy, aliases included, and a merged vacancy has none left.
 - When an offer is made or accepted, each of the vacancy's required checks has a pass and no failure standing.
-- A vacancy never loses a step, and a survivor has every required check of the vacancies merged into it.
+- A vacancy never loses a required check, or any step once it's removed, and a survivor has every required check of the vacancies merged into it.
 - An application has at most one outstanding or accepted offer, those fit the openings, and a removed vacancy has none outstanding.
 - Neither such an offer nor a result that isn't void is deleted.
 
 The rest is **only tested**:
 - **Who sees what,** since SQL decides that. Every route is tried by each role and by another office. The server is also run with and without a secret, and has to send the same replies and refusals: to a panel member whatever unassigned candidates there are, and to an office whether or not its candidates applied elsewhere, even if it repeats its writes after a merge. That comparison leaves out timing, and the gaps in ids, which do show how many rows others have added.
-- **That the routes ask the rules, and load, save and show the right rows.** That includes refusing changes to a removed vacancy's candidates. Random histories, in which every role acts, are compared with a plain model. There are also generated requests, races, failures during a merge, and two real servers on one database.
+- **That the routes ask the rules, and load, save and show the right rows.** That includes refusing changes to a removed vacancy's candidates, and that a change of steps leaves every result, credit and offer as it was. Random histories, in which every role acts, are compared with a plain model. There are also generated requests, races, failures during a merge, and two real servers on one database.
 - **That nothing is saved with a token once it's revoked or replaced,** even by a request that had begun.
 - **That lists and merges fit in memory,** with the longest steps and notes. One person's applications are loaded together, so a merge fails, with nothing saved, if theirs hold much over 60 MB. The scripts need `psql`.
 - **That a merge's cost is in proportion to what it carries.** A script times merges of up to 16,000 people, and of 8,000 with aliases or clashes. Another counts the rows that Postgres reads, with its statistics fresh, stale and missing.
