@@ -53,7 +53,7 @@ Each role may also use the routes of those above it. A panel member reaches only
 | | `POST /accounts` | `name`, `role` (`panel_member`, `recruiter` or `coordinator`), and a recruiter's `office_id` |
 | | `POST` or `DELETE /accounts/:id/token` | Issues or revokes a bearer token |
 
-A `standing` has the `next_step`, if one is lacking, and a `status`: `in_progress`, `failed`, `ready`, `offered`, `hired` or `withdrawn`. **Go by `hired`, and not by an accepted offer,** since a merge or a change of steps can add one after someone has accepted.
+A `standing` has the `next_step`, if one is lacking, and a `status`: `in_progress`, `failed`, `ready`, `offered`, `hired` or `withdrawn`. **Go by `hired`, and not by an accepted offer,** since a merge or a new list of steps can add a step after someone has accepted.
 
 When a vacancy's steps change, every candidate stands by the new list at once. A dropped step's results stay on the application, and count again if it's put back. **A required check can be added or moved, but never dropped:** a list that leaves one out gets 409 `required_check`.
 
