@@ -64,21 +64,31 @@ A merge unites applications that share a pair or a list in `same_people`. Its re
 A list has up to 100 `items`, or `?limit=`. Pass its `next` as `?after=` until there's none, since a page of large applications ends early. A refusal has an `error`, and a conflict (409) a `code` too. Send an `Idempotency-Key` header to retry a write safely. `GET /healthz` needs no token.
 
 ## What's proved, checked and tested
-NOTES.md has the rules. These are **proved** of the decisions in src/rules/:
-- Nobody can be made an offer, accept one or stand as hired unless they passed each of the vacancy's required checks itself, with no failure of it standing. After a merge that covers both vacancies' checks, whatever was declared equivalent in it or in earlier ones.
-- A step is completed exactly when a pass counts for it and no failure does. A candidate's next step is the first that they haven't completed. They can take that step and no other, unless they've withdrawn or failed one.
+NOTES.md has the rules. These are **proved** of the decisions in src/rules/.
+
+Steps and checks:
+- Nobody can be made an offer, accept one or stand as hired unless they've passed each of the vacancy's required checks, and have no failure of it. No other step can stand in for a check, whatever a merge declares equivalent.
+- A step is completed exactly when a pass counts for it and no failure does. A candidate's next step is the first that they haven't completed. They can take that step and no other, unless they've withdrawn or failed one of the vacancy's steps.
+- A vacancy's steps can be replaced exactly when it's open and the new list keeps each of its required checks. It then has just that list. Checking the list's size and names is only tested.
+
+Offers:
 - An offer can be made exactly when the vacancy is open and has an opening free, and the candidate has completed every step, hasn't withdrawn, and has no outstanding or accepted offer.
 - An outstanding or accepted offer can always be declined or withdrawn, and can be accepted exactly when every step is completed. An application can be withdrawn exactly when it has no such offer.
-- An open vacancy's openings can be changed exactly when its outstanding and accepted offers still fit, and it can be cancelled exactly when none is outstanding and it has as many hires as accepted offers. Counting the hires is only tested.
-- A vacancy's steps can be replaced exactly when it's open and the new list keeps each of its required checks. It then has just that list, and nobody can be made an offer or stand as hired without passing the checks of both the old list and the new. Checking the list's size and names is only tested.
-- Apart from clashes and `same_people`, a merge is allowed exactly when it's of two different open vacancies, their offers fit the new openings, and each equivalence leads from a step of the source or of a vacancy merged into it, to one of the survivor that isn't a required check. Finding the vacancies that were merged into the source is only tested.
-- A merge makes applications one only if shared pairs or the coordinator's lists tie them together. There's a clash if two that were found to share a contact would stay apart, or if two with an outstanding or accepted offer would become one. Finding every shared contact, checking and honoring `same_people`, choosing the kept id, and the exact list of clashes are only tested.
-- A merge keeps the survivor's steps in order, and adds only the source's required checks that it lacked.
-- A merge neither loses nor invents an offer or an assessment. It credits the declared equivalences and no others, and only to the source's results. A completed step stays completed, unless a failure also counts for it.
-- Uniting, in a merge or outside one, keeps every result and offer, every panel and nobody else, and every pair of name and contact and no other. The application is withdrawn exactly if each that it came from was, and after a merge it belongs to the survivor.
+- An open vacancy's openings can be changed exactly when its outstanding and accepted offers still fit.
+- An open vacancy can be cancelled exactly when no offer is outstanding, and it has as many hires as accepted offers.
+
+Merging and uniting:
+- A merge needs two different open vacancies, whose offers fit the new openings. Each equivalence has to start from a step of the source, or of a vacancy that was merged into it, and lead to a step of the survivor that isn't a required check. Only a clash or a bad `same_people` can stop a merge that meets all of that.
+- A merge keeps the survivor's steps in order. It adds the source's required checks that the survivor lacked, and nothing else.
+- A merge credits the declared equivalences and no others, and only to the source's results. A completed step stays completed, unless a failure also counts for it.
+- A merge unites applications only if they share a name and contact, or the coordinator lists them as one person's, directly or through others. Two that were found to share a contact are either united or reported as a clash. That a repeat applicant is always found and united, that `same_people` is honored, which id is kept and which clashes are listed are only tested.
+- Applications are never united while more than one of them has an outstanding or accepted offer.
+- Carrying or uniting applications keeps every result, offer, panel member, and pair of name and contact, and invents none. The application is withdrawn exactly if all of them were, and after a merge it belongs to the survivor.
 - If any of the united applications had failed one of the vacancy's steps, the candidate stands as failed or withdrawn.
 
-Those proofs stop at the rows and counts that a decision is given. They don't cover SQL, or whether two names match. Of the routes, all that's proved is that each but `GET /healthz` is declared to need a token.
+**The proofs are about an application, and not a person.** They count its results that aren't void, including those gained by uniting. A check that the same person failed on a separate application, in this vacancy or another, doesn't stop the hire.
+
+They also stop at the rows and counts that a decision is given. So they don't cover counting offers and hires, finding earlier merges, any other SQL, or whether two names or contacts match. Of the routes, all that's proved is that each but `GET /healthz` is declared to need a token.
 
 The **database checks** these at run time, whichever route writes:
 - A contact has one application per vacancy, aliases included, and a merged vacancy has none left.
