@@ -36,3 +36,26 @@ I saw each of these. README.md or NOTES.md allows or names them, but they could 
 - Killing the server during a merge of 20,000 people. Nothing was saved, a retry on another copy merged them, and a repeat got `already_done`.
 - A merge with 4,500 lists in `same_people`, one with 100,000 clashes, and one into a vacancy of 500,000. Large vacancies were filled by SQL.
 - Cancelling with 32,000 hires, in 0.8 s. With statistics from when the tables had two rows, 8,000 hires took 13 s, against 0.2 s with fresh ones.
+
+## 2027-01-08, at b2df523
+No new bug. I looked where the review above didn't. The code hasn't changed since, so its three bugs are still open.
+
+### For the owner to decide
+I saw each of these, and none is in the list above. Each could be what was meant, but could hurt someone.
+- **Should a failed required check be recordable at any time?** With `interview` and then `safeguarding`, a failure of `safeguarding` that arrives before the interview gets 409 `not_next_step`. One that arrives after a pass gets 409 `not_in_progress`, even from a coordinator. Neither leaves a mark on the application, and in the second case the candidate was then hired. A coordinator has to void the pass first.
+- **Does "spacing doesn't matter" cover a space that's left out?** `山田太郎` and `山田 太郎` get `names_differ` on one contact, and so do `عبد الله` and `عبدالله`. Under two contacts they aren't lookalikes either. NOTES.md can be read either way, and a test keeps `Ami na Rai` apart from `Amina Rai`. The same goes for `O'Neil` and `O’Neil`, the Arabic `علي` and the Persian `علی`, and `ΝΙΚΟΣ ΠΑΠΑΣ` and `Νίκος Παπάς`, whose capitals drop their accents.
+- **Should a cancelled vacancy's results be able to move?** Amina applies to both offices and passes `exam` in North, which its recruiter then cancels. In South she's still at `exam`, and merging or uniting gets 409. SPEC.md says "combines or cancels … carrying each candidate's completed steps", but NOTES.md says that cancelling carries nothing.
+- **Should an application show that its vacancy was cancelled?** It still reads `ready`, or `in_progress` with a next step. A panel member can't read the vacancy, so they only find out when their result gets 409 `vacancy_removed`.
+- **Should two steps be able to count as one together?** With both `essay` and `oral` declared as `exam`, someone who has only passed `essay` is `ready`. An equivalence that was forgotten can't be added after the merge, either.
+- **Should a merge be tied to its preview?** The preview shows South's hire as `hired`. North's recruiter then adds the required check `medical`, and the same request gets 200 and sets that hire back. South can never drop the check.
+- **Should relatives on one phone both be able to apply?** Amina Rai's withdrawn application stops Bilal Rai from applying with that number. It also stops a merge with a vacancy that he's in, though the competition list shows no overlap. If he has no other contact, the ways through are to make one up, or to declare them one person.
+- **Should revoking a coordinator end the tokens that they issued?** One added a second coordinator and issued a panel member's token. Both tokens still worked after the revocation, and the second recorded a `safeguarding` pass in that panel member's name. `GET /accounts` doesn't show who has a token, or who issued it.
+- **Should a step be able to become a required check?** `police` is added with `is_required_check: false` by mistake. It can't be changed or added again, and a merge into a vacancy without it sets a failure aside.
+
+### What else I tried, with nothing found
+- Two copies whose database connections were cut at random for 150 s, while five callers wrote, retrying under idempotency keys, and three read. There were 442 merges and 4,400 replies of 503, but no 500. Each result, offer and vacancy was saved exactly once, and no panel member saw an unassigned candidate.
+- Upgrading a database that 6e497dd wrote, with contacts that are now refused, and stopping the server partway through the migrations. Every application read the same, and could be merged.
+- Listing, applying, assessing, offering, correcting and uniting among 200,000 applications, by each role, before and after 40 merges. None took 60 ms.
+- Merges of 300,000, 600,000 and 1,000,000 people, in 48, 102 and 177 s. A page of the competition list over 600 MB of notes took 2 s. Large vacancies were filled by SQL.
+- The 60 MB limit in README.md. One person's 50 MB merges, and 80 MB gets 500 with nothing saved. At 150 MB the application can't be read or withdrawn, and lists stop at it with 507. That takes about 19,000 of the longest notes.
+- Paging over odd contacts and step names, a step named `null`, NUL and other odd text in names and notes, the largest ids and openings, misspelled or repeated fields, and wrong tokens. The only oddity is that a name of just a right-to-left mark isn't refused as blank.
