@@ -47,3 +47,79 @@ test "of two results that arrive together, one is recorded" {
     expect statuses.sorted() == [201, 409]
   })
 }
+
+const both: [Str] = ["interview", "safeguarding"]
+
+fn fail_check(id: Int) -> scenarios.Reply { record(admin(), id, "safeguarding", "failed") }
+
+test "a check that fails after an offer stops the hire, until a coordinator voids the failure" {
+  with_two_offices((north, _) => {
+    (job, member) = (north.advertise(both), scene.new_panel_member("pat"))
+    (amina, ben) = (north.ready(job, "amina", both), north.ready(job, "ben", both))
+    north.assign(amina, member)
+    made = north.offer(amina)
+    failure = record(member.client, amina, "safeguarding", "failed")
+    expect failure.status() == 201
+    expect admin().get("/applications/{amina}").int_at("assessments.size") == 3
+    expect standing(amina) == "failed at safeguarding"
+    expect is_conflict(north.settle(made, "accepted"), "steps_lacking")
+    expect is_conflict(north.try_offer(ben), "too_few_openings")
+    expect is_conflict(fail_check(amina), "not_in_progress")
+
+    _ = admin().post("/applications/{amina}/assessments/{failure.int_at("id")}/void", "")
+    expect standing(amina) == "offered"
+    expect north.settle(made, "accepted").status() == 200
+  })
+}
+
+test "a hire who then fails a check keeps the opening until their offer is withdrawn" {
+  with_two_offices((north, _) => {
+    job = north.advertise(both)
+    (amina, made) = north.hire(job, "amina", both)
+    ben = north.ready(job, "ben", both)
+    expect fail_check(amina).status() == 201
+    expect standing(amina) == "failed at safeguarding"
+    expect is_conflict(north.try_cancel(job), "steps_lacking")
+    expect is_conflict(north.try_offer(ben), "too_few_openings")
+    expect north.settle(made, "withdrawn").status() == 200
+    expect north.try_offer(ben).status() == 201
+  })
+}
+
+test "only a failure of one of the vacancy's own checks can come out of turn" {
+  with_two_offices((north, _) => {
+    job = north.advertise(both)
+    chen = north.apply(job, "chen")
+    expect is_conflict(record(admin(), chen, "safeguarding"), "not_next_step")
+    expect is_conflict(record(admin(), chen, "medical", "failed"), "not_next_step")
+    expect fail_check(chen).status() == 201
+    expect standing(chen) == "failed at interview"
+
+    dina = north.ready(job, "dina", ["interview"])
+    expect is_conflict(record(admin(), dina, "interview", "failed"), "not_next_step")
+  })
+}
+
+test "a check can be failed after another step was, and outlasts that failure" {
+  with_two_offices((north, _) => {
+    id = north.apply(north.advertise(both), "fay")
+    first = record(admin(), id, "interview", "failed").int_at("id")
+    expect fail_check(id).status() == 201
+    _ = admin().post("/applications/{id}/assessments/{first}/void", "")
+    expect standing(id) == "failed at interview"
+  })
+}
+
+test "someone who has withdrawn can fail a check, unless the vacancy has been removed" {
+  with_two_offices((north, _) => {
+    job = north.advertise(both)
+    (eli, ben) = (north.ready(job, "eli", both), north.ready(job, "ben", both))
+    _ = north.client.post("/applications/{eli}/withdraw", "")
+    expect fail_check(eli).status() == 201
+    expect standing(eli) == "withdrawn at safeguarding"
+    expect standing(north.apply(job, "eli")) == "failed at safeguarding"
+
+    expect north.try_cancel(job).status() == 200
+    for id in [eli, ben] { expect is_conflict(fail_check(id), "vacancy_removed") }
+  })
+}
