@@ -21,7 +21,7 @@ data NewAssessment is Json { step: StepName, outcome: Outcome, notes: Notes = ""
 fn assess(user: User, edit tx: Tx, id: ApplicationId, new: NewAssessment) -> Created<Assessment> {
   (locked, found) = applications.lock(edit tx, user, id)
   locked.vacancy.check_open()
-  found.check_can_take(locked.vacancy.steps.value, new.step)
+  found.check_can_record(locked.vacancy.steps.value, new.step, new.outcome)
   Created(row.required(tx.execute_one<Assessment>("""
     insert into {locked.assessments()} (application_id, taken_for, step, outcome, notes, assessor_id)
     values ({id}, {found.vacancy_id}, {new.step}, {new.outcome}, {new.notes}, {user.id()})

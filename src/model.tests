@@ -222,7 +222,9 @@ fn Job.assess(edit self, edit staff: Staff, id: Int) {
   reply =
     staff.send(@panel_of(entry), "POST", "/applications/{entry.id}/assessments", body.finish())
   is_next = entry.status(@steps) == "in_progress" and lacking[0] == step
-  if is_granted(reply, @is_open() and is_next, 201) {
+  is_failed_check = not is_pass and is_check(step) and @steps.has(step)
+  is_due = if is_failed_check { not entry.has(step, false) } else { is_next }
+  if is_granted(reply, @is_open() and is_due, 201) {
     @entries[id].results.push(Result { id: reply.int_at("id"), steps: [step], is_pass })
   }
 }

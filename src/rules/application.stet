@@ -4,7 +4,9 @@ import json { Json }
 import sql { Row }
 import server/row_ids
 import ../access { AccountId, ApplicationId, OfferId, VacancyId }
-import ./assessment { Assessment, first_lacking, has_failed, has_outcome, is_cleared, is_completed }
+import ./assessment {
+  Assessment, Outcome, first_lacking, has_failed, has_outcome, is_cleared, is_completed,
+}
 import ./contact { Contact }
 import ./offer { Offer, OfferStatus }
 import ./pair { Pair }
@@ -110,14 +112,40 @@ spec fn Application.has_failure(self, process: [Step]) -> Bool {
   any step in process { has_outcome(@assessments, step, :failed) }
 }
 
-// Steps are taken in order, and only once.
-pub fn Application.check_can_take(self, process: [Step], step: StepName) {
+pub fn Application.check_can_record(self, process: [Step], step: StepName, outcome: Outcome) {
+  spec required = Step { name: step, is_required_check: true }
   claim succeeds
-    == (not @is_withdrawn and not @has_failure(process) and any at in 0..process.size {
-      process[at].name == step
-        and @has_finished(process[..at])
-        and not is_completed(@assessments, process[at])
-    })
+    == if outcome is :failed and process.has(required) {
+      not has_outcome(@assessments, required, :failed)
+    } else {
+      @is_at(process, step)
+    }
+
+  // Turning away a failed check never leaves someone free to be hired.
+  claim if fails and outcome is :failed and process.has(required) {
+    @standing(process).status is :failed | :withdrawn
+  }
+
+  // Nobody passes a step while an earlier result of it stands.
+  claim if succeeds and outcome is :passed {
+    every each in @assessments { each.step != step or each.voided_by is not none }
+  }
+
+  @check_can_take(process, step)
+}
+
+// They're still in the running, and this is the first step that they haven't completed.
+spec fn Application.is_at(self, process: [Step], step: StepName) -> Bool {
+  not @is_withdrawn and not @has_failure(process) and any at in 0..process.size {
+    process[at].name == step
+      and @has_finished(process[..at])
+      and not is_completed(@assessments, process[at])
+  }
+}
+
+// Steps are taken in order, and only once.
+fn Application.check_can_take(self, process: [Step], step: StepName) {
+  claim succeeds == @is_at(process, step)
 
   // Nobody gets a second try at a step while their first result stands.
   claim if succeeds {
