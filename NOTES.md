@@ -18,6 +18,7 @@
 12. Uniting loses no result, offer, panel member or contact, so a failed check on any of the applications still stops the hire.
 13. Changing a vacancy's steps deletes no result, credit or offer.
 14. Each candidate is at the first step of the current list that they still lack.
+15. Once a failure of a required check is recorded on an application, it can't be offered, accept or stand as hired until that failure is voided.
 
 ## Other rules
 The owner has decided these:
@@ -28,6 +29,7 @@ The owner has decided these:
 - A merge goes by the steps that each vacancy has at the time, and not by any that it has dropped. An equivalence may start from a step of the removed vacancy, or of any vacancy that was merged into that one, directly or through others. Any other step gets 400. Declaring a step doesn't add it to the survivor.
 - If someone with an offer lacks a step after a merge or a change of steps, the offer keeps its opening, but can't be accepted until they pass. Someone who had already accepted keeps their offer too, but isn't shown as hired until they pass.
 - Cancelling gets 409 `steps_lacking` while anyone with an accepted offer isn't hired, even if they've failed. If an offer is also outstanding, the code is `outstanding_offer`.
+- Whoever may record an application's results may record a failure of any of its open vacancy's required checks at any time, even once it's hired or withdrawn. An earlier pass stays on record, and an offer keeps its opening. A second failure, while the first stands, gets 409 `not_in_progress`.
 - If one office passed a candidate and another failed them, the failure stands until a coordinator voids it.
 - Applications can't become one while more than one of them has an outstanding or accepted offer.
 - Uniting gets 400 for the same id twice, and 404 for an unknown one. Its 409s are, in this order, `different_vacancies`, `vacancy_removed` and `two_offers`.

@@ -32,7 +32,7 @@ Each role may also use the routes of those above it. A panel member reaches only
 | Who | Route | What it takes or does |
 |-|-|-|
 | Panel member | `GET /applications`, `GET /applications/:id` | Aliases, results, offers, panel and standing. Filter by `?vacancy_id=`. A removed id gives the application that it became |
-| | `POST /applications/:id/assessments` | The next `step`, its `outcome` (`passed` or `failed`), and optional `notes` |
+| | `POST /applications/:id/assessments` | The next `step`, its `outcome` (`passed` or `failed`), and optional `notes`. A required check can be `failed` at any time |
 | Recruiter | `GET /offices`, `GET /accounts`, `GET /steps` | |
 | | `GET /vacancies`, `GET /vacancies/:id` | Filter by `?state=` `open`, `cancelled` or `merged` |
 | | `POST /vacancies` | `office_id`, `title`, `openings`, and `steps` from the catalog, in order |
@@ -53,7 +53,7 @@ Each role may also use the routes of those above it. A panel member reaches only
 | | `POST /accounts` | `name`, `role` (`panel_member`, `recruiter` or `coordinator`), and a recruiter's `office_id` |
 | | `POST` or `DELETE /accounts/:id/token` | Issues or revokes a bearer token |
 
-A `standing` has the `next_step`, if one is lacking, and a `status`: `in_progress`, `failed`, `ready`, `offered`, `hired` or `withdrawn`. **Go by `hired`, and not by an accepted offer,** since a merge or a new list of steps can add a step after someone has accepted.
+A `standing` has the `next_step`, if one is lacking, and a `status`: `in_progress`, `failed`, `ready`, `offered`, `hired` or `withdrawn`. **Go by `hired`, and not by an accepted offer,** since someone who has accepted can still fail a required check, and a merge or a new list of steps can add a step.
 
 When a vacancy's steps change, every candidate stands by the new list at once. A dropped step's results stay on the application, and count again if it's put back. **A required check can be added or moved, but never dropped:** a list that leaves one out gets 409 `required_check`.
 
@@ -68,7 +68,8 @@ NOTES.md has the rules. These are **proved** of the decisions in src/rules/.
 
 Steps and checks:
 - Nobody can be made an offer, accept one or stand as hired unless they've passed each of the vacancy's required checks, and have no failure of it. No other step can stand in for a check, whatever a merge declares equivalent.
-- A step is completed exactly when a pass counts for it and no failure does. A candidate's next step is the first that they haven't completed. They can take that step and no other, unless they've withdrawn or failed one of the vacancy's steps.
+- A step is completed exactly when a pass counts for it and no failure does. A candidate's next step is the first that they haven't completed.
+- A failure of one of the vacancy's required checks can be recorded exactly when no failure of that check stands. Any other result can be recorded exactly when it's of the next step, and the candidate hasn't withdrawn or failed one of the vacancy's steps.
 - A vacancy's steps can be replaced exactly when it's open and the new list keeps each of its required checks. It then has just that list. Checking the list's size and names is only tested.
 
 Offers:

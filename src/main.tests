@@ -118,6 +118,31 @@ test "an acceptance that races a new check doesn't make a hire" {
   })
 }
 
+test "a failed check stops the hire whatever it races, unless a cancellation refuses it" {
+  with_two_offices((north, _) => {
+    job = north.advertise(["medical"])
+    id = north.ready(job, "amina")
+    made = north.offer(id)
+    body = `{"step":"medical","outcome":"failed"}`
+    failure = north.client.new_request("POST", "/applications/{id}/assessments", body)
+    match each("accept", "fail", "cancel") {
+      "accept" => {
+        accept = admin().new_request("PATCH", made, `{"status":"accepted"}`)
+        expect race([failure, accept]) is [200, 201] | [201, 409]
+      }
+      "fail" => expect race([failure, failure]) == [201, 409]
+      else => {
+        _ = north.settle(made, "accepted")
+        cancel = admin().new_request("POST", "/vacancies/{job}/cancel", "")
+        expect race([failure, cancel]) is [200 | 201, 409]
+      }
+    }
+
+    is_cancelled = admin().get("/vacancies/{job}").text_at("state") == "cancelled"
+    expect standing(id) == if is_cancelled { "hired" } else { "failed at medical" }
+  })
+}
+
 test "an acceptance that races an offer's withdrawal doesn't bring it back" {
   with_two_offices((north, _) => {
     id = north.ready(north.advertise(["medical"]), "amina")

@@ -112,6 +112,7 @@ spec fn Application.has_failure(self, process: [Step]) -> Bool {
   any step in process { has_outcome(@assessments, step, :failed) }
 }
 
+// Bad news from a required check, such as a police report, can arrive at any time.
 pub fn Application.check_can_record(self, process: [Step], step: StepName, outcome: Outcome) {
   spec required = Step { name: step, is_required_check: true }
   claim succeeds
@@ -131,7 +132,11 @@ pub fn Application.check_can_record(self, process: [Step], step: StepName, outco
     every each in @assessments { each.step != step or each.voided_by is not none }
   }
 
-  @check_can_take(process, step)
+  listed = Step { name: step, is_required_check: true }
+  if outcome is :passed or not process.has(listed) { return @check_can_take(process, step) }
+  if has_failed(@assessments, listed) {
+    fail error.conflict("a failure of that check already stands", code: "not_in_progress")
+  }
 }
 
 // They're still in the running, and this is the first step that they haven't completed.
