@@ -210,3 +210,16 @@ test "someone can apply again by an alias, whose name only counts with its conta
     expect north.enter(north.advertise(["exam"]), "Eli Noor", "+9779800000001") != dev
   })
 }
+
+test "an address keeps its small letters, so one with ß isn't the one with ss" {
+  with_two_offices((north, _) => {
+    job = north.advertise(["exam"])
+    anna = north.try_enter(job, "Anna Weiß", "Anna@Weiß.de")
+    expect anna.text_at("contact") == "anna@weiß.de"
+    expect north.enter(job, "ANNA WEISS", "anna@weiß.de") == anna.int_at("id")
+    expect north.enter(job, "Anna Weiß", "anna@weiss.de") != anna.int_at("id")
+    for typed in ["straße@b.org", "a@νίκος.gr", "a@faß.de", "a@fass.de"] {
+      expect north.try_enter(job, "Anna Weiß", typed).text_at("contact") == typed
+    }
+  })
+}
