@@ -47,3 +47,28 @@ test "an unusual address is kept as it is" {
     expect spelled(typed) == typed
   }
 }
+
+// Every character that's a letter or an accent, in any script.
+fn letters_and_marks() -> List<Char> {
+  List
+    .filled_by(0x110000, code => u32(code))
+    .filter_map(code => Char.of(code))
+    .filter(char => unicode.is_letter(char) or unicode.category(char).label.starts_with("M"))
+}
+
+test "an address is saved as it was typed, apart from capitals and how its accents are put on" {
+  for char in letters_and_marks() {
+    if unicode.is_default_ignorable(char) or unicode.lower_char(char) != char { continue }
+    typed = "a{char}@b{char}.org"
+    expect spelled(typed).map(saved => unicode.nfd(saved)) == unicode.nfd(typed)
+  }
+}
+
+test "an address is the same with any capital, and with an accent on its letter or after it" {
+  for char in letters_and_marks() {
+    typed = "{char}1@{char}1.org"
+    for other in [unicode.lower(typed), unicode.nfd(typed), unicode.nfc(typed)] {
+      expect spelled(other) == spelled(typed)
+    }
+  }
+}
