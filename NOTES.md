@@ -19,6 +19,7 @@
 13. Changing a vacancy's steps deletes no result, credit or offer.
 14. Each candidate is at the first step of the current list that they still lack.
 15. Once a failure of a required check is recorded on an application, it can't be offered, accept or stand as hired until that failure is voided.
+16. Two email addresses are one contact only if they differ in nothing but case, or in how an accent is typed.
 
 ## Other rules
 The owner has decided these:
@@ -44,6 +45,7 @@ The owner has decided these:
 - Two applicants are the same person when they share a pair: an email address or phone number, and the name that was given with it. An alias counts like an application's own pair. Relatives may share a phone, so one contact under two names stops an application, a preview or a merge until a coordinator corrects one of them, or says that they're one person.
 - Correcting a candidate keeps the aliases, unless the request replaces them. A contact that another application in the vacancy has gets 409 `already_applied`.
 - Word order matters in a name, but case, spacing and invisible marks don't. A name with exactly one comma is read as the words after it, then those before it. In any other, commas count as spaces. Another script's comma, such as `،` or `，`, is part of a word. Names are stored and shown as typed.
+- An email address keeps each small letter that was typed, and its capitals become small letters. So `a@faß.de` and `a@fass.de` are two contacts. An address that's already saved stays as it is until it's corrected.
 - +44 020… isn't the same number as +44 20…. Only a zero written as `(0)` is dropped, since some countries keep theirs.
 - The coordinator's list of competition has each contact that several vacancies have, with its names and standings. That includes relatives who share it, and a candidate who has failed. It shows the name that's paired with the contact: the application's own if that is, or else its first such alias's.
 - Staff may learn how busy the others are. Ids come from counters that all offices share, so a gap shows how many vacancies, applications, assessments or offers were added elsewhere, but not whose.
@@ -61,6 +63,7 @@ These were chosen where the spec is silent:
 - A list in `same_people` may repeat an id, so long as it has two different ones. A removed id in one gets 400, which comes before any 409. A removed `duplicate_id` gets 404.
 - Two applications that share several contacts are one clash. `united` is in order of `removed_id`. Lookalikes include withdrawn applications.
 - An email address has to be bare, with a dot in its domain. One in brackets, or with `mailto:` or a comma, is refused.
+- In an address, `Σ` always becomes `σ`, and never `ς`. `I` becomes `i`, and `İ` keeps its dot. Characters that Unicode defines as the same text (NFC) count as one, as an accent's two forms do.
 - Applying again reopens a withdrawn application, with its results.
 - An application with an outstanding or accepted offer can't be withdrawn.
 - An accepted offer can still be declined or withdrawn, which frees its opening. Those two are final, but a new offer can be made. Offers don't expire.

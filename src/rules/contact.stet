@@ -25,7 +25,9 @@ pub Contact is FromText {
 }
 
 fn email_address(typed: Str) -> Text? {
-  address = unicode.name_key(typed)
+  // Folding the case would also replace small letters, and weiss.de isn't weiß.de. The accents come
+  // off first, so that İ is lowered as I with a dot is.
+  address = unicode.nfc(unicode.lower_simple(unicode.nfd(typed)))
   if not account.is_email(address) { return none }
 
   // That still allows a hyphen at the end, or another script's comma or full stop.

@@ -2,6 +2,7 @@ fn spelled(typed: Str) -> Text? { Contact.read(typed)?.spelling }
 
 expect spelled(" Amina@Example.ORG ") == "amina@example.org"
 expect spelled("JOSE\u{301}@example.org") == "josé@example.org"
+expect spelled("STRAẞE@ΝΊΚΟΣ.gr") == "straße@νίκοσ.gr"
 expect spelled("+977 (1) 555-01.23") == "+97715550123"
 expect spelled("+44 (0)20 7946 0000") == "+442079460000"
 
