@@ -223,3 +223,22 @@ test "an address keeps its small letters, so one with ß isn't the one with ss" 
     }
   })
 }
+
+test "a name matches with either Turkish i and either apostrophe, and is shown as first typed" {
+  with_two_offices((north, _) => {
+    job = north.advertise(["exam"])
+    (first, second) = scene.respellings[each(0..scene.respellings.size)]
+    id = north.try_apply_by_phone(job, first).int_at("id")
+    again = north.try_apply_by_phone(job, second)
+    expect again.status() == 200 and again.int_at("id") == id and again.text_at("name") == first
+  })
+}
+
+test "any other accent, or a space that's left out, makes another name" {
+  with_two_offices((north, _) => {
+    job = north.advertise(["exam"])
+    (first, second) = each(("José Núñez", "Jose Nunez"), ("Ami na Rai", "Amina Rai"))
+    expect north.try_apply_by_phone(job, first).status() == 200
+    expect is_conflict(north.try_apply_by_phone(job, second), "names_differ")
+  })
+}

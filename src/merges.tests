@@ -260,6 +260,22 @@ test "a no-break space in a name doesn't stop a merge" {
   })
 }
 
+test "a merge matches a name with either Turkish i and either apostrophe" {
+  with_two_offices((north, south) => {
+    (source, survivor) = (north.advertise(["exam"]), south.advertise(["exam"]))
+    var lookalikes = List<List<Int>>()
+    for at, (first, second) in scene.respellings {
+      _ = north.enter(source, first, "{at}@example.org")
+      kept = south.enter(survivor, second, "{at}@example.org")
+      lookalikes.push([kept, north.enter(source, first, "{at}@example.net")])
+    }
+
+    report = try_merge(source, survivor)
+    expect report.status() == 200 and report.int_at("united.size") == scene.respellings.size
+    expect report.json_at("lookalikes") == json.encode(lookalikes)
+  })
+}
+
 test "a father doesn't inherit the check of a son whose name has the same words" {
   with_two_offices((north, south) => {
     (source, survivor) = (north.advertise(["safeguarding"]), south.advertise(["safeguarding"]))

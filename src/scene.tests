@@ -139,6 +139,14 @@ pub fn aliases_of(id: Int) -> List<Given> {
 pub const dev_by_email = Given { name: "Dev Lama", contact: "dev@example.org" }
 pub const dev_by_phone = Given { name: "Dev Lama", contact: "+9779800000001" }
 
+// Two ways to type one name.
+pub const respellings: List<(Text, Text)> = [
+  ("Ayşe Yılmaz", "YILMAZ, Ayşe"),
+  ("İpek Şahin", "ipek şahin"),
+  ("Ali Çelik", "ALİ ÇELİK"),
+  ("Sean O'Neil", "Sean O’Neil"),
+]
+
 // Everyone who applies this way gives the same phone number.
 pub fn Office.try_apply_by_phone(self, job: Int, name: Str) -> Reply {
   @try_enter(job, name, "+252615550100")
