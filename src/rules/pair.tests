@@ -44,3 +44,42 @@ test "two names match exactly when they have the same words in the same order" {
     }
   }
 }
+
+// Every character that can be seen, and is part of a word.
+fn word_chars() -> List<Char> {
+  List
+    .filled_by(0x110000, code => u32(code))
+    .filter_map(code => Char.of(code))
+    .filter(char => unicode.is_printable(char) and not unicode.is_default_ignorable(char))
+    .filter(char => char is not ' ' | ',')
+}
+
+test "a name is the same in capitals, in any script and however its accents are typed" {
+  for char in word_chars() {
+    typed = "a{char}a"
+    for other in [unicode.upper(typed), unicode.lower(typed), unicode.nfd(typed)] {
+      expect name_words(other) == name_words(typed)
+    }
+  }
+}
+
+test "the four i's are one letter under any accent, and the accent still counts" {
+  var accent_of = Map<List<Text>, Text>()
+  for mark in word_chars().filter(char => unicode.category(char) is :nonspacing_mark) {
+    words = name_words("i{mark}")
+    for letter in ["I", "ı", "İ", "I\u{307}"] { expect name_words("{letter}{mark}") == words }
+    expect (words == name_words("i")) == (mark == '\u{307}')
+    accent = unicode.name_key("{mark}")
+    expect accent_of.get_or_insert(words, accent) == accent
+  }
+}
+
+test "apart from case, only the i's and the two apostrophes count as one another" {
+  alike = word_chars()
+    .group_by(char => name_words("a{char}"))
+    .values()
+    .filter(
+      chars => chars.any(char => unicode.name_key("{char}") != unicode.name_key("{chars[0]}"))
+    )
+  expect alike.map(chars => chars.map(char => "{char}").join("")) == ["'’", "Iiİı"]
+}
