@@ -44,7 +44,7 @@ The owner has decided these:
 - The survivor's office runs a merged vacancy. The other office no longer sees the candidates.
 - Two applicants are the same person when they share a pair: an email address or phone number, and the name that was given with it. An alias counts like an application's own pair. Relatives may share a phone, so one contact under two names stops an application, a preview or a merge until a coordinator corrects one of them, or says that they're one person.
 - Correcting a candidate keeps the aliases, unless the request replaces them. A contact that another application in the vacancy has gets 409 `already_applied`.
-- Word order matters in a name, but case, spacing and invisible marks don't. A name with exactly one comma is read as the words after it, then those before it. In any other, commas count as spaces. Another script's comma, such as `،` or `，`, is part of a word. Names are stored and shown as typed.
+- Word order matters in a name, but case, extra spaces and invisible marks don't. `i`, `I`, `ı` and `İ` are one letter, and `'` and `’` one mark. Any other accent or letter that differs, or a space that's left out, makes another name. A name with exactly one comma is read as the words after it, then those before it. In any other, commas count as spaces. Another script's comma, such as `،` or `，`, is part of a word. Names are stored and shown as typed.
 - An email address keeps each small letter that was typed, and its capitals become small letters. So `a@faß.de` and `a@fass.de` are two contacts. An address that's already saved stays as it is until it's corrected.
 - +44 020… isn't the same number as +44 20…. Only a zero written as `(0)` is dropped, since some countries keep theirs.
 - The coordinator's list of competition has each contact that several vacancies have, with its names and standings. That includes relatives who share it, and a candidate who has failed. It shows the name that's paired with the contact: the application's own if that is, or else its first such alias's.

@@ -57,7 +57,7 @@ A `standing` has the `next_step`, if one is lacking, and a `status`: `in_progres
 
 When a vacancy's steps change, every candidate stands by the new list at once. A dropped step's results stay on the application, and count again if it's put back. **A required check can be added or moved, but never dropped:** a list that leaves one out gets 409 `required_check`.
 
-A candidate is known by their contact and their name, whose words have to be in the same order, though "Rai, Amina" is "Amina Rai". **Two people with the same name and contact can't be told apart,** so they'd share their results. An application's `aliases` are the other pairs of `name` and `contact` that it's known by. Each counts like its own, but a name only counts with the contact that it's paired with.
+A candidate is known by their contact and their name, whose words have to be in the same order, though "Rai, Amina" is "Amina Rai". Case doesn't matter, `i`, `I`, `ı` and `İ` are one letter, and `'` and `’` are one mark. **Any other accent or letter that differs, or a space that's left out, makes another name,** so "José" isn't "Jose", and "Ami na" isn't "Amina". **Two people with the same name and contact can't be told apart,** so they'd share their results. An application's `aliases` are the other pairs of `name` and `contact` that it's known by. Each counts like its own, but a name only counts with the contact that it's paired with.
 
 A merge unites applications that share a pair or a list in `same_people`. Its request has up to 64 KiB, so **`same_people` fits about 4,500 lists of two,** with five-digit ids and no spaces. If it's refused for `names_differ` or `two_offers`, its `clashes` lists them all, each with a `code` and `application_ids`. A report's `lookalikes` are lists of applications whose own names match. They're only a hint, and **nothing finds someone whose name and contact both differ. Uniting can't be undone,** so preview a merge first.
 

@@ -40,8 +40,25 @@ pub fn others(own: Pair, pairs: [Pair]) -> List<Pair> {
 // pasted name may bring marks that nobody can see, such as those for right-to-left text.
 pub fn name_words(name: Str) -> List<Text> {
   visible = unicode.split_where(name, unicode.is_default_ignorable).join("")
-  key = unicode.name_key(visible)
+  key = with_plain_i(unicode.name_key(visible)).replace("’", "'")
   var parts = key.split(',').list()
   if parts.size == 2 { parts.reverse() }
   unicode.words(parts.join(" ")).map(word => copy word)
 }
+
+const dot_above = '\u{307}'
+
+// Turkish pairs ı with I and i with İ, where other languages pair i with I. So all four are one.
+fn with_plain_i(lowered: Str) -> Text {
+  var plain = "", is_on_i = false
+  for char in unicode.nfd(lowered).replace("ı", "i").chars {
+    if is_on_i and char == dot_above { continue }
+    is_on_i = char == 'i' or (is_on_i and sorts_before_dot(char))
+    plain.push_char(char)
+  }
+
+  plain
+}
+
+// NFD puts some accents, such as those below a letter, between it and its dot.
+fn sorts_before_dot(char: Char) -> Bool { unicode.nfd("{dot_above}{char}") == "{char}{dot_above}" }
