@@ -1,4 +1,4 @@
-"""What the scripts about large merges share: an empty service, and SQL that fills its vacancies."""
+"""What the scripts about large vacancies share: an empty service, and SQL that fills its vacancies."""
 import contextlib
 import json
 
@@ -59,3 +59,12 @@ def merge(source, survivor, openings=1, expected=200):
     status, text = send("POST", "/merges", {"source_id": source, "survivor_id": survivor, "openings": openings})
     assert status == expected, text[:200]
     return json.loads(text)
+
+
+def competition(job=None):
+    """Yields each item of the list, following `next`."""
+    path, after = "/competition?" + (f"vacancy_id={job}&" if job else ""), ""
+    while after is not None:
+        page = call("GET", f"{path}after={after}")
+        yield from page["items"]
+        after = page.get("next")
