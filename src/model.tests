@@ -505,6 +505,42 @@ fn Job.compare_application(self, shown: json.Node) {
   }
 }
 
+// A cancelled vacancy only competes for the people who accepted its offers.
+fn Job.competes_for(self, entry: Entry) -> Bool {
+  not entry.is_withdrawn and (@is_open() or entry.offer is some(held) and held.is_accepted)
+}
+
+data Rival is json.Json { id: Int, name: Text, vacancy_id: Int }
+data Contest is json.Json { contact: Text, applications: List<Rival> }
+
+fn contest_for(mailbox: Text, jobs: [Job]) -> Contest {
+  rivals = jobs.sorted_by(job => job.id).filter_map(job => {
+    entry = job.entries[try job.owner_of(mailbox)]
+    if not job.competes_for(entry) { return none }
+    given = try entry.pairs.first_where(pair => pair.mailbox == mailbox)
+    Rival { id: entry.id, name: given.typed, vacancy_id: job.id }
+  })
+
+  Contest { contact: "{mailbox}@example.org", applications: rivals }
+}
+
+fn compare_competition(jobs: [Job], only: Int?) {
+  filter = only.map(id => "vacancy_id={id}&") else ""
+  var listed = List<Contest>(), after = ""
+  loop {
+    page = json.parse(admin().get("/competition?{filter}limit=2&after={after}").body)
+    listed.append(page.at("items").decode<List<Contest>>())
+    after = page.at("next").opt_text() else break
+  }
+
+  contests = mailboxes.map(mailbox => contest_for(mailbox, jobs)).filter(each => {
+    each.applications.size > 1
+      and (only is none or each.applications.any(rival => rival.vacancy_id == only))
+  })
+
+  expect listed == contests.sorted_by(each => each.contact)
+}
+
 fn Job.new(edit rng: random.Rng, office: Office) -> Job {
   var steps = copy step_names
   rng.shuffle(edit steps)
@@ -531,6 +567,10 @@ test "the server agrees with the model, as three vacancies are merged into one" 
       if staff.rng.below(if turn < 200 { 500 } else { 12 }) == 0 { job.cancel(edit staff) }
       job.compare([coordinator(), staff.anyone()])
       if turn % 20 == 19 { job.compare_old_ids(staff.everyone) }
+      if turn % 10 == 9 {
+        for only in [none, some(jobs[0].id)] { compare_competition(jobs, only) }
+      }
+
       if turn >= 80 and turn % 10 == 0 and jobs.size > 1 {
         if jobs[0].absorb(edit staff, copy jobs[1]) {
           jobs[0].compare(staff.everyone)

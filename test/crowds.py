@@ -68,3 +68,39 @@ def competition(job=None):
         page = call("GET", f"{path}after={after}")
         yield from page["items"]
         after = page.get("next")
+
+
+TABLES = ["vacancy", "application", "assessment", "offer", "assignment", "alias", "removal"]
+
+
+def analyze():
+    sql(f"analyze {', '.join(TABLES)}")
+
+
+def freeze_statistics():
+    sql("".join(f"alter table {table} set (autovacuum_enabled = false);" for table in TABLES))
+
+
+def use_routes(job):
+    """A connection may keep the plan of a statement that it has run a few times."""
+    for number in range(40):
+        body = {"name": "Amina", "contact": f"early{number}@example.org"}
+        path = f"/applications/{call('POST', f'/vacancies/{job}/applications', body)['id']}"
+        call("POST", f"{path}/assessments", {"step": "exam", "outcome": "passed"})
+        call("POST", f"{path}/offers")
+        call("PUT", f"{path}/candidate", {**body, "aliases": [{**body, "name": "Amina Rai"}]})
+        duplicate = call("POST", f"/vacancies/{job}/applications", {**body, "contact": f"twice{number}@example.org"})
+        call("POST", f"{path}/unite", {"duplicate_id": duplicate["id"]})
+
+
+def rows_read(by="%"):
+    """A connection only has to report what it read when it ends, so this ends those named `by`."""
+    sql(f"""
+        select pg_terminate_backend(pid, 60000) from pg_stat_activity
+        where datname = current_database() and usename = current_user and pid <> pg_backend_pid()
+          and application_name like '{by}'
+    """)
+    return int(sql("""
+        select (select sum(seq_tup_read) from pg_stat_user_tables)
+          + (select sum(idx_tup_read) from pg_stat_user_indexes)
+    """))

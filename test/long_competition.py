@@ -2,7 +2,7 @@
 """Times reading the whole competition list, when two vacancies have the same people."""
 import time
 
-from crowds import competition, new_service, people
+from crowds import analyze, competition, new_service, people
 from service import advertise, sql
 
 # About five times what the list needs, so that a slow machine passes.
@@ -11,7 +11,8 @@ MAX_SECONDS_EACH = 0.001
 
 def test_everyone_is_listed_once_and_in_time(count):
     jobs = [advertise(["exam"]), advertise(["exam"])]
-    sql(people(jobs[0], count) + people(jobs[1], count) + "analyze")
+    sql(people(jobs[0], count) + people(jobs[1], count))
+    analyze()
     expected = sql("select distinct contact from application order by contact").split()
     for job in jobs[0], None:
         began, listed = time.monotonic(), []

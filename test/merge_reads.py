@@ -3,11 +3,12 @@
 import itertools
 import os
 
-from crowds import aliases, merge, new_service, offers, panels, passes, people
-from service import advertise, call, sql
+from crowds import (
+    aliases, analyze, freeze_statistics, merge, new_service, offers, panels, passes, people, rows_read, use_routes,
+)
+from service import advertise, sql
 
 PEOPLE = int(os.environ.get("PEOPLE", 500))
-TABLES = ["vacancy", "application", "assessment", "offer", "assignment", "alias", "removal"]
 
 
 def add_busy_pair(count, are_repeats):
@@ -22,45 +23,19 @@ def add_busy_pair(count, are_repeats):
     return source, survivor
 
 
-def use_routes(job):
-    """A connection may keep the plan of a statement that it has run a few times."""
-    for number in range(40):
-        body = {"name": "Amina", "contact": f"early{number}@example.org"}
-        path = f"/applications/{call('POST', f'/vacancies/{job}/applications', body)['id']}"
-        call("POST", f"{path}/assessments", {"step": "exam", "outcome": "passed"})
-        call("POST", f"{path}/offers")
-        call("PUT", f"{path}/candidate", {**body, "aliases": [{**body, "name": "Amina Rai"}]})
-        duplicate = call("POST", f"/vacancies/{job}/applications", {**body, "contact": f"twice{number}@example.org"})
-        call("POST", f"{path}/unite", {"duplicate_id": duplicate["id"]})
-
-
-def rows_read(by="%"):
-    """A connection only has to report what it read when it ends, so this ends those named `by`."""
-    sql(f"""
-        select pg_terminate_backend(pid, 60000) from pg_stat_activity
-        where datname = current_database() and usename = current_user and pid <> pg_backend_pid()
-          and application_name like '{by}'
-    """)
-    return int(sql("""
-        select (select sum(seq_tup_read) from pg_stat_user_tables)
-          + (select sum(idx_tup_read) from pg_stat_user_indexes)
-    """))
-
-
 def rows_read_by_merge(count, are_repeats, statistics):
     """Postgres plans by its statistics, which lag behind a rush of applicants."""
-    analyze = f"analyze {', '.join(TABLES)}"
     with new_service():
-        sql("".join(f"alter table {table} set (autovacuum_enabled = false);" for table in TABLES))
+        freeze_statistics()
         source, _ = add_busy_pair(count if statistics == "from a large pair" else 20, True)
         if statistics.startswith("from"):
-            sql(analyze)
+            analyze()
         if statistics == "from a small pair":
             use_routes(source)
 
         source, survivor = add_busy_pair(count, are_repeats)
         if statistics == "fresh":
-            sql(analyze)
+            analyze()
         before = rows_read(by="psql")
         assert len(merge(source, survivor, count)["placements"]) == count
     return rows_read() - before

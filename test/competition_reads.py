@@ -1,0 +1,67 @@
+#!/usr/bin/env python3
+"""Checks that the rows that the whole competition list reads are in proportion to the applications."""
+import itertools
+import os
+
+from crowds import (
+    aliases, analyze, competition, freeze_statistics, new_service, offers, panels, passes, people, rows_read,
+    use_routes,
+)
+from service import advertise, sql
+
+PEOPLE = int(os.environ.get("PEOPLE", 500))
+
+
+# Each of these fills two vacancies, and returns how many contacts they compete for.
+def everyone_competes(first, second, count):
+    sql("".join(people(job, count) + aliases(job) + passes(job) + panels(job) for job in (first, second)))
+    sql(offers(first, "declined") + offers(second, "outstanding"))
+    return 2 * count
+
+
+def most_have_withdrawn(first, second, count):
+    sql("".join(people(job, count) + aliases(job) for job in (first, second)))
+    sql(f"""
+        update application set is_withdrawn = true where vacancy_id = {first} and contact !~ '[05]@';
+        delete from alias where application_id in (select id from application where not is_withdrawn)
+    """)
+    return count // 5
+
+
+def hires_of_a_cancelled_vacancy(first, second, count):
+    sql(people(first, count) + people(second, count) + passes(first) + offers(first, "accepted", "0-4"))
+    sql(f"update vacancy set state = 'cancelled' where id = {first}")
+    return count // 2
+
+
+def rows_read_by_list(fill, count, statistics, is_filtered):
+    """Postgres plans by its statistics, which lag behind a rush of applicants."""
+    with new_service():
+        freeze_statistics()
+        if statistics == "from a few rows":
+            early = advertise(["exam"], 100)
+            sql(people(early, 10, "'few' || n || '@example.org'"))
+            analyze()
+            use_routes(early)
+            for _ in range(10):
+                assert list(competition(early if is_filtered else None)) == []
+
+        first, second = advertise(["exam"], count), advertise(["exam"], count)
+        expected = fill(first, second, count)
+        if statistics == "fresh":
+            analyze()
+        before = rows_read(by="psql")
+        assert len(list(competition(first if is_filtered else None))) == expected
+    return rows_read() - before
+
+
+def test_reading_grows_in_proportion(fill, statistics, is_filtered):
+    counts = PEOPLE, 4 * PEOPLE
+    small, large = [rows_read_by_list(fill, count, statistics, is_filtered) / count for count in counts]
+    print(f"{fill.__name__}, {statistics=}, {is_filtered=}: {small:.0f}, then {large:.0f} rows a person", flush=True)
+    assert large < 1.25 * small, "a longer list reads more for each person"
+
+
+fills = everyone_competes, most_have_withdrawn, hires_of_a_cancelled_vacancy
+for case in itertools.product(fills, ["none", "from a few rows", "fresh"], [False, True]):
+    test_reading_grows_in_proportion(*case)
