@@ -75,9 +75,13 @@ pub fn with_details(edit tx: Tx, user: User, rows: [Application]) -> List<Applic
   by_id.values()
 }
 
-pub fn vacancies_of(edit tx: Tx, user: User, rows: [Application]) -> Map<VacancyId, Vacancy> {
+pub fn vacancies_of(
+  edit tx: Tx,
+  among: sql.Rows<access.Vacancies>,
+  rows: [Application],
+) -> Map<VacancyId, Vacancy> {
   ids = rows.map(each => each.vacancy_id)
-  vacancies = tx.all<Vacancy>("select * from {user.vacancies()} where id = any({ids})")
+  vacancies = tx.all<Vacancy>("select * from {among} where id = any({ids})")
   Map.of(vacancies, each => (each.id, each))
 }
 
@@ -125,7 +129,7 @@ fn detail_sizes(edit tx: Tx, user: User, ids: [ApplicationId]) -> Map<Applicatio
 // that a merge has just moved. It may then read a whole table, or compile a statement, for every
 // batch. This has it look rows up by index until the transaction ends.
 pub fn plan_for_batches(edit tx: Tx) {
-  tx.execute("""
+  _ = tx.all<Text>("""
     select set_config(name, 'off', true) from unnest(array[
       'enable_seqscan', 'enable_bitmapscan', 'enable_indexonlyscan', 'enable_hashjoin',
       'enable_mergejoin', 'jit']) name
@@ -230,7 +234,7 @@ pub fn lock(edit tx: Tx, user: User, id: ApplicationId) -> (Locked, Application)
 pub data View is Json { application: format.Flat<Application>, standing: Standing }
 
 fn views(edit tx: Tx, user: User, rows: [Application]) -> List<View> {
-  vacancies = vacancies_of(edit tx, user, rows)
+  vacancies = vacancies_of(edit tx, user.vacancies(), rows)
   with_details(edit tx, user, rows).map(each => {
     standing = each.standing(vacancies[each.vacancy_id].steps.value)
     View { application: format.Flat(each), standing }

@@ -9,6 +9,7 @@ import ./applications
 import ./inputs { Paging }
 import ./rules/application { Application, Standing }
 import ./rules/offer { OfferStatus }
+import ./rules/vacancy { Vacancy }
 
 pub fn add_routes(edit router: http.Router<access.Credential>) {
   router.query("GET /competition", list_contests)
@@ -29,7 +30,6 @@ data Entry is Json {
   offer: OfferStatus?,
 }
 
-// A cancelled vacancy only competes for the people who accepted its offers.
 fn list_contests(
   coordinator: Coordinator,
   edit tx: Tx,
@@ -37,36 +37,78 @@ fn list_contests(
   paging: Paging,
 ) -> Page<Contest> {
   user = coordinator.recruiter.user
+  applications.plan_for_batches(edit tx)
+  page = page_in_index_order(edit tx, overlaps(coordinator, filter), paging.page())
+
+  // `user.vacancies()` might read all of a vacancy's applications, to see whether it has any.
+  all_vacancies = coordinator.recruiter.vacancies().read_only()
+  groups = page.items.map(each => each.ids)
+  var items = List<Contest>()
+  applications.each_batch_of_groups(edit tx, user, groups, (same, batch) => {
+    vacancies =
+      applications.vacancies_of(edit same, all_vacancies, batch.flat_map(rivals => rivals))
+    for rivals in batch {
+      items.push(contest(page.items[items.size].contact, rivals, vacancies))
+    }
+  })
+
+  Page { items, next: page.next }
+}
+
+// Postgres can find these by walking the two indexes of contacts side by side, and stop when it has
+// a page. Rows are only filtered after that, or each page might walk far along one index for a row
+// that fits.
+fn overlaps(coordinator: Coordinator, filter: Filter) -> sql.Rows<Overlap> {
+  user = coordinator.recruiter.user
+  var shared: sql.Rows<Overlap> = """
+    select contact, array_agg(id) as ids, array_agg(vacancy_id) as vacancy_ids from (
+      (select id, vacancy_id, contact from {user.applications()} order by contact)
+      union all
+      (select application_id, vacancy_id, contact from {user.aliases()} order by contact)) known
+    group by contact having count(*) > 1
+    """
+  shared = filter.narrow(shared)  // This only saves looking up the others' rivals.
+
+  // A cancelled vacancy only competes for the people who accepted its offers. With `in` or
+  // `exists`, Postgres might read all of the vacancies or accepted offers for each page.
   competing = user.applications().where("""
     not is_withdrawn and (
-      vacancy_id in (select vacancy.id from {coordinator.recruiter.vacancies()} where vacancy.state = 'open')
-      or exists (
-        select 1 from {user.offers()}
-        where offer.application_id = application.id and offer.status = 'accepted'))
+      (select vacancy.state = 'open' from {coordinator.recruiter.vacancies()}
+        where vacancy.id = application.vacancy_id)
+      or (select bool_or(offer.status = 'accepted') from {user.offers()}
+        where offer.application_id = application.id))
     """)
 
   // An application may have one contact under several names, and doesn't compete with itself.
-  var overlaps: sql.Rows<Overlap> = """
-    select contact, array_agg(id) as ids, array_agg(vacancy_id) as vacancy_ids from (
-      select id, vacancy_id, contact from {competing}
-      union all
-      select application_id, vacancy_id, contact from {user.aliases()}
-      where application_id in (select id from {competing})) known
-    group by contact having min(id) < max(id)
-    """
-  if filter.vacancy_id is some(id) { overlaps = overlaps.where("{id} = any(vacancy_ids)") }
-  page = tx.page<Overlap>(overlaps, "contact", paging.page())
-  Page { items: page.items.map(overlap => load_contest(edit tx, user, overlap)), next: page.next }
+  filter.narrow("""
+    select shared.contact, rivals.ids, rivals.vacancy_ids from (select * from {shared}) shared, lateral (
+      select array_agg(id order by vacancy_id) as ids, array_agg(vacancy_id) as vacancy_ids
+      from {competing} where id = any(shared.ids) having count(*) > 1) rivals
+    """)
 }
 
-fn load_contest(edit tx: Tx, user: User, overlap: Overlap) -> Contest {
-  rows = tx.all<Application>(
-    "select * from {user.applications()} where id = any({overlap.ids}) order by vacancy_id"
-  )
-  vacancies = applications.vacancies_of(edit tx, user, rows)
-  entries = applications.with_details(edit tx, user, rows).map(each => {
+fn Filter.narrow(self, take rows: sql.Rows<Overlap>) -> sql.Rows<Overlap> {
+  if @vacancy_id is some(id) { rows.where("{id} = any(vacancy_ids)") } else { rows }
+}
+
+// Postgres can't tell how many overlaps there are, and would group every contact for each page.
+// A null restores a setting.
+fn page_in_index_order(
+  edit tx: Tx,
+  rows: sql.Rows<Overlap>,
+  wanted: db.PageRequest,
+) -> Page<Overlap> {
+  slow_ways: List<Text> = ["enable_sort", "enable_hashagg"]
+  _ = tx.all<Text>("select set_config(name, 'off', true) from unnest({slow_ways}::text[]) name")
+  page = tx.page<Overlap>(rows, "contact", wanted)
+  _ = tx.all<Text>("select set_config(name, null, true) from unnest({slow_ways}::text[]) name")
+  page
+}
+
+fn contest(contact: Str, rivals: [Application], vacancies: Map<VacancyId, Vacancy>) -> Contest {
+  entries = rivals.map(each => {
     vacancy = vacancies[each.vacancy_id]
-    given = each.pairs().first_where(pair => pair.contact.text() == overlap.contact)
+    given = each.pairs().first_where(pair => pair.contact.text() == contact)
       else panic("it was found by this contact, in the same snapshot")
     Entry {
       id: each.id,
@@ -79,5 +121,5 @@ fn load_contest(edit tx: Tx, user: User, overlap: Overlap) -> Contest {
     }
   })
 
-  Contest { contact: overlap.contact, applications: entries }
+  Contest { contact, applications: entries }
 }

@@ -2,6 +2,7 @@
 """Checks that the rows that the whole competition list reads are in proportion to the applications."""
 import itertools
 import os
+import time
 
 from crowds import (
     aliases, analyze, competition, freeze_statistics, new_service, offers, panels, passes, people, rows_read,
@@ -34,7 +35,7 @@ def hires_of_a_cancelled_vacancy(first, second, count):
     return count // 2
 
 
-def rows_read_by_list(fill, count, statistics, is_filtered):
+def rows_read_by_lists(fill, count, statistics):
     """Postgres plans by its statistics, which lag behind a rush of applicants."""
     with new_service():
         freeze_statistics()
@@ -43,25 +44,27 @@ def rows_read_by_list(fill, count, statistics, is_filtered):
             sql(people(early, 10, "'few' || n || '@example.org'"))
             analyze()
             use_routes(early)
-            for _ in range(10):
-                assert list(competition(early if is_filtered else None)) == []
+            time.sleep(1)  # Or what those read would be reported late, and counted for the lists.
+            for job in [early, None] * 10:
+                assert list(competition(job)) == []
 
         first, second = advertise(["exam"], count), advertise(["exam"], count)
         expected = fill(first, second, count)
         if statistics == "fresh":
             analyze()
         before = rows_read(by="psql")
-        assert len(list(competition(first if is_filtered else None))) == expected
+        for job in first, None:
+            assert len(list(competition(job))) == expected
     return rows_read() - before
 
 
-def test_reading_grows_in_proportion(fill, statistics, is_filtered):
+def test_reading_grows_in_proportion(fill, statistics):
     counts = PEOPLE, 4 * PEOPLE
-    small, large = [rows_read_by_list(fill, count, statistics, is_filtered) / count for count in counts]
-    print(f"{fill.__name__}, {statistics=}, {is_filtered=}: {small:.0f}, then {large:.0f} rows a person", flush=True)
+    small, large = [rows_read_by_lists(fill, count, statistics) / count for count in counts]
+    print(f"{fill.__name__}, {statistics=}: {small:.0f}, then {large:.0f} rows a person", flush=True)
     assert large < 1.25 * small, "a longer list reads more for each person"
 
 
 fills = everyone_competes, most_have_withdrawn, hires_of_a_cancelled_vacancy
-for case in itertools.product(fills, ["none", "from a few rows", "fresh"], [False, True]):
+for case in itertools.product(fills, ["none", "from a few rows", "fresh"]):
     test_reading_grows_in_proportion(*case)
