@@ -242,3 +242,46 @@ test "any other accent, or a space that's left out, makes another name" {
     expect is_conflict(north.try_apply_by_phone(job, second), "names_differ")
   })
 }
+
+test "a name of only commas, spaces and invisible marks gets 400, as a blank one does" {
+  with_two_offices((north, _) => {
+    job = north.advertise(["exam"])
+    id = north.enter(job, "Rai,", "rai@example.org")
+    before = admin().get("/applications").body
+    for name in [" ", ",", " , ,", "\u{200f}", "\u{ad}"] {
+      nameless = Given { ..dev_by_phone, name }
+      expect north.try_enter(job, name, nameless.contact).status() == 400
+      expect try_correct(id, nameless).status() == 400
+      expect try_correct(id, dev_by_email, [nameless]).status() == 400
+    }
+
+    expect admin().get("/applications").body == before
+  })
+}
+
+test "what was saved under the earlier rules can be read, merged and corrected" {
+  with_two_offices((north, _) => {
+    (source, survivor) = (north.advertise(["exam"]), north.advertise(["exam"]))
+    id = north.apply(source, "amina")
+    aliases = [
+      Given { name: "\u{200f}", contact: "anna@weiss.de" },
+      Given { name: "Ayşe Yılmaz", contact: "a@νίκοσ.gr" },
+      Given { name: "YILMAZ, Ayşe", contact: "a@νίκοσ.gr" },
+    ]
+    scene.send_sql("update application set name = ','")
+    for at, alias in aliases {
+      scene.send_sql(
+        "insert into alias values ({id}, {at}, {source}, {alias.name}, {alias.contact})"
+      )
+    }
+
+    expect admin().get("/applications/{id}").text_at("name") == "," and aliases_of(id) == aliases
+    if each(true, false) {
+      expect scene.try_merge(source, survivor).int_at("placements.0.application_id") == id
+      expect admin().get("/applications/{id}").text_at("name") == ","
+    }
+
+    corrected = try_correct(id, Given { name: "Amina Rai", contact: "amina@example.org" })
+    expect corrected.text_at("name") == "Amina Rai" and aliases_of(id) == aliases[..2]
+  })
+}
