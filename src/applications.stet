@@ -8,12 +8,12 @@ import server/http
 import server/row
 import server/verbs { Verbs }
 import ./access { AccountId, ApplicationId, Coordinator, Locked, Recruiter, User, VacancyId }
-import ./inputs { Label, Paging }
+import ./inputs { Paging }
 import ./rules/application { Application, Standing }
 import ./rules/assessment { Assessment }
 import ./rules/contact { Contact }
 import ./rules/offer { Offer }
-import ./rules/pair { Pair }
+import ./rules/pair { Name, Pair }
 import ./rules/people { Group, Known }
 import ./rules/vacancy { Vacancy }
 
@@ -267,7 +267,7 @@ fn show_application(user: User, edit tx: Tx, id: ApplicationId) -> View {
   view(edit tx, user, current)
 }
 
-data Candidate is Json { name: Label, contact: Contact }
+data Candidate is Json { name: Name, contact: Contact }
 
 fn Candidate.pair(self) -> Pair { Pair { name: @name, contact: @contact } }
 
@@ -297,7 +297,7 @@ fn apply(recruiter: Recruiter, edit tx: Tx, id: VacancyId, candidate: Candidate)
   view(edit tx, recruiter.user, earlier)
 }
 
-data Correction is Json { name: Label, contact: Contact, aliases: List<Candidate>? = none }
+data Correction is Json { name: Name, contact: Contact, aliases: List<Candidate>? = none }
 
 // This is only for coordinators, since it could hand one person's checks to another.
 fn correct_candidate(

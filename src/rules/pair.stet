@@ -2,7 +2,11 @@
 import json { Json }
 import sql { Row }
 import unicode
+import ../inputs { Label }
 import ./contact { Contact }
+
+// A candidate's name, in a request.
+pub type Name = Label
 
 pub data Pair is Json, Row { name: Text, contact: Contact }
 

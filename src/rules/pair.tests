@@ -83,3 +83,16 @@ test "apart from case, only the i's and the two apostrophes count as one another
     )
   expect alike.map(chars => chars.map(char => "{char}").join("")) == ["'’", "Iiİı"]
 }
+
+test "a name is accepted exactly when it has something to see, besides commas" {
+  for code in 0..=0xe0fff {
+    char = Char.of(u32(code)) else continue
+    is_unseen =
+      char.is_space() or unicode.is_default_ignorable(char) or unicode.category(char) is :control
+    for typed in ["{char}", "{char}, \u{200f}{char}"] {
+      expect (Name.of(typed) is none) == (is_unseen or char == ',')
+    }
+
+    expect Name.of("{char}A{char}") is not none
+  }
+}
