@@ -20,6 +20,7 @@
 14. Each candidate is at the first step of the current list that they still lack.
 15. Once a failure of a required check is recorded on an application, it can't be offered, accept or stand as hired until that failure is voided.
 16. Two email addresses are one contact only if they differ in nothing but case, or in how an accent is typed.
+17. Every application that's already saved can still be read, corrected and merged.
 
 ## Other rules
 The owner has decided these:
@@ -45,6 +46,7 @@ The owner has decided these:
 - Two applicants are the same person when they share a pair: an email address or phone number, and the name that was given with it. An alias counts like an application's own pair. Relatives may share a phone, so one contact under two names stops an application, a preview or a merge until a coordinator corrects one of them, or says that they're one person.
 - Correcting a candidate keeps the aliases, unless the request replaces them. A contact that another application in the vacancy has gets 409 `already_applied`.
 - Word order matters in a name, but case, extra spaces and invisible marks don't. `i`, `I`, `ı` and `İ` are one letter, and `'` and `’` one mark. Any other accent or letter that differs, or a space that's left out, makes another name. A name with exactly one comma is read as the words after it, then those before it. In any other, commas count as spaces. Another script's comma, such as `،` or `，`, is part of a word. Names are stored and shown as typed.
+- A candidate's name that has nothing but commas, spaces and invisible marks gets 400: when applying, in a correction, and in an alias.
 - An email address keeps each small letter that was typed, and its capitals become small letters. So `a@faß.de` and `a@fass.de` are two contacts. An address that's already saved stays as it is until it's corrected.
 - +44 020… isn't the same number as +44 20…. Only a zero written as `(0)` is dropped, since some countries keep theirs.
 - The coordinator's list of competition has each contact that several vacancies have, with its names and standings. That includes relatives who share it, and a candidate who has failed. It shows the name that's paired with the contact: the application's own if that is, or else its first such alias's. The time to read all of it grows in proportion to the applications, with or without its filter.
@@ -63,6 +65,7 @@ These were chosen where the spec is silent:
 - A list in `same_people` may repeat an id, so long as it has two different ones. A removed id in one gets 400, which comes before any 409. A removed `duplicate_id` gets 404.
 - Two applications that share several contacts are one clash. `united` is in order of `removed_id`. Lookalikes include withdrawn applications.
 - An email address has to be bare, with a dot in its domain. One in brackets, or with `mailto:` or a comma, is refused.
+- A name of only control characters gets 400 too. One that was saved with no word is kept, and so is such an alias, but a correction can't send it back.
 - In an address, `Σ` always becomes `σ`, and never `ς`. `I` becomes `i`, and `İ` keeps its dot. Characters that Unicode defines as the same text (NFC) count as one, as an accent's two forms do.
 - Applying again reopens a withdrawn application, with its results.
 - An application with an outstanding or accepted offer can't be withdrawn.

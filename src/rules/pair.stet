@@ -5,8 +5,12 @@ import unicode
 import ../inputs { Label }
 import ./contact { Contact }
 
-// A candidate's name, in a request.
-pub type Name = Label
+// A candidate's name, in a request. One that's already saved may have no word, so that's a Text.
+pub type Name = Label where has_word(it), "can't be only commas, spaces and invisible marks"
+
+fn has_word(name: Str) -> Bool {
+  name_words(name).any(word => word.char_list().any(char => not char.is_unsafe_to_print()))
+}
 
 pub data Pair is Json, Row { name: Text, contact: Contact }
 
