@@ -1,7 +1,7 @@
 # Notes
 
 ## Open questions
-- **Should anyone be able to drop a required check from a vacancy?** The ticket lets a recruiter drop any step, and says that a dropped step's failure stops counting. For a required check, that would let someone be hired who had failed it or never taken it, even one that a merge brought along, against rules 2 and 12. So a list that leaves out one of the vacancy's required checks gets 409 `required_check`, whoever sends it. That holds even if the vacancy has no candidates yet, or all have passed, since more may apply. Checks can be added and moved, but one that's added by mistake can only be shed by advertising again.
+None.
 
 ## Rules that must always hold
 1. A candidate has at most one application per vacancy.
@@ -25,6 +25,7 @@
 ## Other rules
 The owner has decided these:
 - Whoever may change a vacancy's title may replace its steps, with 1 to 50 different ones from the catalog. Every candidate stands by the new list at once. A refused request changes nothing, not even the title.
+- Nobody may drop a required check from a vacancy. A list that leaves one out gets 409 `required_check`, even if there are no candidates yet. So one that's added by mistake can only be shed by advertising again.
 - A dropped step's results stay on the application, but neither a pass nor a failure of it affects the standing. If it's put back they count again, and so does any credit for it from a merge.
 - Both vacancies' required checks survive a merge. One that only the removed vacancy had is added to the end of the survivor's steps, for all of its candidates.
 - Assessments are equivalent if they're of the same step in the shared catalog, or the coordinator declares them so for one merge.
@@ -47,7 +48,7 @@ The owner has decided these:
 - Correcting a candidate keeps the aliases, unless the request replaces them. A contact that another application in the vacancy has gets 409 `already_applied`.
 - Word order matters in a name, but case, extra spaces and invisible marks don't. `i`, `I`, `ı` and `İ` are one letter, and `'` and `’` one mark. Any other accent or letter that differs, or a space that's left out, makes another name. A name with exactly one comma is read as the words after it, then those before it. In any other, commas count as spaces. Another script's comma, such as `،` or `，`, is part of a word. Names are stored and shown as typed.
 - A candidate's name that has nothing but commas, spaces and invisible marks gets 400: when applying, in a correction, and in an alias.
-- An email address keeps each small letter that was typed, and its capitals become small letters. So `a@faß.de` and `a@fass.de` are two contacts. An address that's already saved stays as it is until it's corrected.
+- An email address keeps each small letter that was typed, and its capitals become small letters. So `a@faß.de` and `a@fass.de` are two contacts. An address that's already saved stays as it is, so one that was saved with `ss` for `ß` is another contact until a coordinator corrects it.
 - +44 020… isn't the same number as +44 20…. Only a zero written as `(0)` is dropped, since some countries keep theirs.
 - The coordinator's list of competition has each contact that several vacancies have, with its names and standings. That includes relatives who share it, and a candidate who has failed. It shows the name that's paired with the contact: the application's own if that is, or else its first such alias's. The time to read all of it grows in proportion to the applications, with or without its filter.
 - Staff may learn how busy the others are. Ids come from counters that all offices share, so a gap shows how many vacancies, applications, assessments or offers were added elsewhere, but not whose.

@@ -105,4 +105,4 @@ The rest is **only tested**:
 - **That lists and merges fit in memory,** with the longest steps and notes. One person's applications are loaded together, so a merge fails, with nothing saved, if theirs hold much over 60 MB. The scripts need `psql`.
 - **That a merge's cost is in proportion to what it carries.** A script times merges of up to 16,000 people, and of 8,000 with aliases or clashes. Another counts the rows that Postgres reads, with its statistics fresh, stale and missing.
 - **That reading the whole competition list takes time in proportion to the applications.** A script times it with 10,000 and 100,000 people, and another counts the rows that it reads. Filtering by one vacancy still passes over every vacancy's contacts, once.
-- **Matching contacts and names,** lookalikes, following a removed id, and the coordinator's list of who is competing for whom.
+- **Matching contacts and names,** and refusing a name that has no word. Those are tried with the characters of every script. Also lookalikes, following a removed id, and the coordinator's list of who is competing for whom.
