@@ -69,7 +69,7 @@ NOTES.md has the rules. These are **proved** of the decisions in src/rules/.
 Steps and checks:
 - Nobody can be made an offer, accept one or stand as hired unless they've passed each of the vacancy's required checks, and have no failure of it. No other step can stand in for a check, whatever a merge declares equivalent.
 - A step is completed exactly when a pass counts for it and no failure does. A candidate's next step is the first that they haven't completed.
-- A failure of one of the vacancy's required checks can be recorded exactly when no failure of that check stands. Any other result can be recorded exactly when it's of the next step, and the candidate hasn't withdrawn or failed one of the vacancy's steps.
+- In an open vacancy, a failure of one of its required checks can be recorded exactly when no failure of that check stands. Any other result can be recorded exactly when it's of the next step, and the candidate hasn't withdrawn or failed one of the vacancy's steps.
 - A vacancy's steps can be replaced exactly when it's open and the new list keeps each of its required checks. It then has just that list. Checking the list's size and names is only tested.
 
 Offers:
