@@ -1,3 +1,4 @@
+import json
 import keys
 import tasks
 import server/scenarios
@@ -41,10 +42,28 @@ test "a failure outlasts applying again, until a coordinator voids it" {
 
 test "of two results that arrive together, one is recorded" {
   with_two_offices((north, _) => {
-    id = north.apply(north.advertise(["medical"]), "amina")
+    id = north.apply(north.advertise(["exam"]), "amina")
     outcomes = ["passed", "failed"]
-    statuses = tasks.map_index(2, i => record(north.client, id, "medical", outcomes[i]).status())
+    statuses = tasks.map_index(2, i => record(north.client, id, "exam", outcomes[i]).status())
     expect statuses.sorted() == [201, 409]
+  })
+}
+
+test "a check's failure is recorded when a pass arrives with it, and the pass only if it's first" {
+  with_two_offices((north, _) => {
+    id = north.apply(north.advertise(["medical"]), "amina")
+    outcomes = each(["passed", "failed"], ["failed", "passed"])
+    replies = tasks.map_index(2, i => record(north.client, id, "medical", outcomes[i]))
+    saved = json.parse(admin().get("/applications/{id}").body)
+      .at("assessments")
+      .items()
+      .map(taken => taken.at("outcome").text())
+    expect saved == ["passed", "failed"] or saved == ["failed"]
+    for at, reply in replies {
+      expect reply.status() == if saved.has(outcomes[at]) { 201 } else { 409 }
+    }
+
+    expect standing(id) == "failed at medical"
   })
 }
 
