@@ -285,3 +285,36 @@ test "what was saved under the earlier rules can be read, merged and corrected" 
     expect corrected.text_at("name") == "Amina Rai" and aliases_of(id) == aliases[..2]
   })
 }
+
+test "a page has up to 100 items, and a limit or a place that it can't have gets 400" {
+  with_two_offices((north, _) => {
+    job = north.advertise(["exam"])
+    for number in 0..102 { _ = north.apply(job, "candidate{number}") }
+    path = "/applications?vacancy_id={job}"
+    for limit in ["", "&limit=100"] {
+      expect north.client.get("{path}{limit}").int_at("items.size") == 100
+    }
+
+    for query in ["limit=0", "limit=101", "after=x"] {
+      expect north.client.get("{path}&{query}").status() == 400
+      expect admin().get("/competition?{query}").status() == 400
+    }
+  })
+}
+
+test "a name has up to 200 characters" {
+  with_two_offices((north, _) => {
+    job = north.advertise(["exam"])
+    expect north.try_apply_by_phone(job, "é".repeat(201)).status() == 400
+    expect north.try_apply_by_phone(job, "é".repeat(200)).status() == 200
+  })
+}
+
+test "a request has up to 64 KiB" {
+  with_two_offices((north, _) => {
+    path = "/vacancies/{north.advertise(["exam"])}/applications"
+    for (size, status) in [(65_536, 200), (65_537, 413)] {
+      expect north.client.post(path, scene.candidate("amina").pad_end(size)).status() == status
+    }
+  })
+}

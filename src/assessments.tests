@@ -142,3 +142,26 @@ test "someone who has withdrawn can fail a check, unless the vacancy has been re
     for id in [eli, ben] { expect is_conflict(fail_check(id), "vacancy_removed") }
   })
 }
+
+test "a result that's voided twice keeps the first coordinator's id" {
+  with_two_offices((north, _) => {
+    id = north.apply(north.advertise(["exam"]), "amina")
+    taken = record(north.client, id, "exam").int_at("id")
+    (first, second) = (scene.new_coordinator("first"), scene.new_coordinator("second"))
+    for coordinator in [first, second] {
+      voided = coordinator.client.post("/applications/{id}/assessments/{taken}/void", "")
+      expect voided.status() == 200 and voided.int_at("voided_by") == first.id
+    }
+  })
+}
+
+test "notes have up to 2,000 characters" {
+  with_two_offices((north, _) => {
+    path = "/applications/{north.apply(north.advertise(["exam"]), "amina")}/assessments"
+    for (size, status) in [(2_001, 400), (2_000, 201)] {
+      result = json.object().put("step", "exam").put("outcome", "passed")
+      expect north.client.post(path, result.put("notes", "é".repeat(size)).finish()).status()
+        == status
+    }
+  })
+}

@@ -66,3 +66,22 @@ test "an alias competes like an application's own pair, under the name that goes
     expect admin().get("/competition").int_at("items.size") == 0
   })
 }
+
+test "relatives who share a phone are listed by vacancy, even if one has failed" {
+  with_two_offices((north, south) => {
+    (nurse, midwife) = (north.advertise(["medical"]), south.advertise(["exam"]))
+    expect south.client.patch("/vacancies/{midwife}", `{"title":"Midwife"}`).status() == 200
+    expect south.try_apply_by_phone(midwife, "Bilal Rai").status() == 200
+    amina = north.try_apply_by_phone(nurse, "Amina Rai").int_at("id")
+    expect scene.record(north.client, amina, "medical", "failed").status() == 201
+
+    shown = admin().get("/competition")
+    expect shown.int_at("items.size") == 1 and shown.int_at("items.0.applications.size") == 2
+    rivals = [("Amina Rai", "Nurse", "failed"), ("Bilal Rai", "Midwife", "in_progress")]
+    for at, (name, title, status) in rivals {
+      expect shown.text_at("items.0.applications.{at}.name") == name
+      expect shown.text_at("items.0.applications.{at}.title") == title
+      expect shown.text_at("items.0.applications.{at}.standing.status") == status
+    }
+  })
+}

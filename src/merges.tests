@@ -629,3 +629,48 @@ test "a write to a removed id gets 404" {
     expect admin().get("/applications/2").body == united
   })
 }
+
+test "a check's late failure isn't credited as the step that its pass was" {
+  with_two_offices((north, south) => {
+    (source, survivor) = (north.advertise(["medical"]), south.advertise(["exam"]))
+    amina = north.ready(source, "amina")
+    expect try_merge(source, survivor, equivalent: [("medical", "exam")]).status() == 200
+    expect standing(amina) == "ready"
+    expect record(admin(), amina, "medical", "failed").status() == 201
+    expect standing(amina) == "failed at medical"
+    shown = admin().get("/applications/{amina}")
+    expect shown.json_at("assessments.0.credited_as") == `["exam"]`
+    expect shown.json_at("assessments.1.credited_as") == "[]"
+  })
+}
+
+test "two offers in one vacancy are listed as a clash by a merge, but not by uniting" {
+  with_two_offices((north, south) => {
+    (source, survivor) = (north.advertise(["medical"], openings: 2), south.advertise(["medical"]))
+    (dev, lama) = (north.ready(source, "dev"), north.ready(source, "lama"))
+    for id in [dev, lama] { _ = north.offer(id) }
+    not_united = try_unite(dev, lama)
+    expect is_conflict(not_united, "two_offers") and not not_united.contains("clashes")
+
+    refused = try_merge(source, survivor, openings: 2, same_people: [[lama, dev]])
+    expect is_conflict(refused, "two_offers") and refused.int_at("clashes.size") == 1
+    expect refused.json_at("clashes.0.application_ids") == json.encode([dev, lama])
+  })
+}
+
+test "a merge that's refused for a clash can be sent again under the same key" {
+  with_two_offices((north, south) => {
+    (source, survivor) = (north.advertise(["exam"]), south.advertise(["exam"]))
+    _ = north.enter(source, "Amina Rai", "rai@example.org")
+    bilal = south.enter(survivor, "Bilal Rai", "rai@example.org")
+    retrying = admin().with_header("idempotency-key", "k")
+    first = try_merge(source, survivor, by: retrying)
+    second = try_merge(source, survivor, by: retrying)
+    expect is_conflict(first, "names_differ") and is_conflict(second, "names_differ")
+    expect first.int_at("clashes.size") == 1 and second.body == first.body
+
+    _ = try_correct(bilal, Given { name: "Bilal Rai", contact: "bilal@example.org" })
+    merged = try_merge(source, survivor, by: retrying)
+    expect merged.status() == 200 and merged.json_at("united") == "[]"
+  })
+}

@@ -236,3 +236,14 @@ test "a new list has up to 50 steps, and a vacancy that a merge took past that c
     north.set_steps(job, fifty[1..] + ["medical"])
   })
 }
+
+test "too few openings are refused before a dropped check is" {
+  with_two_offices((north, _) => {
+    job = north.advertise(["medical"], openings: 2)
+    for name in ["amina", "ben"] { _ = north.offer(north.ready(job, name)) }
+    for (openings, code) in [(1, "too_few_openings"), (2, "required_check")] {
+      body = json.object().put("steps", ["exam"]).put("openings", openings).finish()
+      expect is_conflict(north.client.patch("/vacancies/{job}", body), code)
+    }
+  })
+}
