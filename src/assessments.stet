@@ -6,7 +6,7 @@ import server/http { Created }
 import server/row
 import server/verbs { Verbs }
 import ./access { ApplicationId, AssessmentId, Coordinator, User }
-import ./applications
+import ./loading
 import ./rules/assessment { Assessment, Outcome }
 import ./rules/steps { StepName }
 
@@ -19,7 +19,7 @@ type Notes = Text where it.char_count() <= 2_000, "can have at most 2,000 charac
 data NewAssessment is Json { step: StepName, outcome: Outcome, notes: Notes = "" }
 
 fn assess(user: User, edit tx: Tx, id: ApplicationId, new: NewAssessment) -> Created<Assessment> {
-  (locked, found) = applications.lock(edit tx, user, id)
+  (locked, found) = loading.lock(edit tx, user, id)
   locked.vacancy.check_open()
   found.check_can_record(locked.vacancy.steps.value, new.step, new.outcome)
   Created(row.required(tx.execute_one<Assessment>("""

@@ -4,9 +4,10 @@ import sql { Row }
 import server/db { Page, Tx }
 import server/http
 import server/verbs { Verbs }
-import ./access { ApplicationId, Coordinator, OfficeId, User, VacancyId }
-import ./applications
+import ./access { ApplicationId, Coordinator, OfficeId, VacancyId }
+import ./batches
 import ./inputs { Paging }
+import ./loading
 import ./rules/application { Application, Standing }
 import ./rules/offer { OfferStatus }
 import ./rules/vacancy { Vacancy }
@@ -37,16 +38,15 @@ fn list_contests(
   paging: Paging,
 ) -> Page<Contest> {
   user = coordinator.recruiter.user
-  applications.plan_for_batches(edit tx)
+  batches.plan_for_batches(edit tx)
   page = page_in_index_order(edit tx, overlaps(coordinator, filter), paging.page())
 
   // `user.vacancies()` might read all of a vacancy's applications, to see whether it has any.
   all_vacancies = coordinator.recruiter.vacancies().read_only()
   groups = page.items.map(each => each.ids)
   var items = List<Contest>()
-  applications.each_batch_of_groups(edit tx, user, groups, (same, batch) => {
-    vacancies =
-      applications.vacancies_of(edit same, all_vacancies, batch.flat_map(rivals => rivals))
+  batches.each_batch_of_groups(edit tx, user, groups, (same, batch) => {
+    vacancies = loading.vacancies_of(edit same, all_vacancies, batch.flat_map(rivals => rivals))
     for rivals in batch {
       items.push(contest(page.items[items.size].contact, rivals, vacancies))
     }

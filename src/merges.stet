@@ -7,7 +7,9 @@ import server/db { Tx }
 import server/http
 import server/verbs { Verbs }
 import ./access { ApplicationId, Coordinator, Locked, LockedPair, User, VacancyId }
-import ./applications { Assignment, View }
+import ./applications { View }
+import ./batches
+import ./loading
 import ./offers
 import ./rules/application { Application, Standing }
 import ./rules/merge { Equivalence, Merge }
@@ -103,15 +105,15 @@ fn unite(coordinator: Coordinator, edit tx: Tx, id: ApplicationId, request: Unio
   user = coordinator.recruiter.user
 
   // A later merge on this connection may reuse the plans of these statements.
-  applications.plan_for_batches(edit tx)
-  (locked, kept) = applications.lock(edit tx, user, id)
+  batches.plan_for_batches(edit tx)
+  (locked, kept) = loading.lock(edit tx, user, id)
   duplicate = error.found(tx.find<Application>(user.applications(), request.duplicate_id))
   if duplicate.vacancy_id != kept.vacancy_id {
     fail error.conflict("the applications are to different vacancies", code: "different_vacancies")
   }
 
   locked.vacancy.check_open()
-  group = [kept] + applications.with_details(edit tx, user, [duplicate])
+  group = [kept] + loading.with_details(edit tx, user, [duplicate])
   save(edit tx, coordinator.within_one(locked), [union.unite(group)], removals(group))
   applications.view(edit tx, user, id)
 }
@@ -119,25 +121,25 @@ fn unite(coordinator: Coordinator, edit tx: Tx, id: ApplicationId, request: Unio
 // ## Who is who
 
 fn entrants(edit tx: Tx, user: User, locked: Locked) -> List<Entrant> {
-  applications.plan_for_batches(edit tx)
+  batches.plan_for_batches(edit tx)
 
   // With the statuses in its `where`, Postgres might read all of the live offers for each row.
   tx.all<Entrant>("""
     select id, coalesce((
       select bool_or(status in ('outstanding', 'accepted'))
       from {user.offers()} where application_id = application.id), false) as holds_opening
-    from {applications.to_vacancy(user, locked.vacancy.id)} order by id
+    from {loading.to_vacancy(user, locked.vacancy.id)} order by id
     """)
 }
 
 fn shared_contacts(edit tx: Tx, user: User, locked: LockedPair) -> List<SharedContact> {
   var shared = List<SharedContact>()
-  moving = applications.to_vacancy(user, locked.source.vacancy.id)
-  applications.each_batch(edit tx, user, moving, (same, batch) => {
+  moving = loading.to_vacancy(user, locked.source.vacancy.id)
+  batches.each_batch(edit tx, user, moving, (same, batch) => {
     ours = batch.flat_map(each => each.pairs()
       .map(given => Known { application_id: each.id, pair: given }))
     contacts = ours.map(each => each.pair.contact)
-    theirs = applications.known_by(edit same, user, locked.survivor.vacancy.id, contacts)
+    theirs = loading.known_by(edit same, user, locked.survivor.vacancy.id, contacts)
     shared.append(people.shared_contacts(ours, theirs))
   })
 
@@ -174,7 +176,7 @@ fn carry_candidates(
   groups: [Group],
 ) -> List<United> {
   var all_united = List<United>()
-  applications.each_batch_of_groups(edit tx, user, groups, (same, batch) => {
+  batches.each_batch_of_groups(edit tx, user, groups, (same, batch) => {
     united = batch.flat_map(removals)
     save(edit same, locked, batch.map(group => plan.carry(group)), united)
     all_united.append(united)
@@ -207,7 +209,7 @@ fn save(edit tx: Tx, locked: LockedPair, carried: [Application], united: [United
   )
   _ = tx.insert_all(
     locked.assignments(),
-    carried.flat_map(each => each.panel.map(member_id => Assignment {
+    carried.flat_map(each => each.panel.map(member_id => loading.Assignment {
       application_id: each.id,
       member_id,
     })),
@@ -222,13 +224,13 @@ fn save(edit tx: Tx, locked: LockedPair, carried: [Application], united: [United
   tx.execute("delete from {locked.applications()} where id = any({removed_ids})")
 
   // This comes last, since the removed applications had these contacts until now.
-  _ = tx.insert_all(locked.aliases(), carried.flat_map(applications.alias_rows))
+  _ = tx.insert_all(locked.aliases(), carried.flat_map(loading.alias_rows))
 }
 
 // This covers the survivor's own candidates too, since the merge may have given them a new check.
 fn report_on(edit tx: Tx, user: User, survivor: Vacancy, take united: List<United>) -> Report {
   var placements = List<Placement>(), by_name = Map<Text, Group>()
-  applications.each_batch(edit tx, user, applications.to_vacancy(user, survivor.id), (_, batch) => {
+  batches.each_batch(edit tx, user, loading.to_vacancy(user, survivor.id), (_, batch) => {
     for each in batch {
       by_name.get_or_insert(name_words(each.name).join(" "), []).push(each.id)
     }

@@ -5,7 +5,7 @@ import server/http { Created }
 import server/row
 import server/verbs { Verbs }
 import ./access { ApplicationId, Locked, OfferId, Recruiter }
-import ./applications
+import ./loading
 import ./rules/offer { Offer, OfferCounts, OfferStatus }
 
 pub fn add_routes(edit router: http.Router<access.Credential>) {
@@ -23,7 +23,7 @@ pub fn count(edit tx: Tx, locked: Locked) -> OfferCounts {
 }
 
 fn make_offer(recruiter: Recruiter, edit tx: Tx, id: ApplicationId) -> Created<Offer> {
-  (locked, found) = applications.lock(edit tx, recruiter.user, id)
+  (locked, found) = loading.lock(edit tx, recruiter.user, id)
   found.check_can_be_offered(locked.vacancy.steps.value)
   locked.vacancy.check_can_offer(count(edit tx, locked))
   Created(
@@ -45,7 +45,7 @@ fn settle_offer(
   offer_id: OfferId,
   settlement: Settlement,
 ) -> Offer {
-  (locked, found) = applications.lock(edit tx, recruiter.user, id)
+  (locked, found) = loading.lock(edit tx, recruiter.user, id)
   settled = found.settled_offer(locked.vacancy.steps.value, offer_id, settlement.status)
   tx.must_change("update {locked.offers()} set status = {settled.status} where id = {settled.id}")
   settled

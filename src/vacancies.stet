@@ -5,10 +5,11 @@ import server/db { Page, Tx }
 import server/http { Created }
 import server/row
 import server/verbs { Verbs }
-import ./access { OfficeId, Recruiter, VacancyId }
-import ./applications
+import ./access { OfficeId, Recruiter, User, VacancyId }
+import ./batches
 import ./catalog
 import ./inputs { Label, Paging }
+import ./loading
 import ./offers
 import ./offices
 import ./rules/steps { StepName }
@@ -85,8 +86,22 @@ fn change_vacancy(
 fn cancel_vacancy(recruiter: Recruiter, edit tx: Tx, id: VacancyId) -> Vacancy {
   locked = recruiter.lock(edit tx, id)
   var changed = locked.vacancy
-  hires = applications.count_hires(edit tx, recruiter.user, locked.vacancy)
+  hires = count_hires(edit tx, recruiter.user, locked.vacancy)
   changed.cancel(offers.count(edit tx, locked), hires)
   locked.save(edit tx, changed)
   changed
+}
+
+fn count_hires(edit tx: Tx, user: User, vacancy: Vacancy) -> Int {
+  // With `exists`, Postgres might start from all of the accepted offers for every batch.
+  accepted = loading.to_vacancy(user, vacancy.id).where("""
+    (select count(*) from {user.offers()}
+      where offer.application_id = application.id and offer.status = 'accepted') > 0
+    """)
+  var hires = 0
+  batches.each_batch(edit tx, user, accepted, (_, batch) => {
+    hires += batch.count(each => each.standing(vacancy.steps.value).status is :hired)
+  })
+
+  hires
 }

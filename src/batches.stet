@@ -1,0 +1,114 @@
+// Reads any number of applications, with only some of them in memory at a time.
+import error
+import sql
+import server/db { Page, Tx }
+import ./access { ApplicationId, User }
+import ./loading { with_details }
+import ./rules/application { Application }
+import ./rules/people { Group }
+
+// Each merge adds to an application's details, so a count of rows doesn't limit a page's size.
+const max_page_bytes = 2_000_000
+
+// Ends the page early if its details wouldn't fit, but not before its first row.
+pub fn page_that_fits(
+  edit tx: Tx,
+  user: User,
+  rows: sql.Rows<access.Applications>,
+  wanted: db.PageRequest,
+) -> Page<Application> {
+  page = tx.page<Application>(rows, "id", wanted)
+  sizes = detail_sizes(edit tx, user, page.items.map(each => each.id))
+  var bytes = 0
+  for at, each in page.items {
+    bytes += sizes[each.id]
+    if bytes > max_page_bytes and at > 0 {
+      return tx.page<Application>(rows, "id", db.PageRequest { ..wanted, limit: at })
+    }
+  }
+
+  page
+}
+
+data DetailSize is sql.Row { id: ApplicationId, bytes: Int }
+
+// Roughly how many bytes each application's aliases, results and offers take.
+fn detail_sizes(edit tx: Tx, user: User, ids: [ApplicationId]) -> Map<ApplicationId, Int> {
+  sizes = tx.all<DetailSize>("""
+    select id,
+      (select coalesce(sum(250 + octet_length(notes) + 64 * cardinality(credited_as)), 0)
+        from {user.assessments()} where application_id = application.id)
+      + (select 100 * count(*) from {user.offers()} where application_id = application.id)
+      + (select coalesce(sum(100 + octet_length(alias.name) + octet_length(alias.contact)), 0)
+        from {user.aliases()} where application_id = application.id)
+      as bytes
+    from {user.applications()} where id = any({ids})
+    """)
+  Map.of(sizes, each => (each.id, each.bytes))
+}
+
+// Postgres plans by statistics that lag behind a rush of applicants, and know nothing of the rows
+// that a merge has just moved. It may then read a whole table, or compile a statement, for every
+// batch. This has it look rows up by index until the transaction ends.
+pub fn plan_for_batches(edit tx: Tx) {
+  _ = tx.all<Text>("""
+    select set_config(name, 'off', true) from unnest(array[
+      'enable_seqscan', 'enable_bitmapscan', 'enable_indexonlyscan', 'enable_hashjoin',
+      'enable_mergejoin', 'jit']) name
+    """)
+}
+
+const batch_size = 100
+
+// Visits all of these applications, with only some of them in memory at a time.
+pub fn each_batch(
+  edit tx: Tx,
+  user: User,
+  rows: sql.Rows<access.Applications>,
+  visit: fn(edit Tx, [Application]) fails error.Error,
+) {
+  plan_for_batches(edit tx)
+  var wanted = db.PageRequest { limit: batch_size }
+  loop {
+    page = page_that_fits(edit tx, user, rows, wanted)
+    batch = with_details(edit tx, user, page.items)
+    visit(edit tx, batch)
+    if page.next is none { return }
+    wanted.after = page.next
+  }
+}
+
+// Like `each_batch`, but a group's applications are always visited together.
+pub fn each_batch_of_groups(
+  edit tx: Tx,
+  user: User,
+  groups: [Group],
+  visit: fn(edit Tx, [List<Application>]) fails error.Error,
+) {
+  plan_for_batches(edit tx)
+  for chunk in groups.chunks(batch_size) {
+    sizes = detail_sizes(edit tx, user, chunk.flat_map(group => group))
+    for batch in batches_that_fit(chunk, sizes) {
+      ids = batch.flat_map(group => group)
+      rows = tx.all<Application>("select * from {user.applications()} where id = any({ids})")
+      by_id = Map.of(with_details(edit tx, user, rows), each => (each.id, each))
+      visit(edit tx, batch.map(group => group.map(id => by_id[id])))
+    }
+  }
+}
+
+fn batches_that_fit(groups: [Group], sizes: Map<ApplicationId, Int>) -> List<List<Group>> {
+  var batches = List<List<Group>>(), bytes = 0
+  for group in groups {
+    needed = group.sum(id => sizes[id])
+    if batches.is_empty() or bytes + needed > max_page_bytes {
+      batches.push([])
+      bytes = 0
+    }
+
+    batches[batches.size - 1].push(group)
+    bytes += needed
+  }
+
+  batches
+}
