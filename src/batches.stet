@@ -7,8 +7,21 @@ import ./loading { with_details }
 import ./rules/application { Application }
 import ./rules/people { Group }
 
-// Each merge adds to an application's details, so a count of rows doesn't limit a page's size.
-const max_page_bytes = 2_000_000
+// Every merge or union adds to an application's details, so a count of rows doesn't limit memory.
+// A batch has both limits, and a page of a list is one batch.
+const max_batch_size = 100
+const max_batch_bytes = 2_000_000
+
+// How many of these sizes, from the first, make one batch. The first is taken however large it is.
+fn count_that_fit(sizes: [Int]) -> Size {
+  var bytes = 0
+  for at, size in sizes {
+    bytes += size
+    if bytes > max_batch_bytes and at > 0 { return at }
+  }
+
+  sizes.size
+}
 
 // Ends the page early if its details wouldn't fit, but not before its first row.
 pub fn page_that_fits(
@@ -19,15 +32,9 @@ pub fn page_that_fits(
 ) -> Page<Application> {
   page = tx.page<Application>(rows, "id", wanted)
   sizes = detail_sizes(edit tx, user, page.items.map(each => each.id))
-  var bytes = 0
-  for at, each in page.items {
-    bytes += sizes[each.id]
-    if bytes > max_page_bytes and at > 0 {
-      return tx.page<Application>(rows, "id", db.PageRequest { ..wanted, limit: at })
-    }
-  }
-
-  page
+  limit = count_that_fit(page.items.map(each => sizes[each.id]))
+  if limit == page.items.size { return page }
+  tx.page<Application>(rows, "id", db.PageRequest { ..wanted, limit })
 }
 
 data DetailSize is sql.Row { id: ApplicationId, bytes: Int }
@@ -58,8 +65,6 @@ pub fn plan_for_batches(edit tx: Tx) {
     """)
 }
 
-const batch_size = 100
-
 // Visits all of these applications, with only some of them in memory at a time.
 pub fn each_batch(
   edit tx: Tx,
@@ -68,7 +73,7 @@ pub fn each_batch(
   visit: fn(edit Tx, [Application]) fails error.Error,
 ) {
   plan_for_batches(edit tx)
-  var wanted = db.PageRequest { limit: batch_size }
+  var wanted = db.PageRequest { limit: max_batch_size }
   loop {
     page = page_that_fits(edit tx, user, rows, wanted)
     batch = with_details(edit tx, user, page.items)
@@ -86,29 +91,17 @@ pub fn each_batch_of_groups(
   visit: fn(edit Tx, [List<Application>]) fails error.Error,
 ) {
   plan_for_batches(edit tx)
-  for chunk in groups.chunks(batch_size) {
+  for chunk in groups.chunks(max_batch_size) {
     sizes = detail_sizes(edit tx, user, chunk.flat_map(group => group))
-    for batch in batches_that_fit(chunk, sizes) {
+    group_sizes = chunk.map(group => group.sum(id => sizes[id]))
+    var start = 0
+    while start < chunk.size {
+      batch = chunk[start..].first_items(count_that_fit(group_sizes[start..]))
       ids = batch.flat_map(group => group)
       rows = tx.all<Application>("select * from {user.applications()} where id = any({ids})")
       by_id = Map.of(with_details(edit tx, user, rows), each => (each.id, each))
       visit(edit tx, batch.map(group => group.map(id => by_id[id])))
+      start += batch.size
     }
   }
-}
-
-fn batches_that_fit(groups: [Group], sizes: Map<ApplicationId, Int>) -> List<List<Group>> {
-  var batches = List<List<Group>>(), bytes = 0
-  for group in groups {
-    needed = group.sum(id => sizes[id])
-    if batches.is_empty() or bytes + needed > max_page_bytes {
-      batches.push([])
-      bytes = 0
-    }
-
-    batches[batches.size - 1].push(group)
-    bytes += needed
-  }
-
-  batches
 }
