@@ -4,11 +4,12 @@ import sql
 import server/db { Page, Tx }
 import ./access { ApplicationId, User }
 import ./loading { with_details }
+import ./planner { ByIndex }
 import ./rules/application { Application }
 import ./rules/people { Group }
 
 // Every merge or union adds to an application's details, so a count of rows doesn't limit memory.
-// A batch has both limits, and a page of a list is one batch.
+// The limit on bytes holds for a page of a list too.
 const max_batch_size = 100
 const max_batch_bytes = 2_000_000
 
@@ -54,25 +55,14 @@ fn detail_sizes(edit tx: Tx, user: User, ids: [ApplicationId]) -> Map<Applicatio
   Map.of(sizes, each => (each.id, each.bytes))
 }
 
-// Postgres plans by statistics that lag behind a rush of applicants, and know nothing of the rows
-// that a merge has just moved. It may then read a whole table, or compile a statement, for every
-// batch. This has it look rows up by index until the transaction ends.
-pub fn plan_for_batches(edit tx: Tx) {
-  _ = tx.all<Text>("""
-    select set_config(name, 'off', true) from unnest(array[
-      'enable_seqscan', 'enable_bitmapscan', 'enable_indexonlyscan', 'enable_hashjoin',
-      'enable_mergejoin', 'jit']) name
-    """)
-}
-
-// Visits all of these applications, with only some of them in memory at a time.
+// Visits all of these applications, in order of id.
 pub fn each_batch(
   edit tx: Tx,
+  _: ByIndex,
   user: User,
   rows: sql.Rows<access.Applications>,
   visit: fn(edit Tx, [Application]) fails error.Error,
 ) {
-  plan_for_batches(edit tx)
   var wanted = db.PageRequest { limit: max_batch_size }
   loop {
     page = page_that_fits(edit tx, user, rows, wanted)
@@ -86,11 +76,11 @@ pub fn each_batch(
 // Like `each_batch`, but a group's applications are always visited together.
 pub fn each_batch_of_groups(
   edit tx: Tx,
+  _: ByIndex,
   user: User,
   groups: [Group],
   visit: fn(edit Tx, [List<Application>]) fails error.Error,
 ) {
-  plan_for_batches(edit tx)
   for chunk in groups.chunks(max_batch_size) {
     sizes = detail_sizes(edit tx, user, chunk.flat_map(group => group))
     group_sizes = chunk.map(group => group.sum(id => sizes[id]))

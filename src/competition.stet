@@ -8,6 +8,7 @@ import ./access { ApplicationId, Coordinator, OfficeId, VacancyId }
 import ./batches
 import ./inputs { Paging }
 import ./loading
+import ./planner
 import ./rules/application { Application, Standing }
 import ./rules/offer { OfferStatus }
 import ./rules/vacancy { Vacancy }
@@ -38,14 +39,18 @@ fn list_contests(
   paging: Paging,
 ) -> Page<Contest> {
   user = coordinator.recruiter.user
-  batches.plan_for_batches(edit tx)
-  page = page_in_index_order(edit tx, overlaps(coordinator, filter), paging.page())
+  by_index = planner.use_indexes(edit tx)
+
+  // Postgres can't tell how many overlaps there are, and would group every contact for each page.
+  page = by_index.without_sorting(edit tx, same => {
+    same.page<Overlap>(overlaps(coordinator, filter), "contact", paging.page())
+  })
 
   // `user.vacancies()` might read all of a vacancy's applications, to see whether it has any.
   all_vacancies = coordinator.recruiter.vacancies().read_only()
   groups = page.items.map(each => each.ids)
   var items = List<Contest>()
-  batches.each_batch_of_groups(edit tx, user, groups, (same, batch) => {
+  batches.each_batch_of_groups(edit tx, by_index, user, groups, (same, batch) => {
     vacancies = loading.vacancies_of(edit same, all_vacancies, batch.flat_map(rivals => rivals))
     for rivals in batch {
       items.push(contest(page.items[items.size].contact, rivals, vacancies))
@@ -89,20 +94,6 @@ fn overlaps(coordinator: Coordinator, filter: Filter) -> sql.Rows<Overlap> {
 
 fn Filter.narrow(self, take rows: sql.Rows<Overlap>) -> sql.Rows<Overlap> {
   if @vacancy_id is some(id) { rows.where("{id} = any(vacancy_ids)") } else { rows }
-}
-
-// Postgres can't tell how many overlaps there are, and would group every contact for each page.
-// A null restores a setting.
-fn page_in_index_order(
-  edit tx: Tx,
-  rows: sql.Rows<Overlap>,
-  wanted: db.PageRequest,
-) -> Page<Overlap> {
-  slow_ways: List<Text> = ["enable_sort", "enable_hashagg"]
-  _ = tx.all<Text>("select set_config(name, 'off', true) from unnest({slow_ways}::text[]) name")
-  page = tx.page<Overlap>(rows, "contact", wanted)
-  _ = tx.all<Text>("select set_config(name, null, true) from unnest({slow_ways}::text[]) name")
-  page
 }
 
 fn contest(contact: Str, rivals: [Application], vacancies: Map<VacancyId, Vacancy>) -> Contest {

@@ -11,6 +11,7 @@ import ./applications { View }
 import ./batches
 import ./loading
 import ./offers
+import ./planner { ByIndex }
 import ./rules/application { Application, Standing }
 import ./rules/merge { Equivalence, Merge }
 import ./rules/offer { OfferStatus }
@@ -54,25 +55,26 @@ fn merge_vacancies(coordinator: Coordinator, edit tx: Tx, request: MergeRequest)
   locked = coordinator.lock_pair(edit tx, request.source_id, request.survivor_id)
   all_offers = offers.count(edit tx, locked.source).plus(offers.count(edit tx, locked.survivor))
   earlier = earlier_steps(edit tx, coordinator, locked.source)
-  moving = entrants(edit tx, user, locked.source)
+  by_index = planner.use_indexes(edit tx)
+  moving = entrants(edit tx, by_index, user, locked.source)
 
   // Of each person's applications, the first in this order is kept.
-  everyone = entrants(edit tx, user, locked.survivor) + moving
+  everyone = entrants(edit tx, by_index, user, locked.survivor) + moving
   people.check_same_people(everyone, request.same_people)
 
   plan = Merge(
     locked.source.vacancy, earlier, locked.survivor.vacancy, request.openings, request.equivalences,
     all_offers,
   )
-  found = People(everyone, shared_contacts(edit tx, user, locked), request.same_people)
+  found = People(everyone, shared_contacts(edit tx, by_index, user, locked), request.same_people)
   check_none(found.clashes)
 
   moving_ids = Set.of(moving.map(each => each.id))
   changed = found.groups.filter(group => group.size > 1 or moving_ids.has(group[0]))
-  united = carry_candidates(edit tx, user, locked, plan, changed)
+  united = carry_candidates(edit tx, by_index, user, locked, plan, changed)
   locked.source.save(edit tx, plan.source)
   locked.survivor.save(edit tx, plan.survivor)
-  report_on(edit tx, user, plan.survivor, united)
+  report_on(edit tx, by_index, user, plan.survivor, united)
 }
 
 // This makes the merge and undoes it, so a preview can't differ from the real thing.
@@ -105,7 +107,7 @@ fn unite(coordinator: Coordinator, edit tx: Tx, id: ApplicationId, request: Unio
   user = coordinator.recruiter.user
 
   // A later merge on this connection may reuse the plans of these statements.
-  batches.plan_for_batches(edit tx)
+  by_index = planner.use_indexes(edit tx)
   (locked, kept) = loading.lock(edit tx, user, id)
   duplicate = error.found(tx.find<Application>(user.applications(), request.duplicate_id))
   if duplicate.vacancy_id != kept.vacancy_id {
@@ -114,15 +116,13 @@ fn unite(coordinator: Coordinator, edit tx: Tx, id: ApplicationId, request: Unio
 
   locked.vacancy.check_open()
   group = [kept] + loading.with_details(edit tx, user, [duplicate])
-  save(edit tx, coordinator.within_one(locked), [union.unite(group)], removals(group))
+  save(edit tx, by_index, coordinator.within_one(locked), [union.unite(group)], removals(group))
   applications.view(edit tx, user, id)
 }
 
 // ## Who is who
 
-fn entrants(edit tx: Tx, user: User, locked: Locked) -> List<Entrant> {
-  batches.plan_for_batches(edit tx)
-
+fn entrants(edit tx: Tx, _: ByIndex, user: User, locked: Locked) -> List<Entrant> {
   // With the statuses in its `where`, Postgres might read all of the live offers for each row.
   tx.all<Entrant>("""
     select id, coalesce((
@@ -132,10 +132,15 @@ fn entrants(edit tx: Tx, user: User, locked: Locked) -> List<Entrant> {
     """)
 }
 
-fn shared_contacts(edit tx: Tx, user: User, locked: LockedPair) -> List<SharedContact> {
+fn shared_contacts(
+  edit tx: Tx,
+  by_index: ByIndex,
+  user: User,
+  locked: LockedPair,
+) -> List<SharedContact> {
   var shared = List<SharedContact>()
   moving = loading.to_vacancy(user, locked.source.vacancy.id)
-  batches.each_batch(edit tx, user, moving, (same, batch) => {
+  batches.each_batch(edit tx, by_index, user, moving, (same, batch) => {
     ours = batch.flat_map(each => each.pairs()
       .map(given => Known { application_id: each.id, pair: given }))
     contacts = ours.map(each => each.pair.contact)
@@ -170,15 +175,16 @@ fn with_clashes(_request: http.Request, failure: error.Error) -> http.Response {
 
 fn carry_candidates(
   edit tx: Tx,
+  by_index: ByIndex,
   user: User,
   locked: LockedPair,
   plan: Merge,
   groups: [Group],
 ) -> List<United> {
   var all_united = List<United>()
-  batches.each_batch_of_groups(edit tx, user, groups, (same, batch) => {
+  batches.each_batch_of_groups(edit tx, by_index, user, groups, (same, batch) => {
     united = batch.flat_map(removals)
-    save(edit same, locked, batch.map(group => plan.carry(group)), united)
+    save(edit same, by_index, locked, batch.map(group => plan.carry(group)), united)
     all_united.append(united)
   })
 
@@ -191,7 +197,7 @@ fn removals(group: List<Application>) -> List<United> {
 
 // Apart from aliases and assignments, these rows all exist. An upsert saves a batch of them in one
 // statement.
-fn save(edit tx: Tx, locked: LockedPair, carried: [Application], united: [United]) {
+fn save(edit tx: Tx, _: ByIndex, locked: LockedPair, carried: [Application], united: [United]) {
   _ = tx.insert_all(
     locked.applications(),
     carried,
@@ -228,9 +234,15 @@ fn save(edit tx: Tx, locked: LockedPair, carried: [Application], united: [United
 }
 
 // This covers the survivor's own candidates too, since the merge may have given them a new check.
-fn report_on(edit tx: Tx, user: User, survivor: Vacancy, take united: List<United>) -> Report {
+fn report_on(
+  edit tx: Tx,
+  by_index: ByIndex,
+  user: User,
+  survivor: Vacancy,
+  take united: List<United>,
+) -> Report {
   var placements = List<Placement>(), by_name = Map<Text, Group>()
-  batches.each_batch(edit tx, user, loading.to_vacancy(user, survivor.id), (_, batch) => {
+  batches.each_batch(edit tx, by_index, user, loading.to_vacancy(user, survivor.id), (_, batch) => {
     for each in batch {
       by_name.get_or_insert(name_words(each.name).join(" "), []).push(each.id)
     }

@@ -12,6 +12,7 @@ import ./inputs { Label, Paging }
 import ./loading
 import ./offers
 import ./offices
+import ./planner { ByIndex }
 import ./rules/steps { StepName }
 import ./rules/vacancy { Openings, State, Vacancy }
 
@@ -86,20 +87,21 @@ fn change_vacancy(
 fn cancel_vacancy(recruiter: Recruiter, edit tx: Tx, id: VacancyId) -> Vacancy {
   locked = recruiter.lock(edit tx, id)
   var changed = locked.vacancy
-  hires = count_hires(edit tx, recruiter.user, locked.vacancy)
+  by_index = planner.use_indexes(edit tx)
+  hires = count_hires(edit tx, by_index, recruiter.user, locked.vacancy)
   changed.cancel(offers.count(edit tx, locked), hires)
   locked.save(edit tx, changed)
   changed
 }
 
-fn count_hires(edit tx: Tx, user: User, vacancy: Vacancy) -> Int {
+fn count_hires(edit tx: Tx, by_index: ByIndex, user: User, vacancy: Vacancy) -> Int {
   // With `exists`, Postgres might start from all of the accepted offers for every batch.
   accepted = loading.to_vacancy(user, vacancy.id).where("""
     (select count(*) from {user.offers()}
       where offer.application_id = application.id and offer.status = 'accepted') > 0
     """)
   var hires = 0
-  batches.each_batch(edit tx, user, accepted, (_, batch) => {
+  batches.each_batch(edit tx, by_index, user, accepted, (_, batch) => {
     hires += batch.count(each => each.standing(vacancy.steps.value).status is :hired)
   })
 
