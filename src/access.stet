@@ -320,33 +320,35 @@ pub fn Locked.offers(self) -> Writable<Offers> {
   Offers.rows().where("application_id in (select application.id from {@applications()})")
 }
 
-// ## Merging
+// ## Merging and uniting
 
-pub check LockedPair { pub source: Locked, pub survivor: Locked }
+// The right to move rows to another application or vacancy. It takes a coordinator, who has locked
+// every vacancy that they leave or reach. So its tables aren't narrowed to one vacancy.
+pub check Transfer {}
+
+pub fn Transfer.applications(self) -> Writable<Applications> { Applications.rows() }
+pub fn Transfer.aliases(self) -> Writable<Aliases> { Aliases.rows() }
+pub fn Transfer.assessments(self) -> Writable<Assessments> { Assessments.rows() }
+pub fn Transfer.assignments(self) -> Writable<Assignments> { Assignments.rows() }
+pub fn Transfer.offers(self) -> Writable<Offers> { Offers.rows() }
+pub fn Transfer.removals(self) -> Writable<Removals> { Removals.rows() }
+
+pub fn Coordinator.transfer_within(self, _locked: Locked) -> Transfer { Transfer {} }
+
+pub check LockedMerge { pub source: Locked, pub survivor: Locked }
 
 // Locks in order of id, so that two merges can't deadlock.
-pub fn Coordinator.lock_pair(
+pub fn Coordinator.lock_merge(
   self,
   edit tx: Tx,
   source: VacancyId,
   survivor: VacancyId,
-) -> LockedPair {
+) -> LockedMerge {
   if survivor.value < source.value { _ = @recruiter.lock(edit tx, survivor) }
-  LockedPair {
+  LockedMerge {
     source: @recruiter.lock(edit tx, source),
     survivor: @recruiter.lock(edit tx, survivor),
   }
 }
 
-// Uniting two applications is saved as a merge is, with one vacancy on both sides.
-pub fn Coordinator.within_one(self, locked: Locked) -> LockedPair {
-  LockedPair { source: locked, survivor: locked }
-}
-
-// A merge moves rows between vacancies, so these aren't narrowed to one.
-pub fn LockedPair.applications(self) -> Writable<Applications> { Applications.rows() }
-pub fn LockedPair.aliases(self) -> Writable<Aliases> { Aliases.rows() }
-pub fn LockedPair.assessments(self) -> Writable<Assessments> { Assessments.rows() }
-pub fn LockedPair.assignments(self) -> Writable<Assignments> { Assignments.rows() }
-pub fn LockedPair.offers(self) -> Writable<Offers> { Offers.rows() }
-pub fn LockedPair.removals(self) -> Writable<Removals> { Removals.rows() }
+pub fn LockedMerge.transfer(self) -> Transfer { Transfer {} }

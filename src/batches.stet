@@ -2,11 +2,15 @@
 import error
 import sql
 import server/db { Page, Tx }
+import server/http
 import ./access { ApplicationId, User }
 import ./loading { with_details }
 import ./planner { ByIndex }
 import ./rules/application { Application }
 import ./rules/people { Group }
+
+// The limits for a route whose work grows with what a vacancy holds.
+pub const long_request = http.Options { time_limit: 10m, cpu: 60s }
 
 // Every merge or union adds to an application's details, so a count of rows doesn't limit memory.
 // The limit on bytes holds for a page of a list too.

@@ -20,6 +20,7 @@ import ./merges
 import ./offers
 import ./offices
 import ./panels
+import ./unions
 import ./vacancies
 
 fn add_routes(edit router: http.Router<access.Credential>) {
@@ -36,6 +37,7 @@ fn add_routes(edit router: http.Router<access.Credential>) {
   panels.add_routes(edit router)
   offers.add_routes(edit router)
   merges.add_routes(edit router)
+  unions.add_routes(edit router)
   competition.add_routes(edit router)
   router.health("/healthz", () => true)
 }

@@ -1,33 +1,29 @@
-// A coordinator merges two vacancies, or unites two applications. rules/ decides, and this loads
-// and saves.
+// A coordinator merges two vacancies. rules/ decides, and this loads and saves.
 import error
 import json { Json }
-import sql
 import server/db { Tx }
 import server/http
 import server/verbs { Verbs }
-import ./access { ApplicationId, Coordinator, Locked, LockedPair, User, VacancyId }
-import ./applications { View }
+import ./access { ApplicationId, Coordinator, Locked, LockedMerge, User, VacancyId }
 import ./batches
 import ./loading
 import ./offers
 import ./planner { ByIndex }
-import ./rules/application { Application, Standing }
+import ./rules/application { Standing }
 import ./rules/merge { Equivalence, Merge }
 import ./rules/offer { OfferStatus }
 import ./rules/pair { name_words }
 import ./rules/people { Clash, Entrant, Group, Known, People, SharedContact }
 import ./rules/steps { Step }
-import ./rules/union
 import ./rules/vacancy { Openings, Vacancy }
+import ./saving { United }
 
 pub fn add_routes(edit router: http.Router<access.Credential>) {
   // A merge is one transaction, however many candidates it carries.
-  router.with(http.Options { time_limit: 10m, cpu: 60s }, slow => {
+  router.with(batches.long_request, slow => {
     slow.with_errors(with_clashes, group => {
       group.change("POST /merges", merge_vacancies)
       group.change("POST /merges/preview", preview, key: :ignored)
-      group.change("POST /applications/:id/unite", unite)
     })
   })
 }
@@ -40,7 +36,6 @@ data MergeRequest is Json {
   same_people: List<Group> = [],
 }
 
-data United is Json, sql.Row { removed_id: ApplicationId, kept_id: ApplicationId }
 data Placement is Json { application_id: ApplicationId, standing: Standing, offer: OfferStatus? }
 
 data Report is Json {
@@ -52,7 +47,7 @@ data Report is Json {
 
 fn merge_vacancies(coordinator: Coordinator, edit tx: Tx, request: MergeRequest) -> Report {
   user = coordinator.recruiter.user
-  locked = coordinator.lock_pair(edit tx, request.source_id, request.survivor_id)
+  locked = coordinator.lock_merge(edit tx, request.source_id, request.survivor_id)
   all_offers = offers.count(edit tx, locked.source).plus(offers.count(edit tx, locked.survivor))
   earlier = earlier_steps(edit tx, coordinator, locked.source)
   by_index = planner.use_indexes(edit tx)
@@ -100,26 +95,6 @@ fn earlier_steps(edit tx: Tx, coordinator: Coordinator, locked: Locked) -> List<
     """)
 }
 
-data UnionRequest is Json { duplicate_id: ApplicationId }
-
-fn unite(coordinator: Coordinator, edit tx: Tx, id: ApplicationId, request: UnionRequest) -> View {
-  error.check(id != request.duplicate_id, "an application can't be united with itself")
-  user = coordinator.recruiter.user
-
-  // A later merge on this connection may reuse the plans of these statements.
-  by_index = planner.use_indexes(edit tx)
-  (locked, kept) = loading.lock(edit tx, user, id)
-  duplicate = error.found(tx.find<Application>(user.applications(), request.duplicate_id))
-  if duplicate.vacancy_id != kept.vacancy_id {
-    fail error.conflict("the applications are to different vacancies", code: "different_vacancies")
-  }
-
-  locked.vacancy.check_open()
-  group = [kept] + loading.with_details(edit tx, user, [duplicate])
-  save(edit tx, by_index, coordinator.within_one(locked), [union.unite(group)], removals(group))
-  applications.view(edit tx, user, id)
-}
-
 // ## Who is who
 
 fn entrants(edit tx: Tx, _: ByIndex, user: User, locked: Locked) -> List<Entrant> {
@@ -136,7 +111,7 @@ fn shared_contacts(
   edit tx: Tx,
   by_index: ByIndex,
   user: User,
-  locked: LockedPair,
+  locked: LockedMerge,
 ) -> List<SharedContact> {
   var shared = List<SharedContact>()
   moving = loading.to_vacancy(user, locked.source.vacancy.id)
@@ -177,60 +152,19 @@ fn carry_candidates(
   edit tx: Tx,
   by_index: ByIndex,
   user: User,
-  locked: LockedPair,
+  locked: LockedMerge,
   plan: Merge,
   groups: [Group],
 ) -> List<United> {
   var all_united = List<United>()
   batches.each_batch_of_groups(edit tx, by_index, user, groups, (same, batch) => {
-    united = batch.flat_map(removals)
-    save(edit same, by_index, locked, batch.map(group => plan.carry(group)), united)
+    united = batch.flat_map(saving.removals)
+    carried = batch.map(group => plan.carry(group))
+    saving.save(edit same, by_index, locked.transfer(), carried, united)
     all_united.append(united)
   })
 
   all_united.sorted_by(each => each.removed_id)
-}
-
-fn removals(group: List<Application>) -> List<United> {
-  group[1..].map(each => United { removed_id: each.id, kept_id: group[0].id })
-}
-
-// Apart from aliases and assignments, these rows all exist. An upsert saves a batch of them in one
-// statement.
-fn save(edit tx: Tx, _: ByIndex, locked: LockedPair, carried: [Application], united: [United]) {
-  _ = tx.insert_all(
-    locked.applications(),
-    carried,
-    "(id) do update set vacancy_id = excluded.vacancy_id, is_withdrawn = excluded.is_withdrawn",
-  )
-  _ = tx.insert_all(
-    locked.assessments(),
-    carried.flat_map(each => each.assessments),
-    "(id) do update set application_id = excluded.application_id, credited_as = excluded.credited_as",
-  )
-  _ = tx.insert_all(
-    locked.offers(),
-    carried.flat_map(each => each.offers),
-    "(id) do update set application_id = excluded.application_id",
-  )
-  _ = tx.insert_all(
-    locked.assignments(),
-    carried.flat_map(each => each.panel.map(member_id => loading.Assignment {
-      application_id: each.id,
-      member_id,
-    })),
-    "(application_id, member_id) do nothing",
-  )
-
-  _ = tx.insert_all(locked.removals(), united)
-  removed_ids = united.map(each => each.removed_id)
-  all_ids = removed_ids + carried.map(each => each.id)
-  tx.execute("delete from {locked.aliases()} where application_id = any({all_ids})")
-  tx.execute("delete from {locked.assignments()} where application_id = any({removed_ids})")
-  tx.execute("delete from {locked.applications()} where id = any({removed_ids})")
-
-  // This comes last, since the removed applications had these contacts until now.
-  _ = tx.insert_all(locked.aliases(), carried.flat_map(loading.alias_rows))
 }
 
 // This covers the survivor's own candidates too, since the merge may have given them a new check.

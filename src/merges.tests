@@ -1,5 +1,6 @@
 import keys
 import server/scenarios
+import ./saving { United }
 import ./scene {
   Given, admin, aliases_of, dev_by_email, dev_by_phone, try_correct, is_conflict, new_panel_member,
   pass, record, standing, test_keys, try_merge, try_unite, with_two_offices,

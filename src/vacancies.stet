@@ -23,7 +23,7 @@ pub fn add_routes(edit router: http.Router<access.Credential>) {
   router.change("PATCH /vacancies/:id", change_vacancy)
 
   // This reads the results of everyone who has accepted an offer, however many they are.
-  router.with(http.Options { time_limit: 10m, cpu: 60s }, group => {
+  router.with(batches.long_request, group => {
     group.change("POST /vacancies/:id/cancel", cancel_vacancy)
   })
 }
