@@ -1,27 +1,25 @@
 // A coordinator merges two vacancies. rules/ decides, and this loads and saves.
-import error
 import json { Json }
 import server/db { Tx }
 import server/http
 import server/verbs { Verbs }
-import ./access { ApplicationId, Coordinator, Locked, LockedMerge, User, VacancyId }
+import ./access { Coordinator, Locked, LockedMerge, User, VacancyId }
 import ./batches
-import ./loading
+import ./merges/clashes
+import ./merges/matching
+import ./merges/report { Report }
 import ./offers
 import ./planner { ByIndex }
-import ./rules/application { Standing }
 import ./rules/merge { Equivalence, Merge }
-import ./rules/offer { OfferStatus }
-import ./rules/pair { name_words }
-import ./rules/people { Clash, Entrant, Group, Known, People, SharedContact }
+import ./rules/people { Group, People }
 import ./rules/steps { Step }
-import ./rules/vacancy { Openings, Vacancy }
+import ./rules/vacancy { Openings }
 import ./saving { United }
 
 pub fn add_routes(edit router: http.Router<access.Credential>) {
   // A merge is one transaction, however many candidates it carries.
   router.with(batches.long_request, slow => {
-    slow.with_errors(with_clashes, group => {
+    slow.with_errors(clashes.send_refusal, group => {
       group.change("POST /merges", merge_vacancies)
       group.change("POST /merges/preview", preview, key: :ignored)
     })
@@ -36,40 +34,34 @@ data MergeRequest is Json {
   same_people: List<Group> = [],
 }
 
-data Placement is Json { application_id: ApplicationId, standing: Standing, offer: OfferStatus? }
-
-data Report is Json {
-  survivor: Vacancy,
-  united: List<United>,
-  placements: List<Placement>,
-  lookalikes: List<Group>,
-}
-
 fn merge_vacancies(coordinator: Coordinator, edit tx: Tx, request: MergeRequest) -> Report {
   user = coordinator.recruiter.user
   locked = coordinator.lock_merge(edit tx, request.source_id, request.survivor_id)
   all_offers = offers.count(edit tx, locked.source).plus(offers.count(edit tx, locked.survivor))
   earlier = earlier_steps(edit tx, coordinator, locked.source)
+
+  // The statements above run once, and are planned as usual.
   by_index = planner.use_indexes(edit tx)
-  moving = entrants(edit tx, by_index, user, locked.source)
+  moving = matching.entrants(edit tx, by_index, user, locked.source)
 
   // Of each person's applications, the first in this order is kept.
-  everyone = entrants(edit tx, by_index, user, locked.survivor) + moving
+  everyone = matching.entrants(edit tx, by_index, user, locked.survivor) + moving
   people.check_same_people(everyone, request.same_people)
 
   plan = Merge(
     locked.source.vacancy, earlier, locked.survivor.vacancy, request.openings, request.equivalences,
     all_offers,
   )
-  found = People(everyone, shared_contacts(edit tx, by_index, user, locked), request.same_people)
-  check_none(found.clashes)
+  shared = matching.shared_contacts(edit tx, by_index, user, locked)
+  found = People(everyone, shared, request.same_people)
+  clashes.refuse_if_any(found.clashes)
 
   moving_ids = Set.of(moving.map(each => each.id))
   changed = found.groups.filter(group => group.size > 1 or moving_ids.has(group[0]))
   united = carry_candidates(edit tx, by_index, user, locked, plan, changed)
   locked.source.save(edit tx, plan.source)
   locked.survivor.save(edit tx, plan.survivor)
-  report_on(edit tx, by_index, user, plan.survivor, united)
+  Report(edit tx, by_index, user, plan.survivor, united)
 }
 
 // This makes the merge and undoes it, so a preview can't differ from the real thing.
@@ -95,59 +87,6 @@ fn earlier_steps(edit tx: Tx, coordinator: Coordinator, locked: Locked) -> List<
     """)
 }
 
-// ## Who is who
-
-fn entrants(edit tx: Tx, _: ByIndex, user: User, locked: Locked) -> List<Entrant> {
-  // With the statuses in its `where`, Postgres might read all of the live offers for each row.
-  tx.all<Entrant>("""
-    select id, coalesce((
-      select bool_or(status in ('outstanding', 'accepted'))
-      from {user.offers()} where application_id = application.id), false) as holds_opening
-    from {loading.to_vacancy(user, locked.vacancy.id)} order by id
-    """)
-}
-
-fn shared_contacts(
-  edit tx: Tx,
-  by_index: ByIndex,
-  user: User,
-  locked: LockedMerge,
-) -> List<SharedContact> {
-  var shared = List<SharedContact>()
-  moving = loading.to_vacancy(user, locked.source.vacancy.id)
-  batches.each_batch(edit tx, by_index, user, moving, (same, batch) => {
-    ours = batch.flat_map(each => each.pairs()
-      .map(given => Known { application_id: each.id, pair: given }))
-    contacts = ours.map(each => each.pair.contact)
-    theirs = loading.known_by(edit same, user, locked.survivor.vacancy.id, contacts)
-    shared.append(people.shared_contacts(ours, theirs))
-  })
-
-  shared
-}
-
-data Refusal is Json { error: Text, code: people.ClashCode, clashes: List<Clash> }
-
-// An error has no room for a list, so this attaches the whole reply for `with_clashes` to send.
-fn check_none(clashes: [Clash]) {
-  first = clashes.first() else return
-  named = first.application_ids.map(id => "{Int(id)}").join(" and ")
-  reason = match first.code {
-    :names_differ => "applications {named} have one contact, but different names"
-    :two_offers => "applications {named} are one candidate's, and each has an offer"
-  }
-
-  reply = json.encode(Refusal { error: reason, code: first.code, clashes })
-  fail error.with_attachment(error.conflict("applications clash"), "refusal", reply.into_bytes())
-}
-
-fn with_clashes(_request: http.Request, failure: error.Error) -> http.Response {
-  [("refusal", reply)] = failure.attachments() else fail failure
-  http.json(failure.status, reply.utf8_lossy())
-}
-
-// ## Carrying
-
 fn carry_candidates(
   edit tx: Tx,
   by_index: ByIndex,
@@ -165,30 +104,4 @@ fn carry_candidates(
   })
 
   all_united.sorted_by(each => each.removed_id)
-}
-
-// This covers the survivor's own candidates too, since the merge may have given them a new check.
-fn report_on(
-  edit tx: Tx,
-  by_index: ByIndex,
-  user: User,
-  survivor: Vacancy,
-  take united: List<United>,
-) -> Report {
-  var placements = List<Placement>(), by_name = Map<Text, Group>()
-  batches.each_batch(edit tx, by_index, user, loading.to_vacancy(user, survivor.id), (_, batch) => {
-    for each in batch {
-      by_name.get_or_insert(name_words(each.name).join(" "), []).push(each.id)
-    }
-
-    placements.append(batch.map(each => Placement {
-      application_id: each.id,
-      standing: each.standing(survivor.steps.value),
-      offer: each.live_offer()?.status,
-    }))
-  })
-
-  // The batches came in order of id, so these are sorted.
-  lookalikes = by_name.values().filter(ids => ids.size > 1)
-  Report { survivor, united, placements, lookalikes }
 }

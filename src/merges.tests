@@ -1,5 +1,6 @@
 import keys
 import server/scenarios
+import ./access { ApplicationId }
 import ./saving { United }
 import ./scene {
   Given, admin, aliases_of, dev_by_email, dev_by_phone, try_correct, is_conflict, new_panel_member,
