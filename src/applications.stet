@@ -12,7 +12,8 @@ import ./inputs { Paging }
 import ./loading
 import ./rules/application { Application, Standing }
 import ./rules/contact { Contact }
-import ./rules/pair { Name, Pair }
+import ./rules/pair { CheckedPair, Name }
+import ./saving
 
 pub fn add_routes(edit router: http.Router<access.Credential>) {
   router.query("GET /applications", list_applications)
@@ -56,16 +57,12 @@ fn show_application(user: User, edit tx: Tx, id: ApplicationId) -> View {
   view(edit tx, user, current)
 }
 
-data Candidate is Json { name: Name, contact: Contact }
-
-fn Candidate.pair(self) -> Pair { Pair { name: @name, contact: @contact } }
-
 // Someone who applies again gets the application that they already have, even if they'd withdrawn
 // it, so that applying again never clears a result.
-fn apply(recruiter: Recruiter, edit tx: Tx, id: VacancyId, candidate: Candidate) -> View {
+fn apply(recruiter: Recruiter, edit tx: Tx, id: VacancyId, candidate: CheckedPair) -> View {
   locked = recruiter.lock(edit tx, id)
   locked.vacancy.check_open()
-  known = loading.known_by(edit tx, recruiter.user, id, [candidate.contact])
+  known = loading.pairs_with(edit tx, recruiter.user, id, [candidate.contact])
   earlier = known.first()?.application_id else {
     added = row.required(tx.execute_one<ApplicationId>("""
       insert into {locked.applications()} (vacancy_id, name, contact)
@@ -86,7 +83,8 @@ fn apply(recruiter: Recruiter, edit tx: Tx, id: VacancyId, candidate: Candidate)
   view(edit tx, recruiter.user, earlier)
 }
 
-data Correction is Json { name: Name, contact: Contact, aliases: List<Candidate>? = none }
+// A CheckedPair's fields, and its aliases. With a `format.Flat`, a bad body would get other errors.
+data Correction is Json { name: Name, contact: Contact, aliases: List<CheckedPair>? = none }
 
 // This is only for coordinators, since it could hand one person's checks to another.
 fn correct_candidate(
@@ -103,7 +101,7 @@ fn correct_candidate(
   corrected.aliases = pair.others(corrected.pair(), corrected.aliases)
 
   contacts = corrected.pairs().map(each => each.contact)
-  if loading.known_by(edit tx, user, locked.vacancy.id, contacts)
+  if loading.pairs_with(edit tx, user, locked.vacancy.id, contacts)
       .any(each => each.application_id != id) {
     fail error.conflict("that candidate has another application", code: "already_applied")
   }
@@ -113,7 +111,7 @@ fn correct_candidate(
     where id = {id}
     """)
   tx.execute("delete from {locked.aliases()} where application_id = {id}")
-  _ = tx.insert_all(locked.aliases(), loading.alias_rows(corrected))
+  saving.add_aliases(edit tx, locked.aliases(), [corrected])
   view(edit tx, user, id)
 }
 

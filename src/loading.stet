@@ -7,36 +7,17 @@ import ./rules/application { Application }
 import ./rules/assessment { Assessment }
 import ./rules/contact { Contact }
 import ./rules/offer { Offer }
-import ./rules/pair { Pair }
-import ./rules/people { Known }
+import ./rules/pair { OwnedPair }
 import ./rules/vacancy { Vacancy }
 
 pub data Assignment is sql.Row { application_id: ApplicationId, member_id: AccountId }
-
-pub data Alias is sql.Row {
-  application_id: ApplicationId,
-  position: Int,
-  vacancy_id: VacancyId,
-  pair: Pair,
-}
-
-pub fn alias_rows(owner: Application) -> List<Alias> {
-  List.filled_by(owner.aliases.size, position => {
-    Alias {
-      application_id: owner.id,
-      position,
-      vacancy_id: owner.vacancy_id,
-      pair: owner.aliases[position],
-    }
-  })
-}
 
 // Fills in what other tables hold for these rows. If it sorted by id alone, Postgres might walk a
 // whole table in that order.
 pub fn with_details(edit tx: Tx, user: User, rows: [Application]) -> List<Application> {
   var by_id = Map.of(rows, each => (each.id, each))
   ids = by_id.keys()
-  aliases = tx.all<Alias>(
+  aliases = tx.all<OwnedPair>(
     "select * from {user.aliases()} where application_id = any({ids}) order by application_id, position"
   )
   for each in take aliases { by_id[each.application_id].aliases.push(each.pair) }
@@ -73,19 +54,17 @@ pub fn to_vacancy(user: User, id: VacancyId) -> sql.Rows<access.Applications> {
   user.applications().where("vacancy_id = {id}")
 }
 
-data KnownIn is sql.Row { vacancy_id: VacancyId, known: Known }
-
 // The pairs in this vacancy that have any of these contacts.
-pub fn known_by(edit tx: Tx, user: User, id: VacancyId, contacts: [Contact]) -> List<Known> {
+pub fn pairs_with(edit tx: Tx, user: User, id: VacancyId, contacts: [Contact]) -> List<OwnedPair> {
   // If it were told the vacancy, Postgres might read all of that one's applications.
-  everywhere = tx.all<KnownIn>("""
+  everywhere = tx.all<OwnedPair>("""
     select id as application_id, vacancy_id, name, contact
     from {user.applications()} where contact = any({contacts})
     union all
     select application_id, vacancy_id, name, contact
     from {user.aliases()} where contact = any({contacts})
     """)
-  everywhere.filter(each => each.vacancy_id == id).map(each => each.known)
+  everywhere.filter(each => each.vacancy_id == id)
 }
 
 // Locks the application's vacancy, and returns the application as it then is.

@@ -1,4 +1,4 @@
-// Saves the applications that a merge has carried, or that have been united.
+// Saves the applications that a merge or a union has changed, and anyone's aliases.
 import json { Json }
 import sql
 import server/db { Tx }
@@ -6,6 +6,7 @@ import ./access { ApplicationId, Transfer }
 import ./loading
 import ./planner { ByIndex }
 import ./rules/application { Application }
+import ./rules/pair { OwnedPair }
 
 pub data United is Json, sql.Row { removed_id: ApplicationId, kept_id: ApplicationId }
 
@@ -49,5 +50,16 @@ pub fn save(edit tx: Tx, _: ByIndex, transfer: Transfer, carried: [Application],
   tx.execute("delete from {transfer.applications()} where id = any({removed_ids})")
 
   // This comes last, since the removed applications had these contacts until now.
-  _ = tx.insert_all(transfer.aliases(), carried.flat_map(loading.alias_rows))
+  add_aliases(edit tx, transfer.aliases(), carried)
+}
+
+data AliasRow is sql.Row { alias: OwnedPair, position: Int }
+
+// Any aliases that these had have to be deleted first.
+pub fn add_aliases(edit tx: Tx, aliases: access.Writable<access.Aliases>, owners: [Application]) {
+  rows = owners.flat_map(owner => List.filled_by(owner.aliases.size, position => {
+    AliasRow { alias: owner.owned(owner.aliases[position]), position }
+  }))
+
+  _ = tx.insert_all(aliases, rows)
 }

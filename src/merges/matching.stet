@@ -4,7 +4,7 @@ import ../access { Locked, LockedMerge, User }
 import ../batches
 import ../loading
 import ../planner { ByIndex }
-import ../rules/people { Entrant, Known, SharedContact }
+import ../rules/people { Entrant, SharedContact }
 
 pub fn entrants(edit tx: Tx, _: ByIndex, user: User, locked: Locked) -> List<Entrant> {
   // With the statuses in its `where`, Postgres might read all of the live offers for each row.
@@ -25,10 +25,9 @@ pub fn shared_contacts(
   var shared = List<SharedContact>()
   moving = loading.to_vacancy(user, locked.source.vacancy.id)
   batches.each_batch(edit tx, by_index, user, moving, (same, batch) => {
-    ours = batch.flat_map(each => each.pairs()
-      .map(given => Known { application_id: each.id, pair: given }))
+    ours = batch.flat_map(each => each.pairs().map(given => each.owned(given)))
     contacts = ours.map(each => each.pair.contact)
-    theirs = loading.known_by(edit same, user, locked.survivor.vacancy.id, contacts)
+    theirs = loading.pairs_with(edit same, user, locked.survivor.vacancy.id, contacts)
     shared.append(people.shared_contacts(ours, theirs))
   })
 

@@ -9,7 +9,7 @@ import ./assessment {
 }
 import ./contact { Contact }
 import ./offer { Offer, OfferStatus }
-import ./pair { Pair }
+import ./pair { OwnedPair, Pair }
 import ./steps { Step, StepName }
 
 pub data Application is Json {
@@ -41,6 +41,10 @@ pub fn Application.pair(self) -> Pair { Pair { name: @name, contact: @contact } 
 
 // All that it's known by, beginning with its own pair.
 pub fn Application.pairs(self) -> List<Pair> { [@pair()] + @aliases }
+
+pub fn Application.owned(self, take given: Pair) -> OwnedPair {
+  OwnedPair { application_id: @id, vacancy_id: @vacancy_id, pair: given }
+}
 
 pub spec fn Application.is_known_by(self, given: Pair) -> Bool {
   Pair { name: @name, contact: @contact }.key() == given.key()

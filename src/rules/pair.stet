@@ -1,18 +1,27 @@
-// A name, and the contact that it was given with.
+// A pair is a name, and the contact that it was given with. An application has one of its own, and
+// may have others as aliases.
 import json { Json }
 import sql { Row }
 import unicode
+import ../access { ApplicationId, VacancyId }
 import ../inputs { Label }
 import ./contact { Contact }
 
-// A candidate's name, in a request. One that's already saved may have no word, so that's a Text.
+pub data Pair is Json, Row { name: Text, contact: Contact }
+
+// A pair, and the application that has it, either as its own or as an alias.
+pub data OwnedPair is Row { application_id: ApplicationId, vacancy_id: VacancyId, pair: Pair }
+
+// A pair in a request, whose name has to have a word. One that's already saved may have none.
+pub data CheckedPair is Json { name: Name, contact: Contact }
+
+pub fn CheckedPair.pair(self) -> Pair { Pair { name: @name, contact: @contact } }
+
 pub type Name = Label where has_word(it), "can't be only commas, spaces and invisible marks"
 
 fn has_word(name: Str) -> Bool {
   name_words(name).any(word => word.char_list().any(char => not char.is_unsafe_to_print()))
 }
-
-pub data Pair is Json, Row { name: Text, contact: Contact }
 
 // Two pairs are one person's if their keys are equal. Relatives may share a phone, and one mustn't
 // inherit another's checks, so the contact isn't enough.

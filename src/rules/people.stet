@@ -5,16 +5,13 @@ import graph { UnionFind }
 import json { Json }
 import sql { Row }
 import ../access { ApplicationId }
-import ./pair { Pair }
-
-// A pair that an application is known by.
-pub data Known is Row { application_id: ApplicationId, pair: Pair }
+import ./pair { OwnedPair }
 
 // Two applications that have a contact in common, and whether they have a name in common with it.
 pub data SharedContact { one: ApplicationId, other: ApplicationId, is_same_name: Bool }
 
 // Each side is from one vacancy, so a contact has one application there.
-pub fn shared_contacts(ours: [Known], theirs: [Known]) -> List<SharedContact> {
+pub fn shared_contacts(ours: [OwnedPair], theirs: [OwnedPair]) -> List<SharedContact> {
   claim every found in result {
     any one in ours {
       any other in theirs {

@@ -1,5 +1,7 @@
 import random
+import ../access { VacancyId }
 import ./contact { Contact }
+import ./pair { Pair }
 
 // A pair's name and contact are numbers, so that the plain answers needn't compare text.
 data Sample { id: Int, is_source: Bool, holds_opening: Bool, pairs: List<(Int, Int)> = [] }
@@ -21,12 +23,16 @@ fn draw_samples(edit rng: random.Rng) -> List<Sample> {
   samples
 }
 
-fn known(samples: [Sample], is_source: Bool) -> List<Known> {
+fn owned_pairs(samples: [Sample], is_source: Bool) -> List<OwnedPair> {
   samples.filter(each => each.is_source == is_source).flat_map(each => {
     each.pairs.map(((name, number)) => {
       address = Contact.read("{number}@example.org") else panic("it's an address")
       typed = if is_source { "Rai, {name}" } else { "{name} rai" }
-      Known { application_id: ApplicationId(each.id), pair: Pair { name: typed, contact: address } }
+      OwnedPair {
+        application_id: ApplicationId(each.id),
+        vacancy_id: VacancyId(if is_source { 1 } else { 2 }),
+        pair: Pair { name: typed, contact: address },
+      }
     })
   })
 }
@@ -76,7 +82,7 @@ test "groups and clashes agree with a plain search" {
         id: ApplicationId(each.id),
         holds_opening: each.holds_opening,
       }),
-      shared_contacts(known(samples, true), known(samples, false)),
+      shared_contacts(owned_pairs(samples, true), owned_pairs(samples, false)),
       lists.map(list => list.map(id => ApplicationId(id))),
     )
     expect found.groups == groups
