@@ -10,8 +10,8 @@ import ./scene {
 with scenarios
 with Keys, keys.KeyChecks = test_keys()
 
-// Ids come from counters, so a gap shows that some row was added, though not whose (NOTES.md). This
-// moves the counters to the same place in both worlds, and hides no other difference.
+// Ids come from counters, so a gap shows that some row was added, though not whose (README.md).
+// This moves the counters to the same place in both worlds, and hides no other difference.
 fn hide(edit worlds: Worlds, outsiders: [TestClient], make_secret: fn() -> Reply) -> Reply {
   made = worlds.secretly(owner: admin(), outsiders, make_secret)
   scene.send_sql("""

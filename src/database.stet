@@ -102,6 +102,7 @@ pub Migrations is db.Schema {
     ),
 
     // The handlers refuse all of this first. These catch a route, or another program, that doesn't.
+    // The two about offers are replaced further down, by their _v2.
     db_rules.always(
       "offers_fit_openings",
       "vacancy",
@@ -130,9 +131,10 @@ pub Migrations is db.Schema {
       "alter table assessment add column credited_as text[] not null default array[]::text[]",
     ),
 
-    // Each required check needs a result that stands, and all of those have to be passes. A merge
-    // or a void assessment may set a candidate back later, so that's only asked as an offer is made
-    // or accepted. With db_rules, every row that a merge moves would pay for it.
+    // Each required check needs a result that stands, and all of those have to be passes. A merge,
+    // a union, a change of steps, a void result or a late failure may set a candidate back, so
+    // that's only asked as an offer is made or accepted. With db_rules, every row that a merge
+    // moves would pay for it.
     db.step(
       "offer_follows_checks",
       """
@@ -160,7 +162,8 @@ pub Migrations is db.Schema {
         """,
     ),
 
-    // Nor can a check be escaped, by dropping it or by merging into a vacancy that lacks it.
+    // Nor can a check be escaped, by dropping it or by merging into a vacancy that lacks it. The
+    // first of these is replaced further down, by vacancy_keeps_checks.
     db_rules.on_update("vacancy_keeps_steps", "vacancy", "new.steps @> old.steps"),
     db_rules.always(
       "merge_keeps_checks",

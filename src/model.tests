@@ -1,5 +1,5 @@
-// Runs random histories on the server and on a plain model of NOTES.md, which shares no code with
-// it.
+// Runs random histories on the server and on a plain model of the rules in README.md and NOTES.md,
+// which shares no code with it.
 import json
 import keys
 import random

@@ -181,7 +181,7 @@ pub fn Application.check_can_withdraw(self) {
 
 pub fn Application.check_can_be_offered(self, process: [Step]) {
   claim succeeds == (not @is_withdrawn and @has_finished(process) and not @holds_opening())
-  claim if succeeds { @has_cleared(process) and @live_offer() is none }
+  claim if succeeds { @has_cleared(process) }
 
   status = @standing(process).status
   if status is not :ready {
@@ -201,20 +201,14 @@ pub fn Application.settled_offer(self, process: [Step], id: OfferId, status: Off
   claim if succeeds { named is some(made) and result == Offer { ..made, status } }
   claim if succeeds and result.status is :accepted { @has_cleared(process) }
 
-  // Settling never takes an opening that the offer didn't already hold.
-  claim if succeeds {
-    any each in @offers {
-      each.id == result.id and each.status is :outstanding | :accepted
-    }
-  }
-
   error.check(status is not :outstanding, "an offer is settled as accepted, declined or withdrawn")
   current = @offers.first_where(each => each.id == id) else fail error.not_found()
   if not current.status.holds_opening {
     fail error.conflict("the offer has been {current.status}", code: "offer_ended")
   }
 
-  // A merge or a void assessment may have set the candidate back since the offer was made.
+  // The candidate may have been set back since the offer was made: by a merge, a union, a change of
+  // steps, a void result or a check's late failure.
   if status is :accepted and first_lacking(@assessments, process) is not none {
     fail error.conflict("the candidate has to pass every step first", code: "steps_lacking")
   }

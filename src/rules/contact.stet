@@ -1,9 +1,10 @@
-// A candidate is known by an email address or a phone number, since names are neither unique nor
-// spelled alike in every office.
+// A contact is an email address or a phone number. Relatives may share one, so it only identifies a
+// candidate together with a name (pair.stet).
 import unicode
 import server/account
 
-// Always in its one spelling, so that equal contacts are the same candidate.
+// A contact is given one spelling as it's read from a request, so that two can be compared with ==.
+// One that's already saved keeps the spelling that it has.
 pub type Contact { spelling: Text }
 pub Contact is Equal
 

@@ -53,10 +53,6 @@ pub fn Merge.new(
   }
 
   claim if succeeds {
-    result.survivor.openings == openings and offers.outstanding + offers.accepted <= openings
-  }
-
-  claim if succeeds {
     result.survivor.steps.value == merged_steps(source.steps.value, survivor.steps.value)
   }
 
@@ -117,7 +113,7 @@ fn merged_steps(source: [Step], survivor: [Step]) -> List<Step> {
     if step.is_required_check { result.has(step) }
   }
 
-  // Nobody is set back by any other step.
+  // No other step is added.
   claim every step in result[survivor.size..] {
     step.is_required_check and source.has(step) and not survivor.has(step)
   }

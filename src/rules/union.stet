@@ -120,7 +120,8 @@ fn all_offers(group: [Application], application_id: ApplicationId) -> List<Offer
   group.flat_map(each => each.offers).map(made => Offer { ..made, application_id })
 }
 
-// A failure on any of the applications stops the hire, whatever the others had passed.
+// A failure of one of the vacancy's steps, on any of the applications, stops the hire, whatever the
+// others had passed.
 pub proof fn failure_still_stands(group: [Application], process: [Step], failed: Step) {
   require not group.is_empty(), process.has(failed)
   require any each in group { has_outcome(each.assessments, failed, :failed) }
