@@ -1,16 +1,13 @@
 #!/usr/bin/env python3
 """Checks that the rows that the whole competition list reads are in proportion to the applications."""
 import itertools
-import os
 import time
 
 from crowds import (
-    aliases, analyze, competition, freeze_statistics, new_service, offers, panels, passes, people, rows_read,
-    use_routes,
+    aliases, analyze, check_reads_in_proportion, competition, freeze_statistics, new_service, offers, panels,
+    passes, people, rows_read, use_routes,
 )
 from service import advertise, sql
-
-PEOPLE = int(os.environ.get("PEOPLE", 500))
 
 
 # Each of these fills two vacancies, and returns how many contacts they compete for.
@@ -58,13 +55,8 @@ def rows_read_by_lists(fill, count, statistics):
     return rows_read() - before
 
 
-def test_reading_grows_in_proportion(fill, statistics):
-    counts = PEOPLE, 4 * PEOPLE
-    small, large = [rows_read_by_lists(fill, count, statistics) / count for count in counts]
-    print(f"{fill.__name__}, {statistics=}: {small:.0f}, then {large:.0f} rows a person", flush=True)
-    assert large < 1.25 * small, "a longer list reads more for each person"
-
-
 fills = everyone_competes, most_have_withdrawn, hires_of_a_cancelled_vacancy
-for case in itertools.product(fills, ["none", "from a few rows", "fresh"]):
-    test_reading_grows_in_proportion(*case)
+for fill, statistics in itertools.product(fills, ["none", "from a few rows", "fresh"]):
+    check_reads_in_proportion(
+        f"{fill.__name__}, {statistics=}", lambda count: rows_read_by_lists(fill, count, statistics)
+    )

@@ -1,8 +1,11 @@
-"""What the scripts about large vacancies share: an empty service, and SQL that fills its vacancies."""
+"""What the scripts about large vacancies share: an empty service, SQL that fills it, and counts of the rows read."""
 import contextlib
 import json
+import os
 
 from service import call, running, send, sql
+
+PEOPLE = int(os.environ.get("PEOPLE", 500))
 
 assert sql("select to_regclass('vacancy')") == "", "the database is emptied, so it mustn't be in use"
 
@@ -104,3 +107,10 @@ def rows_read(by="%"):
         select (select sum(seq_tup_read) from pg_stat_user_tables)
           + (select sum(idx_tup_read) from pg_stat_user_indexes)
     """))
+
+
+def check_reads_in_proportion(case, rows_read_with):
+    """Compares a small run with one that has four times the people. `rows_read_with` is given their number."""
+    small, large = [rows_read_with(count) / count for count in (PEOPLE, 4 * PEOPLE)]
+    print(f"{case}: {small:.0f}, then {large:.0f} rows a person", flush=True)
+    assert large < 1.25 * small, f"{case}: the larger run reads more for each person"

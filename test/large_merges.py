@@ -1,15 +1,13 @@
 #!/usr/bin/env python3
 """Times large merges, and cancels a large vacancy."""
 import contextlib
-import os
 import time
 
-from crowds import NEXT_PHONE, PHONE, aliases, merge, new_service, offers, passes, people
+from crowds import NEXT_PHONE, PEOPLE, PHONE, aliases, merge, new_service, offers, passes, people
 from service import advertise, call, send, sql
 
 # About five times what a merge needs, so that a slow machine passes.
 MAX_SECONDS_EACH = 0.0025
-PEOPLE = int(os.environ.get("PEOPLE", 500))
 
 
 @contextlib.contextmanager

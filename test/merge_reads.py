@@ -1,17 +1,15 @@
 #!/usr/bin/env python3
 """Checks that the rows that a merge reads are in proportion to what it carries."""
 import itertools
-import os
 
 from crowds import (
-    aliases, analyze, freeze_statistics, merge, new_service, offers, panels, passes, people, rows_read, use_routes,
+    aliases, analyze, check_reads_in_proportion, freeze_statistics, merge, new_service, offers, panels, passes,
+    people, rows_read, use_routes,
 )
 from service import advertise, sql
 
-PEOPLE = int(os.environ.get("PEOPLE", 500))
 
-
-def add_busy_pair(count, are_repeats):
+def add_busy_vacancies(count, are_repeats):
     """Returns two vacancies whose candidates have results, panels and every kind of offer."""
     source, survivor = advertise(["exam"], 100_000), advertise(["exam"], 100_000)
     sql("".join([
@@ -27,13 +25,13 @@ def rows_read_by_merge(count, are_repeats, statistics):
     """Postgres plans by its statistics, which lag behind a rush of applicants."""
     with new_service():
         freeze_statistics()
-        source, _ = add_busy_pair(count if statistics == "from a large pair" else 20, True)
+        source, _ = add_busy_vacancies(count if statistics == "from large vacancies" else 20, True)
         if statistics.startswith("from"):
             analyze()
-        if statistics == "from a small pair":
+        if statistics == "from small vacancies":
             use_routes(source)
 
-        source, survivor = add_busy_pair(count, are_repeats)
+        source, survivor = add_busy_vacancies(count, are_repeats)
         if statistics == "fresh":
             analyze()
         before = rows_read(by="psql")
@@ -41,12 +39,9 @@ def rows_read_by_merge(count, are_repeats, statistics):
     return rows_read() - before
 
 
-def test_reading_grows_in_proportion(are_repeats, statistics):
-    counts = PEOPLE, 4 * PEOPLE
-    small, large = [rows_read_by_merge(count, are_repeats, statistics) / count for count in counts]
-    print(f"{are_repeats=}, {statistics=}: {small:.0f}, then {large:.0f} rows a person", flush=True)
-    assert large < 1.25 * small, "a larger merge reads more for each person"
-
-
-for case in itertools.product([True, False], ["none", "from a small pair", "from a large pair", "fresh"]):
-    test_reading_grows_in_proportion(*case)
+for are_repeats, statistics in itertools.product(
+    [True, False], ["none", "from small vacancies", "from large vacancies", "fresh"]
+):
+    check_reads_in_proportion(
+        f"{are_repeats=}, {statistics=}", lambda count: rows_read_by_merge(count, are_repeats, statistics)
+    )
