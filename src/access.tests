@@ -4,7 +4,8 @@ import keys
 import server/scenarios { Call, Reply, TestClient }
 import server/two_worlds { Worlds }
 import ./scene {
-  admin, new_panel_member, record, staffed_office, test_keys, try_merge, with_catalog,
+  admin, candidate, new_panel_member, record, send_sql, staffed_office, test_keys, try_correct,
+  try_merge, with_catalog,
 }
 
 with scenarios
@@ -14,7 +15,7 @@ with Keys, keys.KeyChecks = test_keys()
 // This moves the counters to the same place in both worlds, and hides no other difference.
 fn hide(edit worlds: Worlds, outsiders: [TestClient], make_secret: fn() -> Reply) -> Reply {
   made = worlds.secretly(owner: admin(), outsiders, make_secret)
-  scene.send_sql("""
+  send_sql("""
     select setval(name || '_id_seq', 100)
     from unnest(array['vacancy', 'application', 'assessment', 'offer']) name
     """)
@@ -23,10 +24,9 @@ fn hide(edit worlds: Worlds, outsiders: [TestClient], make_secret: fn() -> Reply
 
 // A correction that got as far as `already_applied` would show who else has a contact.
 fn probe_by_correcting(outsiders: [TestClient], id: Int) {
-  body = `{"name":"amina","contact":"amina@example.org",`
-    + `"aliases":[{"name":"chen","contact":"chen@example.org"}]}`
+  (own, alias) = (candidate("amina"), candidate("chen"))
   for client in outsiders {
-    expect client.put("/applications/{id}/candidate", body).status() == 403
+    expect try_correct(id, own, [alias], by: client).status() == 403
   }
 }
 
@@ -70,10 +70,7 @@ test "an office can't tell that its candidates also applied to another" {
       expect south.settle(south.offer(south.ready(rival, "amina")), "accepted").status() == 200
       expect record(south.client, south.apply(rival, "bilal"), "medical", "failed").status() == 201
       _ = south.offer(south.ready(rival, "chen"))
-      south.client.post(
-        "/vacancies/{rival}/applications",
-        `{"name":"pema","contact":"dawa@example.org"}`,
-      )
+      south.try_apply(rival, "pema", "dawa@example.org")
     })
 
     probe_by_correcting([north.client, pat.client], amina)
@@ -83,8 +80,8 @@ test "an office can't tell that its candidates also applied to another" {
       expect north.try_offer(id).status() == 409
       expect record(pat.client, id, "medical").status() == 201
       made = north.offer(id)
-      expect north.client.post("/applications/{id}/withdraw", "").status() == 409
-      expect north.client.post("/vacancies/{job}/cancel", "").status() == 409
+      expect north.try_withdraw(id).status() == 409
+      expect north.try_cancel(job).status() == 409
       for status in ["accepted", "declined"] { expect north.settle(made, status).status() == 200 }
     }
 
@@ -132,7 +129,7 @@ test "repeating a write doesn't tell anyone whether its application has since be
     (source, survivor) = (north.advertise(["medical"]), south.advertise(["medical"]))
     (job, result) = ("/vacancies/{source}", `{"step":"medical","outcome":"passed"}`)
     var sent = Sent {}
-    applied = sent.send(north.client, "POST", "{job}/applications", scene.candidate("amina"))
+    applied = sent.send(north.client, "POST", "{job}/applications", json.encode(candidate("amina")))
     path = "/applications/{applied.int_at("id")}"
     _ = sent.send(north.client, "PUT", "{path}/panel/{pat.id}")
     _ = sent.send(pat.client, "POST", "{path}/assessments", result)

@@ -3,8 +3,8 @@ import tasks
 import server/scenarios { wait }
 import server/test_db
 import ./scene {
-  admin, is_conflict, new_coordinator, new_office, new_panel_member, new_recruiter, test_keys,
-  with_server, with_token,
+  Person, admin, is_conflict, new_coordinator, new_office, new_panel_member, new_recruiter, record,
+  test_keys, with_server, with_token, with_two_offices,
 }
 
 with scenarios
@@ -69,17 +69,17 @@ test "a coordinator can't undo their revocation by a request that they'd already
 // The write is either still being sent as its token is revoked or replaced, or is already running.
 test "once a token's end has been answered, nothing more is saved with it" {
   (role, sending, ending) = (each(Role.all), each(2s, 0s), each("DELETE", "POST"))
-  scene.with_two_offices((north, _) => {
+  with_two_offices((north, _) => {
     id = north.apply(north.advertise(["medical"]), "amina")
     holder = match role {
       :panel_member => new_panel_member("pat")
-      :recruiter => scene.Person { id: 2, client: north.client }
+      :recruiter => Person { id: 2, client: north.client }
       :coordinator => new_coordinator("deputy")
     }
 
     if role is :panel_member { north.assign(id, holder) }
     (status, saved) = tasks.all(
-      () => scene.record(holder.client.with_slow_body(sending), id, "medical").status(),
+      () => record(holder.client.with_slow_body(sending), id, "medical").status(),
       () => {
         expect admin().call(ending, "/accounts/{holder.id}/token", "").status() is 201 | 204
         test_db.rows("select id from assessment")

@@ -2,8 +2,8 @@ import keys
 import tasks
 import server/scenarios
 import ./scene {
-  Given, admin, aliases_of, dev_by_email, dev_by_phone, is_conflict, test_keys, try_correct,
-  with_two_offices,
+  Given, admin, aliases_of, candidate, dev_by_email, dev_by_phone, family_phone, is_conflict,
+  record, respellings, send_sql, standing, test_keys, try_correct, try_merge, with_two_offices,
 }
 
 with scenarios
@@ -14,7 +14,7 @@ test "applying again gives the same application, even after withdrawing" {
     job = north.advertise(["interview"])
     id = north.apply(job, "amina")
     expect north.apply(job, "AMINA") == id
-    expect north.client.post("/applications/{id}/withdraw", "").json_at("is_withdrawn") == "true"
+    expect north.try_withdraw(id).json_at("is_withdrawn") == "true"
     expect north.apply(job, "amina") == id
     expect north.client.get("/applications/{id}").json_at("is_withdrawn") == "false"
     expect north.apply(north.advertise(["interview"]), "amina") != id
@@ -35,7 +35,7 @@ test "a recruiter reaches only their own office's candidates" {
     id = north.apply(job, "amina")
     expect south.client.get("/applications").int_at("items.size") == 0
     expect south.client.get("/applications/{id}").status() == 404
-    expect south.client.post("/applications/{id}/withdraw", "").status() == 404
+    expect south.try_withdraw(id).status() == 404
     expect south.try_apply(job, "bilal").status() == 404
   })
 }
@@ -43,7 +43,7 @@ test "a recruiter reaches only their own office's candidates" {
 test "a cancelled vacancy takes no applications" {
   with_two_offices((north, _) => {
     job = north.advertise(["interview"])
-    _ = north.client.post("/vacancies/{job}/cancel", "")
+    north.cancel(job)
     expect is_conflict(north.try_apply(job, "amina"), "vacancy_removed")
   })
 }
@@ -52,34 +52,31 @@ test "a coordinator corrects a contact, but not into a second application" {
   with_two_offices((north, _) => {
     job = north.advertise(["interview"])
     _ = north.apply(job, "bilal")
-    path = "/applications/{north.apply(job, "amnia")}/candidate"
-    expect north.client.put(path, scene.candidate("amina")).status() == 403
-    expect admin().put(path, scene.candidate("amina")).text_at("contact") == "amina@example.org"
-    expect is_conflict(admin().put(path, scene.candidate("bilal")), "already_applied")
+    id = north.apply(job, "amnia")
+    expect try_correct(id, candidate("amina"), by: north.client).status() == 403
+    expect try_correct(id, candidate("amina")).text_at("contact") == "amina@example.org"
+    expect is_conflict(try_correct(id, candidate("bilal")), "already_applied")
   })
 }
 
 test "someone who shares a candidate's phone isn't given their application" {
   with_two_offices((north, _) => {
-    path = "/vacancies/{north.advertise(["medical"])}/applications"
-    id = north.client.post(path, `{"name":"Amina Rai","contact":"+9771555012"}`).int_at("id")
-    again = north.client.post(path, `{"name":"RAI, Amina","contact":"+977 1555 012"}`)
-    expect again.int_at("id") == id
+    job = north.advertise(["medical"])
+    id = north.apply(job, "Amina Rai", "+9771555012")
+    expect north.apply(job, "RAI, Amina", "+977 1555 012") == id
 
-    _ = north.client.post("/applications/{id}/withdraw", "")
-    relative = north.client.post(path, `{"name":"Bilal Rai","contact":"+9771555012"}`)
-    expect is_conflict(relative, "names_differ")
-    expect scene.standing(id) == "withdrawn at medical"
+    north.withdraw(id)
+    expect is_conflict(north.try_apply(job, "Bilal Rai", "+9771555012"), "names_differ")
+    expect standing(id) == "withdrawn at medical"
   })
 }
 
 test "an address that's pasted with its punctuation doesn't give a second application" {
   with_two_offices((north, _) => {
     job = north.advertise(["medical"])
-    _ = scene.record(admin(), north.apply(job, "amina"), "medical", "failed")
+    _ = record(admin(), north.apply(job, "amina"), "medical", "failed")
     for pasted in ["<amina@example.org>", "mailto:amina@example.org", "amina@example.org;"] {
-      body = json.object().put("name", "amina").put("contact", pasted).finish()
-      expect north.client.post("/vacancies/{job}/applications", body).status() == 400
+      expect north.try_apply(job, "amina", pasted).status() == 400
     }
   })
 }
@@ -89,24 +86,24 @@ test "a stored contact that would now be refused can still be merged and correct
     (source, survivor) = (north.advertise(["medical"]), north.advertise(["medical"]))
     ids = [source, survivor].map(job => north.apply(job, "amina"))
     stored: Str = each("<amina@example.org>", "a@a")
-    scene.send_sql("update application set contact = {stored}")
-    expect scene.try_merge(source, survivor).int_at("united.size") == 1
-    expect admin().put("/applications/{ids[1]}/candidate", scene.candidate("amina")).status() == 200
+    send_sql("update application set contact = {stored}")
+    expect try_merge(source, survivor).int_at("united.size") == 1
+    expect try_correct(ids[1], candidate("amina")).status() == 200
   })
 }
 
 test "a name's words have to be in the same order, but one comma puts its last words first" {
   with_two_offices((north, _) => {
     job = north.advertise(["medical"])
-    id = north.try_apply_by_phone(job, "Amina K. Rai").int_at("id")
+    id = north.apply(job, "Amina K. Rai", family_phone)
     for name in ["Rai, Amina K.", "RAI ,amina  k.", "Amina K. Rai,", "Amina, K., Rai"] {
-      again = north.try_apply_by_phone(job, name)
+      again = north.try_apply(job, name, family_phone)
       expect again.status() == 200 and again.int_at("id") == id
       expect again.text_at("name") == "Amina K. Rai"
     }
 
     for name in ["Rai Amina K.", "Rai, K. Amina", "Amina, K. Rai"] {
-      expect is_conflict(north.try_apply_by_phone(job, name), "names_differ")
+      expect is_conflict(north.try_apply(job, name, family_phone), "names_differ")
     }
   })
 }
@@ -114,9 +111,9 @@ test "a name's words have to be in the same order, but one comma puts its last w
 test "a correction keeps or replaces the aliases, and can't take another application's contact" {
   with_two_offices((north, _) => {
     job = north.advertise(["exam"])
-    dev = north.enter(job, "Dev Lama", "dev@example.org")
+    dev = north.apply(job, "Dev Lama", "dev@example.org")
     expect try_correct(dev, dev_by_email, [dev_by_phone]).status() == 200
-    eli = north.enter(job, "Eli Noor", "eli@example.org")
+    eli = north.apply(job, "Eli Noor", "eli@example.org")
     eli_by_email = Given { name: "Eli Noor", contact: "eli@example.org" }
     eli_by_phone = Given { ..dev_by_phone, name: "Eli Noor" }
     expect is_conflict(try_correct(eli, eli_by_phone), "already_applied")
@@ -133,7 +130,7 @@ test "a correction keeps or replaces the aliases, and can't take another applica
 
 test "aliases don't repeat each other or the application's own pair, however they're typed" {
   with_two_offices((north, _) => {
-    dev = north.enter(north.advertise(["exam"]), "Dev Lama", "dev@example.org")
+    dev = north.apply(north.advertise(["exam"]), "Dev Lama", "dev@example.org")
     longer = Given { ..dev_by_email, name: "Dev K. Lama" }
     _ = try_correct(dev, dev_by_email, [
       dev_by_phone,
@@ -152,25 +149,25 @@ test "someone can apply again by an alias, whose name only counts with its conta
     job = north.advertise(["exam"])
     dev = north.apply(job, "dev")
     _ = try_correct(dev, Given { ..dev_by_email, name: "Dev K. Lama" }, [dev_by_phone])
-    _ = north.client.post("/applications/{dev}/withdraw", "")
-    expect is_conflict(north.try_enter(job, "Dev K. Lama", "+9779800000001"), "names_differ")
-    expect is_conflict(north.try_enter(job, "Dev Lama", "dev@example.org"), "names_differ")
-    expect scene.standing(dev) == "withdrawn at exam"
-    expect north.enter(job, "Lama, Dev", "+9779800000001") == dev
-    expect scene.standing(dev) == "in_progress at exam"
-    expect north.enter(north.advertise(["exam"]), "Eli Noor", "+9779800000001") != dev
+    north.withdraw(dev)
+    expect is_conflict(north.try_apply(job, "Dev K. Lama", "+9779800000001"), "names_differ")
+    expect is_conflict(north.try_apply(job, "Dev Lama", "dev@example.org"), "names_differ")
+    expect standing(dev) == "withdrawn at exam"
+    expect north.apply(job, "Lama, Dev", "+9779800000001") == dev
+    expect standing(dev) == "in_progress at exam"
+    expect north.apply(north.advertise(["exam"]), "Eli Noor", "+9779800000001") != dev
   })
 }
 
 test "an address keeps its small letters, so one with ß isn't the one with ss" {
   with_two_offices((north, _) => {
     job = north.advertise(["exam"])
-    anna = north.try_enter(job, "Anna Weiß", "Anna@Weiß.de")
+    anna = north.try_apply(job, "Anna Weiß", "Anna@Weiß.de")
     expect anna.text_at("contact") == "anna@weiß.de"
-    expect north.enter(job, "ANNA WEISS", "anna@weiß.de") == anna.int_at("id")
-    expect north.enter(job, "Anna Weiß", "anna@weiss.de") != anna.int_at("id")
+    expect north.apply(job, "ANNA WEISS", "anna@weiß.de") == anna.int_at("id")
+    expect north.apply(job, "Anna Weiß", "anna@weiss.de") != anna.int_at("id")
     for typed in ["straße@b.org", "a@νίκος.gr", "a@faß.de", "a@fass.de"] {
-      expect north.try_enter(job, "Anna Weiß", typed).text_at("contact") == typed
+      expect north.try_apply(job, "Anna Weiß", typed).text_at("contact") == typed
     }
   })
 }
@@ -178,9 +175,9 @@ test "an address keeps its small letters, so one with ß isn't the one with ss" 
 test "a name matches with either Turkish i and either apostrophe, and is shown as first typed" {
   with_two_offices((north, _) => {
     job = north.advertise(["exam"])
-    (first, second) = scene.respellings[each(0..scene.respellings.size)]
-    id = north.try_apply_by_phone(job, first).int_at("id")
-    again = north.try_apply_by_phone(job, second)
+    (first, second) = respellings[each(0..respellings.size)]
+    id = north.apply(job, first, family_phone)
+    again = north.try_apply(job, second, family_phone)
     expect again.status() == 200 and again.int_at("id") == id and again.text_at("name") == first
   })
 }
@@ -189,19 +186,19 @@ test "any other accent, or a space that's left out, makes another name" {
   with_two_offices((north, _) => {
     job = north.advertise(["exam"])
     (first, second) = each(("José Núñez", "Jose Nunez"), ("Ami na Rai", "Amina Rai"))
-    expect north.try_apply_by_phone(job, first).status() == 200
-    expect is_conflict(north.try_apply_by_phone(job, second), "names_differ")
+    expect north.try_apply(job, first, family_phone).status() == 200
+    expect is_conflict(north.try_apply(job, second, family_phone), "names_differ")
   })
 }
 
 test "a name of only commas, spaces and invisible marks gets 400, as a blank one does" {
   with_two_offices((north, _) => {
     job = north.advertise(["exam"])
-    id = north.enter(job, "Rai,", "rai@example.org")
+    id = north.apply(job, "Rai,", "rai@example.org")
     before = admin().get("/applications").body
     for name in [" ", ",", " , ,", "\u{200f}", "\u{ad}"] {
       nameless = Given { ..dev_by_phone, name }
-      expect north.try_enter(job, name, nameless.contact).status() == 400
+      expect north.try_apply(job, name, nameless.contact).status() == 400
       expect try_correct(id, nameless).status() == 400
       expect try_correct(id, dev_by_email, [nameless]).status() == 400
     }
@@ -219,16 +216,14 @@ test "what was saved under the earlier rules can be read, merged and corrected" 
       Given { name: "Ayşe Yılmaz", contact: "a@νίκοσ.gr" },
       Given { name: "YILMAZ, Ayşe", contact: "a@νίκοσ.gr" },
     ]
-    scene.send_sql("update application set name = ','")
+    send_sql("update application set name = ','")
     for at, alias in aliases {
-      scene.send_sql(
-        "insert into alias values ({id}, {at}, {source}, {alias.name}, {alias.contact})"
-      )
+      send_sql("insert into alias values ({id}, {at}, {source}, {alias.name}, {alias.contact})")
     }
 
     expect admin().get("/applications/{id}").text_at("name") == "," and aliases_of(id) == aliases
     if each(true, false) {
-      expect scene.try_merge(source, survivor).int_at("placements.0.application_id") == id
+      expect try_merge(source, survivor).int_at("placements.0.application_id") == id
       expect admin().get("/applications/{id}").text_at("name") == ","
     }
 
@@ -240,8 +235,8 @@ test "what was saved under the earlier rules can be read, merged and corrected" 
 test "a name has up to 200 characters" {
   with_two_offices((north, _) => {
     job = north.advertise(["exam"])
-    expect north.try_apply_by_phone(job, "é".repeat(201)).status() == 400
-    expect north.try_apply_by_phone(job, "é".repeat(200)).status() == 200
+    expect north.try_apply(job, "é".repeat(201), family_phone).status() == 400
+    expect north.try_apply(job, "é".repeat(200), family_phone).status() == 200
   })
 }
 
@@ -249,7 +244,8 @@ test "a request has up to 64 KiB" {
   with_two_offices((north, _) => {
     path = "/vacancies/{north.advertise(["exam"])}/applications"
     for (size, status) in [(65_536, 200), (65_537, 413)] {
-      expect north.client.post(path, scene.candidate("amina").pad_end(size)).status() == status
+      expect north.client.post(path, json.encode(candidate("amina")).pad_end(size)).status()
+        == status
     }
   })
 }

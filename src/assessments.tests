@@ -2,7 +2,10 @@ import json
 import keys
 import tasks
 import server/scenarios
-import ./scene { admin, is_conflict, pass, record, standing, test_keys, with_two_offices }
+import ./scene {
+  admin, is_conflict, new_coordinator, new_panel_member, pass, record, standing, test_keys,
+  try_void, void_result, with_two_offices,
+}
 
 with scenarios
 with Keys, keys.KeyChecks = test_keys()
@@ -26,15 +29,14 @@ test "a failure outlasts applying again, until a coordinator voids it" {
     job = north.advertise(["medical"])
     (id, other) = (north.apply(job, "amina"), north.apply(job, "bilal"))
     failure = record(north.client, id, "medical", "failed").int_at("id")
-    _ = north.client.post("/applications/{id}/withdraw", "")
+    north.withdraw(id)
     expect standing(id) == "withdrawn at medical"
     expect standing(north.apply(job, "amina")) == "failed at medical"
     expect is_conflict(record(north.client, id, "medical"), "not_in_progress")
 
-    expect north.client.post("/applications/{id}/assessments/{failure}/void", "").status() == 403
-    expect admin().post("/applications/{other}/assessments/{failure}/void", "").status() == 404
-    expect admin().post("/applications/{id}/assessments/{failure}/void", "").int_at("voided_by")
-      == 1
+    expect try_void(id, failure, by: north.client).status() == 403
+    expect try_void(other, failure).status() == 404
+    expect try_void(id, failure).int_at("voided_by") == 1
     pass(id, ["medical"])
     expect standing(id) == "ready"
   })
@@ -73,7 +75,7 @@ fn fail_check(id: Int) -> scenarios.Reply { record(admin(), id, "safeguarding", 
 
 test "a check that fails after an offer stops the hire, until a coordinator voids the failure" {
   with_two_offices((north, _) => {
-    (job, member) = (north.advertise(both), scene.new_panel_member("pat"))
+    (job, member) = (north.advertise(both), new_panel_member("pat"))
     (amina, ben) = (north.ready(job, "amina", both), north.ready(job, "ben", both))
     north.assign(amina, member)
     made = north.offer(amina)
@@ -85,7 +87,7 @@ test "a check that fails after an offer stops the hire, until a coordinator void
     expect is_conflict(north.try_offer(ben), "too_few_openings")
     expect is_conflict(fail_check(amina), "not_in_progress")
 
-    _ = admin().post("/applications/{amina}/assessments/{failure.int_at("id")}/void", "")
+    void_result(amina, failure.int_at("id"))
     expect standing(amina) == "offered"
     expect north.settle(made, "accepted").status() == 200
   })
@@ -124,7 +126,7 @@ test "a check can be failed after another step was, and outlasts that failure" {
     id = north.apply(north.advertise(both), "fay")
     first = record(admin(), id, "interview", "failed").int_at("id")
     expect fail_check(id).status() == 201
-    _ = admin().post("/applications/{id}/assessments/{first}/void", "")
+    void_result(id, first)
     expect standing(id) == "failed at interview"
   })
 }
@@ -133,12 +135,12 @@ test "someone who has withdrawn can fail a check, unless the vacancy has been re
   with_two_offices((north, _) => {
     job = north.advertise(both)
     (eli, ben) = (north.ready(job, "eli", both), north.ready(job, "ben", both))
-    _ = north.client.post("/applications/{eli}/withdraw", "")
+    north.withdraw(eli)
     expect fail_check(eli).status() == 201
     expect standing(eli) == "withdrawn at safeguarding"
     expect standing(north.apply(job, "eli")) == "failed at safeguarding"
 
-    expect north.try_cancel(job).status() == 200
+    north.cancel(job)
     for id in [eli, ben] { expect is_conflict(fail_check(id), "vacancy_removed") }
   })
 }
@@ -147,9 +149,9 @@ test "a result that's voided twice keeps the first coordinator's id" {
   with_two_offices((north, _) => {
     id = north.apply(north.advertise(["exam"]), "amina")
     taken = record(north.client, id, "exam").int_at("id")
-    (first, second) = (scene.new_coordinator("first"), scene.new_coordinator("second"))
+    (first, second) = (new_coordinator("first"), new_coordinator("second"))
     for coordinator in [first, second] {
-      voided = coordinator.client.post("/applications/{id}/assessments/{taken}/void", "")
+      voided = try_void(id, taken, by: coordinator.client)
       expect voided.status() == 200 and voided.int_at("voided_by") == first.id
     }
   })

@@ -2,7 +2,7 @@
 import json
 import keys
 import server/scenarios
-import ./scene { admin, test_keys, with_two_offices }
+import ./scene { admin, send_sql, test_keys, with_two_offices }
 
 with scenarios
 with Keys, keys.KeyChecks = test_keys()
@@ -41,18 +41,18 @@ fn pile_up(bulk: Bulk, job: Int) {
     :notes => (110, 2_000, 0)
     :credits => (270, 0, 50)
     :results => (5_000, 0, 0)
-    :offers => return scene.send_sql("""
+    :offers => return send_sql("""
       insert into offer (application_id, status)
       select id, 'declined' from application, generate_series(1, 10000) where vacancy_id = {job}
       """)
-    :aliases => return scene.send_sql("""
+    :aliases => return send_sql("""
       insert into alias (application_id, position, vacancy_id, name, contact)
       select id, n, vacancy_id, repeat('🚑', 200), n || contact
       from application, generate_series(1, 1000) n where vacancy_id = {job}
       """)
   }
 
-  scene.send_sql("""
+  send_sql("""
     insert into assessment (application_id, taken_for, step, outcome, assessor_id, notes, credited_as)
     select id, vacancy_id, 'exam', 'passed', 1, repeat('🚑', {notes}::int),
       array(select lpad(n::text, 60, '0') from generate_series(1, {credits}) n)

@@ -1,6 +1,9 @@
 import keys
 import server/scenarios
-import ./scene { admin, new_panel_member, test_keys, try_merge, with_two_offices }
+import ./scene {
+  Given, admin, dev_by_email, dev_by_phone, family_phone, new_panel_member, record, test_keys,
+  try_correct, try_merge, with_two_offices,
+}
 
 with scenarios
 with Keys, keys.KeyChecks = test_keys()
@@ -32,7 +35,7 @@ test "withdrawing or cancelling ends a competition, except for someone who was h
     (first, second) = (north.advertise(["medical"]), south.advertise(["exam"]))
     for name in ["amina", "bilal", "chen"] { _ = south.apply(second, name) }
     _ = north.settle(north.offer(north.ready(first, "amina")), "accepted")
-    _ = north.client.post("/applications/{north.apply(first, "bilal")}/withdraw", "")
+    north.withdraw(north.apply(first, "bilal"))
     _ = north.apply(first, "chen")
 
     next = admin().get("/competition?limit=1").text_at("next")
@@ -40,7 +43,7 @@ test "withdrawing or cancelling ends a competition, except for someone who was h
     expect admin().get("/competition?vacancy_id={first}").int_at("items.size") == 2
     expect admin().get("/competition?vacancy_id=99").int_at("items.size") == 0
 
-    _ = north.client.post("/vacancies/{first}/cancel", "")
+    north.cancel(first)
     left = admin().get("/competition")
     expect left.int_at("items.size") == 1 and left.contains("amina")
   })
@@ -50,19 +53,19 @@ test "an alias competes like an application's own pair, under the name that goes
   with_two_offices((north, south) => {
     (first, second) = (north.advertise(["exam"]), south.advertise(["exam"]))
     (dev, rival) = (north.apply(first, "dev"), south.apply(second, "lama"))
-    longer = scene.Given { name: "Dev K. Lama", contact: "dev@example.org" }
-    by_phone = scene.dev_by_phone
-    _ = scene.try_correct(dev, longer, [by_phone, scene.Given { ..by_phone, name: "D. Lama" }])
+    longer = Given { name: "Dev K. Lama", contact: "dev@example.org" }
+    by_phone = dev_by_phone
+    _ = try_correct(dev, longer, [by_phone, Given { ..by_phone, name: "D. Lama" }])
     expect admin().get("/competition").int_at("items.size") == 0
 
-    _ = scene.try_correct(rival, scene.dev_by_email, [by_phone])
+    _ = try_correct(rival, dev_by_email, [by_phone])
     shown = admin().get("/competition?vacancy_id={second}")
     expect shown.int_at("items.size") == 2 and shown.int_at("items.0.applications.size") == 2
     expect shown.text_at("items.0.contact") == by_phone.contact
     expect shown.text_at("items.0.applications.0.name") == "Dev Lama"
     expect shown.text_at("items.1.applications.0.name") == "Dev K. Lama"
 
-    _ = north.client.post(each("/applications/1/withdraw", "/vacancies/1/cancel"), "")
+    if each(true, false) { north.withdraw(dev) } else { north.cancel(first) }
     expect admin().get("/competition").int_at("items.size") == 0
   })
 }
@@ -71,9 +74,9 @@ test "relatives who share a phone are listed by vacancy, even if one has failed"
   with_two_offices((north, south) => {
     (nurse, midwife) = (north.advertise(["medical"]), south.advertise(["exam"]))
     expect south.client.patch("/vacancies/{midwife}", `{"title":"Midwife"}`).status() == 200
-    expect south.try_apply_by_phone(midwife, "Bilal Rai").status() == 200
-    amina = north.try_apply_by_phone(nurse, "Amina Rai").int_at("id")
-    expect scene.record(north.client, amina, "medical", "failed").status() == 201
+    expect south.try_apply(midwife, "Bilal Rai", family_phone).status() == 200
+    amina = north.apply(nurse, "Amina Rai", family_phone)
+    expect record(north.client, amina, "medical", "failed").status() == 201
 
     shown = admin().get("/competition")
     expect shown.int_at("items.size") == 1 and shown.int_at("items.0.applications.size") == 2

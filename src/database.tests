@@ -4,7 +4,10 @@ import sql
 import server/scenarios
 import server/test_db
 import ./main
-import ./scene { admin, record, send_sql, test_keys, try_merge, with_two_offices }
+import ./scene {
+  Given, admin, dev_by_email, dev_by_phone, record, send_sql, standing, steps_request, test_keys,
+  try_correct, try_merge, try_unite, void_result, with_two_offices,
+}
 
 with scenarios
 with Keys, keys.KeyChecks = test_keys()
@@ -47,7 +50,7 @@ test "the database counts an offer for its application's vacancy, however it got
     amina = north.ready(first, "amina")
     for id in [amina, north.ready(full, "bilal")] { _ = north.offer(id) }
     (chen, dawa) = (north.ready(full, "chen"), north.ready(cancelled, "dawa"))
-    expect north.client.post("/vacancies/{cancelled}/cancel", "").status() == 200
+    north.cancel(cancelled)
 
     targets = [("offers_fit_openings", full, chen), ("no_offer_is_stranded", cancelled, dawa)]
     for (rule, job, id) in targets {
@@ -95,7 +98,7 @@ fn with_lapse(lapse: Lapse, run: fn(Int, Int) fails error.Error) {
       :failed => expect record(admin(), amina, "safeguarding", "failed").status() == 201
       :voided => {
         taken = record(admin(), amina, "safeguarding").int_at("id")
-        expect admin().post("/applications/{amina}/assessments/{taken}/void", "").status() == 200
+        void_result(amina, taken)
       }
       :also_failed => send_sql("""
         insert into assessment (application_id, taken_for, step, outcome, notes, assessor_id)
@@ -122,7 +125,7 @@ test "the database refuses an offer or a hire unless each required check is clea
 
     send_sql("insert into offer (application_id) values ({bilal})")
     send_sql("update offer set status = 'accepted' where application_id = {bilal}")
-    expect scene.standing(bilal) == "hired"
+    expect standing(bilal) == "hired"
   })
 }
 
@@ -162,9 +165,9 @@ test "a vacancy from before steps could be dropped can drop one, but not a check
     insert into application (vacancy_id, name, contact) values (1, 'amina', 'amina@example.org')
     """
   test_db.run(main.main, Migrations.steps[..33], inserts: [old_rows], () => {
-    expect scene.standing(1) == "in_progress at exam"
-    expect admin().patch("/vacancies/1", scene.steps_request(["medical"])).status() == 200
-    expect scene.standing(1) == "in_progress at medical"
+    expect standing(1) == "in_progress at exam"
+    expect admin().patch("/vacancies/1", steps_request(["medical"])).status() == 200
+    expect standing(1) == "in_progress at medical"
     expect breaks("vacancy_keeps_checks", "update vacancy set steps = '[]'")
   })
 }
@@ -174,9 +177,9 @@ test "the database gives a contact to one application in a vacancy, aliases incl
     (job, other) = (north.advertise(["exam"]), north.advertise(["exam"]))
     (dev, eli) = (north.apply(job, "dev"), north.apply(job, "eli"))
     outsider = north.apply(other, "fay")
-    fay = scene.Given { name: "fay", contact: "fay@example.org" }
-    expect scene.try_correct(dev, scene.dev_by_email, [scene.dev_by_phone]).status() == 200
-    expect scene.try_correct(outsider, fay, [scene.dev_by_phone]).status() == 200
+    fay = Given { name: "fay", contact: "fay@example.org" }
+    expect try_correct(dev, dev_by_email, [dev_by_phone]).status() == 200
+    expect try_correct(outsider, fay, [dev_by_phone]).status() == 200
 
     rule: Str = "contact_has_one_owner"
     for taken in ["dev@example.org", "+9779800000001"] {
@@ -201,6 +204,6 @@ test "applications from before aliases can be united, and an id that was removed
   test_db.run(main.main, Migrations.steps[..30], inserts: [old_rows], () => {
     expect admin().get("/applications/1").status() == 404
     expect admin().get("/applications/2").json_at("aliases") == "[]"
-    expect scene.try_unite(2, 3).text_at("aliases.0.contact") == "<amina@example.org>"
+    expect try_unite(2, 3).text_at("aliases.0.contact") == "<amina@example.org>"
   })
 }

@@ -7,8 +7,8 @@ import server/request_search
 import server/scenarios { Call }
 import server/test_db
 import ./scene {
-  admin, new_panel_member, pass, record, standing, test_keys, try_merge, with_catalog,
-  with_two_offices,
+  admin, candidate, merge_request, new_panel_member, pass, record, staffed_office, standing,
+  steps_request, test_keys, try_merge, try_unite, unite_request, with_catalog, with_two_offices,
 }
 
 with scenarios
@@ -21,9 +21,9 @@ test "whatever is accepted while a merge runs is carried into the survivor" {
     (amina, bilal) = (north.ready(source, "amina"), north.apply(source, "bilal"))
     statuses = tasks.map_index(4, turn => match (turn - merge_turn).floor_mod(4) {
       0 => try_merge(source, survivor).status()
-      1 => admin().post("/applications/{amina}/offers", "").status()
+      1 => north.by(admin()).try_offer(amina).status()
       2 => record(admin(), bilal, "medical", "failed").status()
-      else => admin().post("/vacancies/{source}/applications", scene.candidate("chen")).status()
+      else => north.by(admin()).try_apply(source, "chen").status()
     })
 
     has_applied = statuses[(merge_turn + 3) % 4] == 200
@@ -74,11 +74,11 @@ test "a cancellation races a write that sets its hire back, and one of them is r
   with_two_offices((north, _) => {
     job = north.advertise(["exam"])
     (hana, _) = north.hire(job, "hana", ["exam"])
-    merge = scene.merge_request(north.advertise(["medical"]), job, 1, [])
+    merge = merge_request(north.advertise(["medical"]), job, 1, [])
     rivals = [
       admin().new_request("POST", "/applications/{hana}/assessments/1/void", ""),
       admin().new_request("POST", "/merges", merge),
-      admin().new_request("PATCH", "/vacancies/{job}", scene.steps_request(["exam", "essay"])),
+      admin().new_request("PATCH", "/vacancies/{job}", steps_request(["exam", "essay"])),
     ]
     cancel = north.client.new_request("POST", "/vacancies/{job}/cancel", "")
     expect race([cancel, rivals[each(0..3)]]) == [200, 409]
@@ -92,14 +92,11 @@ test "a change of steps doesn't overwrite a check that's added at the same time"
     job = north.advertise(["exam"])
     path = "/vacancies/{job}"
     rivals = [
-      admin().new_request(
-        "POST",
-        "/merges",
-        scene.merge_request(north.advertise(["medical"]), job, 1, []),
-      ),
-      admin().new_request("PATCH", path, scene.steps_request(["essay", "medical"])),
+      admin()
+        .new_request("POST", "/merges", merge_request(north.advertise(["medical"]), job, 1, [])),
+      admin().new_request("PATCH", path, steps_request(["essay", "medical"])),
     ]
-    change = north.client.new_request("PATCH", path, scene.steps_request(["essay"]))
+    change = north.client.new_request("PATCH", path, steps_request(["essay"]))
     expect race([change, rivals[each(0, 1)]]) is [200, 200 | 409]
     expect admin().get(path).text_at("steps.1.name") == "medical"
   })
@@ -110,7 +107,7 @@ test "an acceptance that races a new check doesn't make a hire" {
     job = north.advertise(["exam"])
     id = north.ready(job, "amina", ["exam"])
     accept = admin().new_request("PATCH", north.offer(id), `{"status":"accepted"}`)
-    steps = scene.steps_request(["exam", "medical"])
+    steps = steps_request(["exam", "medical"])
     statuses = race([accept, north.client.new_request("PATCH", "/vacancies/{job}", steps)])
     expect statuses is [200, 200 | 409] and standing(id) == "in_progress at medical"
     pass(id, ["medical"])
@@ -157,7 +154,7 @@ test "of two opposite unions, one is made" {
   with_two_offices((north, _) => {
     job = north.advertise(["medical"])
     (dev, lama) = (north.ready(job, "dev"), north.apply(job, "lama"))
-    expect race([scene.unite_request(dev, lama), scene.unite_request(lama, dev)]) == [200, 404]
+    expect race([unite_request(dev, lama), unite_request(lama, dev)]) == [200, 404]
     left = admin().get("/applications")
     expect left.int_at("items.size") == 1 and left.text_at("items.0.standing.status") == "ready"
   })
@@ -169,7 +166,7 @@ test "a failure that races a union is kept, or else refused" {
     (dev, lama) = (north.ready(job, "dev"), north.apply(job, "lama"))
     body = `{"step":"medical","outcome":"failed"}`
     failure = north.client.new_request("POST", "/applications/{lama}/assessments", body)
-    statuses = race([scene.unite_request(dev, lama), failure])
+    statuses = race([unite_request(dev, lama), failure])
     expect statuses is [200, 201 | 404]
     expect standing(dev) == if statuses[1] == 201 { "failed at medical" } else { "ready" }
   })
@@ -181,7 +178,8 @@ test "of an alias and an application that want one contact, one is refused" {
     body = `{"name":"dev","contact":"dev@example.org",`
       + `"aliases":[{"name":"dev","contact":"eli@example.org"}]}`
     correct = admin().new_request("PUT", "/applications/{north.apply(job, "dev")}/candidate", body)
-    apply = admin().new_request("POST", "/vacancies/{job}/applications", scene.candidate("eli"))
+    apply =
+      admin().new_request("POST", "/vacancies/{job}/applications", json.encode(candidate("eli")))
     expect race([correct, apply]) == [200, 409]
   })
 }
@@ -205,7 +203,7 @@ test "whatever fails, a merge is made whole or not at all" {
 }
 
 fn set_up_office(name: Str) -> Customer {
-  (office, member) = (scene.staffed_office(name), new_panel_member("{name} panel"))
+  (office, member) = (staffed_office(name), new_panel_member("{name} panel"))
   job = office.advertise(["medical", "essay"], openings: 3)
   office.set_steps(job, ["medical", "essay"])
   assigned = office.apply(job, "{name}-assigned")
@@ -220,10 +218,10 @@ fn set_up_office(name: Str) -> Customer {
     _ = record(office.client, id, "essay")
   }
 
-  _ = scene.try_unite(ready, office.apply(job, "{name}-duplicate"))
+  _ = try_unite(ready, office.apply(job, "{name}-duplicate"))
   _ = admin().post("/accounts", `{"name":"deputy","role":"coordinator"}`)
   _ = office.settle(office.offer(hired), "accepted")
-  merge = scene.merge_request(office.advertise(["exam"]), job, 3, [("exam", "essay")])
+  merge = merge_request(office.advertise(["exam"]), job, 3, [("exam", "essay")])
   for path in ["/merges/preview", "/merges"] { _ = admin().post(path, merge) }
   for path in ["/applications", "/vacancies", "/steps"] {
     _ = office.client.get("{path}?after={office.client.get("{path}?limit=1").text_at("next")}")
@@ -277,9 +275,9 @@ test "no generated request gets a 500" {
 
 test "an idempotency key doesn't fetch another caller's reply" {
   with_two_offices((north, south) => {
-    path = "/vacancies/{north.advertise(["medical"])}/applications"
+    job = north.advertise(["medical"])
     statuses = [north.client, south.client, new_panel_member("pat").client].map(client => {
-      client.with_header("idempotency-key", "k").post(path, scene.candidate("amina")).status()
+      north.by(client.with_header("idempotency-key", "k")).try_apply(job, "amina").status()
     })
 
     expect statuses == [200, 404, 403]

@@ -3,8 +3,9 @@ import server/scenarios
 import ./access { ApplicationId }
 import ./saving { United }
 import ./scene {
-  Given, admin, aliases_of, dev_by_email, dev_by_phone, try_correct, is_conflict, new_panel_member,
-  pass, record, standing, test_keys, try_merge, try_unite, with_two_offices,
+  Given, Office, Person, admin, aliases_of, candidate, dev_by_email, dev_by_phone, family_phone,
+  is_conflict, merge_request, new_panel_member, pass, record, respellings, result_of, standing,
+  test_keys, try_correct, try_merge, try_unite, void_result, with_two_offices,
 }
 
 with scenarios
@@ -45,7 +46,7 @@ test "an offer or a hire waits for the other vacancy's check, whichever survives
     expect is_conflict(try_merge(source, survivor, openings: 1), "too_few_openings")
     expect try_merge(source, survivor, openings: 2).text_at("placements.1.offer") == "accepted"
     expect is_conflict(north.settle(outstanding, "accepted"), "steps_lacking")
-    expect is_conflict(north.client.post("/vacancies/{survivor}/cancel", ""), "outstanding_offer")
+    expect is_conflict(north.try_cancel(survivor), "outstanding_offer")
     for id in [amina, bilal] {
       expect standing(id) == "in_progress at safeguarding"
       pass(id, ["safeguarding"])
@@ -78,7 +79,7 @@ test "two offers to one candidate stop a merge until one ends" {
     expect admin().get("/applications").body == before
 
     _ = south.settle(second, "declined")
-    _ = south.client.post("/applications/{kept}/withdraw", "")
+    south.withdraw(kept)
     expect try_merge(source, survivor).status() == 200
     expect standing(kept) == "offered"
   })
@@ -88,7 +89,7 @@ test "a panel member keeps their candidates through a merge, and gains none" {
   with_two_offices((north, south) => {
     (source, survivor) = (north.advertise(["exam"]), south.advertise(["exam"]))
     pat = new_panel_member("pat")
-    _ = north.client.put("/applications/{north.apply(source, "amina")}/panel/{pat.id}", "")
+    north.assign(north.apply(source, "amina"), pat)
     kept = south.apply(survivor, "amina")
     _ = south.apply(survivor, "bilal")
     _ = try_merge(source, survivor)
@@ -130,7 +131,7 @@ test "credit lasts through later merges, and ends if its assessment is voided" {
     _ = try_merge(first, second, equivalent: [("essay", "exam")])
     _ = try_merge(second, third, equivalent: [("exam", "screening")])
     expect standing(id) == "in_progress at interview"
-    _ = admin().post("/applications/{id}/assessments/1/void", "")
+    void_result(id, result_of(id, "essay"))
     pass(id, ["essay"])
     expect standing(id) == "in_progress at exam"
   })
@@ -155,7 +156,7 @@ test "nothing can be declared equivalent to a required check, or to a step that 
 data Chain { source: Int, survivor: Int, gus: Int, ida: Int, jo: Int }
 
 // Gus passed an essay and Ida failed it, two merges before the source. Jo applied to the survivor.
-fn Chain.new(office: scene.Office) -> Chain {
+fn Chain.new(office: Office) -> Chain {
   first = office.advertise(["essay"])
   (second, source) = (office.advertise(["interview"]), office.advertise(["interview"]))
   survivor = office.advertise(["exam", "interview", "medical"])
@@ -223,11 +224,10 @@ test "nobody inherits the checks of someone who shares their contact" {
   with_two_offices((north, south) => {
     (source, survivor) = (north.advertise(["medical"]), south.advertise(["medical"]))
     amina = north.ready(source, "amina")
-    borrowed = `{"name":"bilal","contact":"amina@example.org"}`
-    bilal = south.client.post("/vacancies/{survivor}/applications", borrowed).int_at("id")
+    bilal = south.apply(survivor, "bilal", "amina@example.org")
     expect is_conflict(try_merge(source, survivor), "names_differ")
 
-    _ = admin().put("/applications/{bilal}/candidate", scene.candidate("bilal"))
+    _ = try_correct(bilal, candidate("bilal"))
     expect try_merge(source, survivor).status() == 200
     expect standing(amina) == "ready" and standing(bilal) == "in_progress at medical"
   })
@@ -236,15 +236,14 @@ test "nobody inherits the checks of someone who shares their contact" {
 test "a retry doesn't tell the removed vacancy's office whom the survivor also had" {
   with_two_offices((north, south) => {
     (source, survivor) = (north.advertise(["medical"]), south.advertise(["medical"]))
-    calls = ["amina", "bilal"].map(name => {
-      retrying = north.client.with_header("idempotency-key", name)
-      retrying.new_request("POST", "/vacancies/{source}/applications", scene.candidate(name))
+    senders = ["amina", "bilal"].map(name => {
+      (name, north.by(north.client.with_header("idempotency-key", name)))
     })
 
-    for call in calls { expect call.send().status() == 200 }
+    for (name, office) in senders { expect office.try_apply(source, name).status() == 200 }
     _ = south.apply(survivor, "amina")
     expect try_merge(source, survivor).status() == 200
-    expect calls.map(call => call.send().status()) == [200, 200]
+    for (name, office) in senders { expect office.try_apply(source, name).status() == 200 }
   })
 }
 
@@ -252,8 +251,7 @@ test "a no-break space in a name doesn't stop a merge" {
   with_two_offices((north, _) => {
     jobs = ["Amina Rai", "Amina\u{a0}Rai"].map(name => {
       job = north.advertise(["medical"])
-      body = json.object().put("name", name).put("contact", "amina@example.org").finish()
-      expect north.client.post("/vacancies/{job}/applications", body).status() == 200
+      expect north.try_apply(job, name, "amina@example.org").status() == 200
       job
     })
 
@@ -266,14 +264,14 @@ test "a merge matches a name with either Turkish i and either apostrophe" {
   with_two_offices((north, south) => {
     (source, survivor) = (north.advertise(["exam"]), south.advertise(["exam"]))
     var lookalikes = List<List<Int>>()
-    for at, (first, second) in scene.respellings {
-      _ = north.enter(source, first, "{at}@example.org")
-      kept = south.enter(survivor, second, "{at}@example.org")
-      lookalikes.push([kept, north.enter(source, first, "{at}@example.net")])
+    for at, (first, second) in respellings {
+      _ = north.apply(source, first, "{at}@example.org")
+      kept = south.apply(survivor, second, "{at}@example.org")
+      lookalikes.push([kept, north.apply(source, first, "{at}@example.net")])
     }
 
     report = try_merge(source, survivor)
-    expect report.status() == 200 and report.int_at("united.size") == scene.respellings.size
+    expect report.status() == 200 and report.int_at("united.size") == respellings.size
     expect report.json_at("lookalikes") == json.encode(lookalikes)
   })
 }
@@ -281,22 +279,22 @@ test "a merge matches a name with either Turkish i and either apostrophe" {
 test "a father doesn't inherit the check of a son whose name has the same words" {
   with_two_offices((north, south) => {
     (source, survivor) = (north.advertise(["safeguarding"]), south.advertise(["safeguarding"]))
-    ali = north.try_apply_by_phone(source, "Ali Hassan").int_at("id")
+    ali = north.apply(source, "Ali Hassan", family_phone)
     pass(ali, ["safeguarding"])
-    expect is_conflict(north.try_apply_by_phone(source, "Hassan Ali"), "names_differ")
-    hassan = south.try_apply_by_phone(survivor, "Hassan Ali").int_at("id")
+    expect is_conflict(north.try_apply(source, "Hassan Ali", family_phone), "names_differ")
+    hassan = south.apply(survivor, "Hassan Ali", family_phone)
 
     lists = ["/vacancies", "/applications"]
     before = lists.map(path => admin().get(path).body)
-    body = scene.merge_request(source, survivor, 1, [])
+    body = merge_request(source, survivor, 1, [])
     for path in ["/merges/preview", "/merges"] {
       expect is_conflict(admin().post(path, body), "names_differ")
     }
 
     expect lists.map(path => admin().get(path).body) == before
 
-    corrected = `{"name":"Hassan Ali","contact":"+252615550101"}`
-    expect admin().put("/applications/{hassan}/candidate", corrected).status() == 200
+    corrected = Given { name: "Hassan Ali", contact: "+252615550101" }
+    expect try_correct(hassan, corrected).status() == 200
     expect try_merge(source, survivor).int_at("united.size") == 0
     expect standing(ali) == "ready" and standing(hassan) == "in_progress at safeguarding"
   })
@@ -308,7 +306,7 @@ test "a refusal lists every clash in order of their ids, unless something else i
     _ = south.offer(south.ready(survivor, "chen"))
     for name in ["amina", "bilal"] { _ = north.apply(source, name) }
     _ = north.offer(north.ready(source, "chen"))
-    for name in ["bilal", "amina"] { _ = south.enter(survivor, "relative", "{name}@example.org") }
+    for name in ["bilal", "amina"] { _ = south.apply(survivor, "relative", "{name}@example.org") }
 
     crowded = try_merge(source, survivor, openings: 1)
     expect is_conflict(crowded, "too_few_openings") and not crowded.contains("clashes")
@@ -347,7 +345,7 @@ test "lists that overlap are one person, who keeps the survivor's lowest id or e
     for name in ["d", "e", "a", "f", "g"] { _ = south.apply(survivor, name) }
     pass(2, ["essay"])
     pass(8, ["exam", "essay"])
-    _ = admin().post("/applications/8/assessments/2/void", "")
+    void_result(8, 2)
 
     same_people: List<List<Int>> = [[6, 5], [3, 2], [5, 4], [8, 7]]
     report = try_merge(source, survivor, equivalent: [("essay", "exam")], same_people: same_people)
@@ -363,14 +361,14 @@ test "an alias in the source unites two of the survivor's applications, unless b
   with_two_offices((north, south) => {
     (source, survivor) = (north.advertise(["essay"]), south.advertise(["exam"], openings: 2))
     for given in [dev_by_email, dev_by_phone] {
-      id = south.enter(survivor, given.name, given.contact)
+      id = south.apply(survivor, given.name, given.contact)
       if has_offers {
         pass(id, ["exam"])
         _ = south.offer(id)
       }
     }
 
-    moved = north.enter(source, "Dev Lama", "+9779800000001")
+    moved = north.apply(source, "Dev Lama", "+9779800000001")
     expect try_correct(moved, dev_by_phone, [dev_by_email]).status() == 200
     pass(moved, ["essay"])
 
@@ -392,24 +390,24 @@ test "an application that only moves takes its aliases along" {
     dev = north.apply(source, "dev")
     _ = try_correct(dev, dev_by_email, [dev_by_phone])
     expect try_merge(source, survivor).status() == 200
-    expect south.enter(survivor, "Dev Lama", "+9779800000001") == dev
+    expect south.apply(survivor, "Dev Lama", "+9779800000001") == dev
   })
 }
 
 test "a coordinator settles every clash at once, and is shown who else looks alike" {
   with_two_offices((north, south) => {
     (source, survivor) = (north.advertise(["exam"]), south.advertise(["exam"]))
-    _ = north.enter(source, "Amina Rai", "amina@example.org")
-    _ = north.enter(source, "Ben Oro", "ben@example.org")
-    _ = north.enter(source, "Chen Wu", "chen@example.org")
-    _ = south.enter(survivor, "Amina K. Rai", "amina@example.org")
-    _ = south.enter(survivor, "Ben Oro", "ben@example.org")
-    _ = south.enter(survivor, "Wu, Chen", "+8613800000001")
+    _ = north.apply(source, "Amina Rai", "amina@example.org")
+    _ = north.apply(source, "Ben Oro", "ben@example.org")
+    _ = north.apply(source, "Chen Wu", "chen@example.org")
+    _ = south.apply(survivor, "Amina K. Rai", "amina@example.org")
+    _ = south.apply(survivor, "Ben Oro", "ben@example.org")
+    _ = south.apply(survivor, "Wu, Chen", "+8613800000001")
     for id in [2, 5] { pass(id, ["exam"]) }
     (first_offer, _) = (north.offer(2), south.offer(5))
 
     for path in ["/merges/preview", "/merges"] {
-      refused = admin().post(path, scene.merge_request(source, survivor, 2, []))
+      refused = admin().post(path, merge_request(source, survivor, 2, []))
       expect is_conflict(refused, "names_differ")
       expect refused.json_at("clashes")
         == `[{"code":"names_differ","application_ids":[1,4]},`
@@ -417,8 +415,7 @@ test "a coordinator settles every clash at once, and is shown who else looks ali
     }
 
     expect north.settle(first_offer, "declined").status() == 200
-    previewed =
-      admin().post("/merges/preview", scene.merge_request(source, survivor, 2, [], [[1, 4]]))
+    previewed = admin().post("/merges/preview", merge_request(source, survivor, 2, [], [[1, 4]]))
     expect previewed.json_at("united")
       == `[{"removed_id":1,"kept_id":4},{"removed_id":2,"kept_id":5}]`
     expect previewed.json_at("lookalikes") == "[[3,6]]"
@@ -435,10 +432,10 @@ test "lookalikes go by their own names, in order, from either vacancy" {
   with_two_offices((north, south) => {
     (source, survivor) = (north.advertise(["exam"]), south.advertise(["exam"]))
     for at, name in ["Zara Wu", "Ali Hassan", "Hassan, Ali", "Hassan Ali", "ZARA WU"] {
-      _ = south.enter(survivor, name, "{at}@example.org")
+      _ = south.apply(survivor, name, "{at}@example.org")
     }
 
-    _ = north.enter(source, "Wu, Zara", "zara@example.org")
+    _ = north.apply(source, "Wu, Zara", "zara@example.org")
     alias = Given { name: "Hassan Ali", contact: "hassan@example.org" }
     expect try_correct(north.apply(source, "dev"), dev_by_email, [alias]).status() == 200
     expect try_merge(source, survivor).json_at("lookalikes") == "[[1,5,6],[2,3]]"
@@ -457,7 +454,7 @@ test "credit counts again when its step is put back, and a merged vacancy's step
     expect standing(fay) == "in_progress at interview"
     north.set_steps(survivor, ["exam"])
     expect standing(fay) == "ready"
-    late = admin().patch("/vacancies/{source}", scene.steps_request(["exam"]))
+    late = south.by(admin()).try_set_steps(source, ["exam"])
     expect is_conflict(late, "vacancy_removed")
   })
 }
@@ -478,7 +475,7 @@ test "a step that the source has dropped can't start an equivalence until it's p
     (source, survivor) = (north.advertise(["essay", "interview"]), south.advertise(["exam"]))
     gus = north.ready(source, "gus", ["essay"])
     north.set_steps(source, ["interview"])
-    body = scene.merge_request(source, survivor, 1, [("essay", "exam")])
+    body = merge_request(source, survivor, 1, [("essay", "exam")])
     expect admin().post("/merges/preview", body).status() == 400
     north.set_steps(source, ["interview", "essay"])
     expect admin().post("/merges", body).status() == 200
@@ -513,13 +510,13 @@ test "a check that was added goes through a merge, and the survivor can't drop i
 
 // Dev failed safeguarding on application 1, and has been hired on 2. Returns Pat, who's on 1's
 // panel.
-fn enter_dev_twice(south: scene.Office) -> scene.Person {
+fn enter_dev_twice(south: Office) -> Person {
   job = south.advertise(["exam", "safeguarding"])
   (pat, quinn) = (new_panel_member("pat"), new_panel_member("quinn"))
-  south.assign(south.enter(job, "Dev Lama", "dev@example.org"), pat)
+  south.assign(south.apply(job, "Dev Lama", "dev@example.org"), pat)
   pass(1, ["exam"])
   expect record(admin(), 1, "safeguarding", "failed").status() == 201
-  south.assign(south.enter(job, "Dev K. Lama", "+9779800000001"), quinn)
+  south.assign(south.apply(job, "Dev K. Lama", "+9779800000001"), quinn)
   pass(2, ["exam", "safeguarding"])
   expect south.settle(south.offer(2), "accepted").status() == 200
   pat
@@ -528,7 +525,7 @@ fn enter_dev_twice(south: scene.Office) -> scene.Person {
 test "a united application has all that both had, so a failed check stops its hire" {
   with_two_offices((_, south) => {
     pat = enter_dev_twice(south)
-    expect scene.unite_request(2, 1, by: south.client).send().status() == 403
+    expect try_unite(2, 1, by: south.client).status() == 403
     kept = try_unite(2, 1)
     expect kept.status() == 200 and kept.body == admin().get("/applications/2").body
     expect kept.text_at("name") == "Dev K. Lama" and kept.text_at("contact") == "+9779800000001"
@@ -538,7 +535,7 @@ test "a united application has all that both had, so a failed check stops its hi
     expect admin().get("/applications").int_at("items.size") == 1
 
     expect standing(2) == "failed at safeguarding"
-    expect admin().post("/applications/2/assessments/2/void", "").status() == 200
+    void_result(2, 2)
     expect standing(2) == "hired"
   })
 }
@@ -557,7 +554,7 @@ test "uniting takes two applications to one open vacancy, with at most one offer
 
     status: Str = each("declined", "accepted")
     for path in made { _ = south.settle(path, status) }
-    expect south.try_cancel(job).status() == 200
+    south.cancel(job)
     expect is_conflict(try_unite(1, 2), "vacancy_removed")
     expect is_conflict(try_unite(1, 3), "different_vacancies")
   })
@@ -566,9 +563,9 @@ test "uniting takes two applications to one open vacancy, with at most one offer
 test "a father isn't matched by his son's alias, since that name goes with another contact" {
   with_two_offices((north, south) => {
     (source, survivor) = (north.advertise(["safeguarding"]), south.advertise(["safeguarding"]))
-    pass(north.enter(source, "Ali Hassan", "+252615550100"), ["safeguarding"])
-    expect try_unite(1, north.enter(source, "Hassan Ali", "ali@example.org")).status() == 200
-    father = south.enter(survivor, "Hassan Ali", "+252615550100")
+    pass(north.apply(source, "Ali Hassan", "+252615550100"), ["safeguarding"])
+    expect try_unite(1, north.apply(source, "Hassan Ali", "ali@example.org")).status() == 200
+    father = south.apply(survivor, "Hassan Ali", "+252615550100")
     refused = try_merge(source, survivor)
     expect is_conflict(refused, "names_differ")
     expect refused.json_at("clashes") == `[{"code":"names_differ","application_ids":[1,3]}]`
@@ -583,15 +580,15 @@ test "a removed id and its contact lead to the application that it became" {
   with_two_offices((north, south) => {
     pat = enter_dev_twice(south)
     expect try_unite(2, 1).status() == 200
-    _ = admin().post("/applications/2/assessments/2/void", "")
+    void_result(2, 2)
     expect pat.client.get("/applications/1").int_at("id") == 2
     hidden = north.client.get("/applications/1")
     expect hidden.status() == 404 and hidden.body == north.client.get("/applications/99").body
-    expect south.enter(1, "Lama, Dev", "dev@example.org") == 2
-    expect is_conflict(south.try_enter(1, "Dev K. Lama", "dev@example.org"), "names_differ")
+    expect south.apply(1, "Lama, Dev", "dev@example.org") == 2
+    expect is_conflict(south.try_apply(1, "Dev K. Lama", "dev@example.org"), "names_differ")
 
     survivor = north.advertise(["exam"])
-    kept = north.enter(survivor, "Dev Lama", "dev@example.org")
+    kept = north.apply(survivor, "Dev Lama", "dev@example.org")
     contests = admin().get("/competition")
     expect contests.int_at("items.size") == 1
     expect contests.text_at("items.0.contact") == "dev@example.org"
@@ -613,7 +610,7 @@ test "a write to a removed id gets 404" {
     united = try_unite(2, 1).body
     writes: List<(Text, Text, Text)> = [
       ("POST", "withdraw", ""),
-      ("PUT", "candidate", scene.candidate("dev")),
+      ("PUT", "candidate", json.encode(candidate("dev"))),
       ("POST", "unite", `{"duplicate_id":2}`),
       ("POST", "assessments", `{"step":"exam","outcome":"passed"}`),
       ("POST", "assessments/2/void", ""),
@@ -663,8 +660,8 @@ test "two offers in one vacancy are listed as a clash by a merge, but not by uni
 test "a merge that's refused for a clash can be sent again under the same key" {
   with_two_offices((north, south) => {
     (source, survivor) = (north.advertise(["exam"]), south.advertise(["exam"]))
-    _ = north.enter(source, "Amina Rai", "rai@example.org")
-    bilal = south.enter(survivor, "Bilal Rai", "rai@example.org")
+    _ = north.apply(source, "Amina Rai", "rai@example.org")
+    bilal = south.apply(survivor, "Bilal Rai", "rai@example.org")
     retrying = admin().with_header("idempotency-key", "k")
     first = try_merge(source, survivor, by: retrying)
     second = try_merge(source, survivor, by: retrying)

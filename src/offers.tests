@@ -1,7 +1,9 @@
 import keys
 import tasks
 import server/scenarios
-import ./scene { admin, is_conflict, pass, record, standing, test_keys, with_two_offices }
+import ./scene {
+  admin, is_conflict, pass, record, standing, test_keys, void_result, with_two_offices,
+}
 
 with scenarios
 with Keys, keys.KeyChecks = test_keys()
@@ -15,7 +17,7 @@ test "an offer follows the last step, and accepting it hires the candidate" {
     made = north.offer(id)
     expect standing(id) == "offered"
     expect is_conflict(north.try_offer(id), "not_ready")
-    expect is_conflict(north.client.post("/applications/{id}/withdraw", ""), "has_offer")
+    expect is_conflict(north.try_withdraw(id), "has_offer")
     expect south.settle(made, "accepted").status() == 404
     expect north.settle(made, "accepted").status() == 200
     expect north.settle(made, "outstanding").status() == 400
@@ -44,9 +46,9 @@ test "openings can't be cut below the offers, and an outstanding offer stops a c
     _ = north.settle(made[0], "accepted")
     expect north.client.patch("/vacancies/{job}", `{"openings":2}`).status() == 200
     expect is_conflict(north.client.patch("/vacancies/{job}", `{"openings":1}`), "too_few_openings")
-    expect is_conflict(north.client.post("/vacancies/{job}/cancel", ""), "outstanding_offer")
+    expect is_conflict(north.try_cancel(job), "outstanding_offer")
     _ = north.settle(made[1], "declined")
-    expect north.client.post("/vacancies/{job}/cancel", "").status() == 200
+    north.cancel(job)
     expect north.settle(made[0], "declined").status() == 200
   })
 }
@@ -56,7 +58,7 @@ test "an offer can't be accepted once a check behind it is void" {
     id = north.apply(north.advertise(["medical"]), "amina")
     medical = record(north.client, id, "medical").int_at("id")
     made = north.offer(id)
-    _ = admin().post("/applications/{id}/assessments/{medical}/void", "")
+    void_result(id, medical)
     expect is_conflict(north.settle(made, "accepted"), "steps_lacking")
   })
 }
@@ -72,7 +74,7 @@ test "of several offers for the last opening, one is made" {
 test "a retry gets the offer that it made, even if a reply is lost" {
   with_two_offices((north, _) => {
     id = north.ready(north.advertise(["medical"]), "amina")
-    retrying = scene.Office { ..north, client: north.client.with_header("idempotency-key", "k") }
+    retrying = north.by(north.client.with_header("idempotency-key", "k"))
     _ = simulate(only: [:lost_reply], () => retrying.try_offer(id))
     expect retrying.try_offer(id).status() == 201
     expect admin().get("/applications/{id}").int_at("offers.size") == 1

@@ -1,6 +1,6 @@
 import keys
 import server/scenarios { anonymous }
-import ./scene { new_office, admin, is_conflict, test_keys, with_server }
+import ./scene { admin, is_conflict, new_office, test_keys, with_server }
 
 with scenarios
 with Keys, keys.KeyChecks = test_keys()

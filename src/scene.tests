@@ -1,4 +1,7 @@
 // What the scenes share. They run the real server beside an empty database.
+//
+// Where a helper has two forms, the one with `try_` returns any reply, and the other expects its
+// request to be granted. An Office's helpers act as its recruiter, and most others as the admin.
 import json
 import keys { FakeKeys }
 import sql
@@ -34,6 +37,8 @@ pub fn is_conflict(reply: Reply, code: Str) -> Bool {
   reply.status() == 409 and reply.text_at("code") == code
 }
 
+// ## Offices and accounts
+
 pub fn new_office(name: Str) -> Int {
   admin().post("/offices", json.object().put("name", name).finish()).int_at("id")
 }
@@ -67,6 +72,9 @@ pub fn staffed_office(name: Str) -> Office {
   Office { id, client: new_recruiter("{name} recruiter", id) }
 }
 
+// The same office's requests, from another caller.
+pub fn Office.by(self, client: TestClient) -> Office { Office { id: @id, client } }
+
 pub fn fill_catalog() {
   for name in ["screening", "essay", "exam", "interview", "safeguarding", "medical"] {
     is_check = name == "safeguarding" or name == "medical"
@@ -85,6 +93,8 @@ pub fn with_catalog(scene: fn()) {
 pub fn with_two_offices(scene: fn(Office, Office)) {
   with_catalog(() => scene(staffed_office("North"), staffed_office("South")))
 }
+
+// ## Vacancies
 
 pub fn Office.try_advertise(self, steps: [Str], openings: Int = 1) -> Reply {
   body = json.object().put("office_id", @id).put("title", "Nurse").put("openings", openings)
@@ -105,39 +115,51 @@ pub fn Office.set_steps(self, job: Int, steps: [Str]) {
   expect @try_set_steps(job, steps).status() == 200
 }
 
-pub fn candidate(name: Str) -> Text {
-  json.object().put("name", name).put("contact", "{name}@example.org").finish()
-}
+pub fn Office.try_cancel(self, job: Int) -> Reply { @client.post("/vacancies/{job}/cancel", "") }
+pub fn Office.cancel(self, job: Int) { expect @try_cancel(job).status() == 200 }
 
-pub fn Office.try_apply(self, job: Int, name: Str) -> Reply {
-  @client.post("/vacancies/{job}/applications", candidate(name))
-}
+// ## Applications
 
-pub fn Office.apply(self, job: Int, name: Str) -> Int { @try_apply(job, name).int_at("id") }
-
+// A name and a contact, as they're sent or shown.
 pub data Given is json.Json { name: Text, contact: Text }
 
-pub fn Office.try_enter(self, job: Int, name: Str, contact: Str) -> Reply {
-  @client.post("/vacancies/{job}/applications", json.encode(Given { name, contact }))
+pub fn candidate(name: Str) -> Given { Given { name, contact: "{name}@example.org" } }
+
+pub const dev_by_email = Given { name: "Dev Lama", contact: "dev@example.org" }
+pub const dev_by_phone = Given { name: "Dev Lama", contact: "+9779800000001" }
+pub const family_phone: Str = "+252615550100"
+
+// Without a contact, they give an address that's made from their name.
+pub fn Office.try_apply(self, job: Int, name: Str, contact: Str? = none) -> Reply {
+  given = if contact is some(typed) { Given { name, contact: typed } } else { candidate(name) }
+  @client.post("/vacancies/{job}/applications", json.encode(given))
 }
 
-pub fn Office.enter(self, job: Int, name: Str, contact: Str) -> Int {
-  @try_enter(job, name, contact).int_at("id")
+pub fn Office.apply(self, job: Int, name: Str, contact: Str? = none) -> Int {
+  @try_apply(job, name, contact).int_at("id")
 }
+
+pub fn Office.try_withdraw(self, id: Int) -> Reply {
+  @client.post("/applications/{id}/withdraw", "")
+}
+
+pub fn Office.withdraw(self, id: Int) { expect @try_withdraw(id).status() == 200 }
 
 data SentCorrection is json.Json { name: Text, contact: Text, aliases: List<Given>? }
 
-pub fn try_correct(id: Int, own: Given, aliases: List<Given>? = none) -> Reply {
+pub fn try_correct(
+  id: Int,
+  own: Given,
+  aliases: List<Given>? = none,
+  by: TestClient? = none,
+) -> Reply {
   body = json.encode(SentCorrection { name: own.name, contact: own.contact, aliases })
-  admin().put("/applications/{id}/candidate", body)
+  (by else admin()).put("/applications/{id}/candidate", body)
 }
 
 pub fn aliases_of(id: Int) -> List<Given> {
   json.decode<List<Given>>(admin().get("/applications/{id}").json_at("aliases"))
 }
-
-pub const dev_by_email = Given { name: "Dev Lama", contact: "dev@example.org" }
-pub const dev_by_phone = Given { name: "Dev Lama", contact: "+9779800000001" }
 
 // Two ways to type one name.
 pub const respellings: List<(Text, Text)> = [
@@ -147,14 +169,11 @@ pub const respellings: List<(Text, Text)> = [
   ("Sean O'Neil", "Sean O’Neil"),
 ]
 
-// Everyone who applies this way gives the same phone number.
-pub fn Office.try_apply_by_phone(self, job: Int, name: Str) -> Reply {
-  @try_enter(job, name, "+252615550100")
-}
-
 pub fn Office.assign(self, id: Int, member: Person) {
   expect @client.put("/applications/{id}/panel/{member.id}", "").status() == 204
 }
+
+// ## Results and offers
 
 pub fn record(client: TestClient, id: Int, step: Str, outcome: Str = "passed") -> Reply {
   body = json.object().put("step", step).put("outcome", outcome).finish()
@@ -164,6 +183,22 @@ pub fn record(client: TestClient, id: Int, step: Str, outcome: Str = "passed") -
 pub fn pass(id: Int, steps: [Str]) {
   for step in steps { expect record(admin(), id, step).status() == 201 }
 }
+
+// The id of the application's first result that has this step and outcome.
+pub fn result_of(id: Int, step: Str, outcome: Str = "passed") -> Int {
+  results = json.parse(admin().get("/applications/{id}").json_at("assessments"))
+  found = results.root().items().first_where(each => {
+    each.at("step").text() == step and each.at("outcome").text() == outcome
+  }) else panic("it has no such result")
+
+  found.at("id").int()
+}
+
+pub fn try_void(id: Int, result: Int, by: TestClient? = none) -> Reply {
+  (by else admin()).post("/applications/{id}/assessments/{result}/void", "")
+}
+
+pub fn void_result(id: Int, result: Int) { expect try_void(id, result).status() == 200 }
 
 // As in "in_progress at interview", or "ready".
 pub fn standing(id: Int) -> Text {
@@ -198,14 +233,16 @@ pub fn Office.hire(self, job: Int, name: Str, steps: [Str]) -> (Int, Text) {
   (id, made)
 }
 
-pub fn Office.try_cancel(self, job: Int) -> Reply { @client.post("/vacancies/{job}/cancel", "") }
+// ## Uniting and merging
 
 pub fn unite_request(kept: Int, duplicate: Int, by: TestClient? = none) -> scenarios.Call {
   body = json.object().put("duplicate_id", duplicate).finish()
   (by else admin()).new_request("POST", "/applications/{kept}/unite", body)
 }
 
-pub fn try_unite(kept: Int, duplicate: Int) -> Reply { unite_request(kept, duplicate).send() }
+pub fn try_unite(kept: Int, duplicate: Int, by: TestClient? = none) -> Reply {
+  unite_request(kept, duplicate, by).send()
+}
 
 data SentEquivalence is json.Json { step: Text, counts_as: Text }
 

@@ -2,8 +2,8 @@ import json
 import keys
 import server/scenarios
 import ./scene {
-  admin, is_conflict, new_panel_member, pass, record, standing, test_keys, try_merge,
-  with_two_offices,
+  admin, is_conflict, new_panel_member, pass, record, result_of, send_sql, standing, test_keys,
+  try_merge, void_result, with_two_offices,
 }
 
 with scenarios
@@ -23,12 +23,13 @@ test "a vacancy takes its steps from the catalog, in its own order" {
 
 test "a recruiter reaches only their own office's vacancies" {
   with_two_offices((north, south) => {
-    path = "/vacancies/{north.advertise(["interview"])}"
+    job = north.advertise(["interview"])
+    path = "/vacancies/{job}"
     expect south.client.get("/vacancies").int_at("items.size") == 0
     expect south.client.get(path).status() == 404
     expect south.client.patch(path, `{"openings":2}`).status() == 404
-    expect south.client.post("{path}/cancel", "").status() == 404
-    expect scene.Office { ..south, id: north.id }.try_advertise(["interview"]).status() == 403
+    expect south.try_cancel(job).status() == 404
+    expect north.by(south.client).try_advertise(["interview"]).status() == 403
     expect new_panel_member("pat").client.get(path).status() == 403
     expect admin().get(path).status() == 200
   })
@@ -36,14 +37,15 @@ test "a recruiter reaches only their own office's vacancies" {
 
 test "a vacancy can be changed until it's cancelled" {
   with_two_offices((north, _) => {
-    path = "/vacancies/{north.advertise(["interview"])}"
+    job = north.advertise(["interview"])
+    path = "/vacancies/{job}"
     expect north.client.patch(path, `{"openings":3}`).text_at("title") == "Nurse"
     expect north.client.patch(path, `{"title":"Medic"}`).int_at("openings") == 3
-    expect north.client.post("{path}/cancel", "").text_at("state") == "cancelled"
+    expect north.try_cancel(job).text_at("state") == "cancelled"
     expect north.client.get("/vacancies?state=open").int_at("items.size") == 0
     expect north.client.get("/vacancies?state=cancelled").text_at("items.0.title") == "Medic"
     expect is_conflict(north.client.patch(path, `{"openings":2}`), "vacancy_removed")
-    expect is_conflict(north.client.post("{path}/cancel", ""), "vacancy_removed")
+    expect is_conflict(north.try_cancel(job), "vacancy_removed")
   })
 }
 
@@ -56,7 +58,7 @@ test "a vacancy isn't cancelled until a hire has passed the check that a merge g
     expect south.client.get("/vacancies/{job}").text_at("state") == "open"
 
     pass(fay, ["medical"])
-    expect south.try_cancel(job).status() == 200
+    south.cancel(job)
     expect standing(fay) == "hired"
   })
 }
@@ -76,7 +78,7 @@ test "someone who accepted and then failed stops a cancellation until their offe
     expect is_conflict(south.try_cancel(job), "steps_lacking")
 
     expect south.settle(fays_offer, each("withdrawn", "declined")).status() == 200
-    expect south.try_cancel(job).status() == 200
+    south.cancel(job)
     expect standing(gus) == "hired"
   })
 }
@@ -85,7 +87,7 @@ test "a hire whose pass is void stops a cancellation" {
   with_two_offices((north, _) => {
     job = north.advertise(["exam"])
     (hana, _) = north.hire(job, "hana", ["exam"])
-    expect admin().post("/applications/{hana}/assessments/1/void", "").status() == 200
+    void_result(hana, result_of(hana, "exam"))
     expect is_conflict(north.try_cancel(job), "steps_lacking")
   })
 }
@@ -94,8 +96,8 @@ test "a vacancy that was once cancelled under an unfinished hire stays cancelled
   with_two_offices((north, _) => {
     job = north.advertise(["exam"])
     (hana, made) = north.hire(job, "hana", ["exam"])
-    scene.send_sql("update assessment set voided_by = 1")
-    scene.send_sql("update vacancy set state = 'cancelled'")
+    send_sql("update assessment set voided_by = 1")
+    send_sql("update vacancy set state = 'cancelled'")
     expect is_conflict(north.try_cancel(job), "vacancy_removed")
     expect standing(hana) == "in_progress at exam"
     expect north.settle(made, "withdrawn").status() == 200
@@ -178,7 +180,7 @@ test "a refused change of steps changes nothing, and a request without them leav
     expect is_conflict(crowded, "too_few_openings")
     expect south.try_set_steps(job, ["interview"]).status() == 404
     pat = new_panel_member("pat")
-    expect pat.client.patch(path, scene.steps_request(["interview"])).status() == 403
+    expect north.by(pat.client).try_set_steps(job, ["interview"]).status() == 403
     expect north.client.get(path).body == before
 
     renamed = north.client.patch(path, `{"title":"Midwife"}`)
@@ -212,7 +214,7 @@ test "a required check can be moved, but nobody can drop it to hire someone who 
 test "a cancelled vacancy's steps can't be changed" {
   with_two_offices((north, _) => {
     job = north.advertise(["medical"])
-    expect north.try_cancel(job).status() == 200
+    north.cancel(job)
     expect is_conflict(north.try_set_steps(job, [each("medical", "exam")]), "vacancy_removed")
     expect north.try_set_steps(job, ["juggling"]).status() == 400
   })
