@@ -3,8 +3,8 @@ import tasks
 import server/scenarios { wait }
 import server/test_db
 import ./scene {
-  Person, admin, is_conflict, new_coordinator, new_office, new_panel_member, new_recruiter, record,
-  test_keys, with_server, with_token, with_two_offices,
+  Person, admin, is_conflict, new_coordinator, new_office, new_panel_member, new_recruiter, race,
+  record, test_keys, with_server, with_token, with_two_offices,
 }
 
 with scenarios
@@ -92,13 +92,11 @@ test "once a token's end has been answered, nothing more is saved with it" {
 }
 
 test "a revocation wins its race with a coordinator who is replacing their own token" {
-  first = each(0, 1)
   with_server(() => {
     deputy = new_coordinator("deputy")
     path = "/accounts/{deputy.id}/token"
-    calls = [deputy.client.new_request("POST", path, ""), admin().new_request("DELETE", path, "")]
-    statuses = tasks.map_index(2, i => calls[(first + i) % 2].send().status())
-    expect statuses.sorted() is [201, 204] | [204, 401]
+    statuses = race(() => deputy.client.post(path, ""), () => admin().delete(path))
+    expect statuses is [201, 204] | [204, 401]
     expect test_db.rows("select id from account where token_hash is not null").is_empty()
   })
 }

@@ -1,9 +1,9 @@
 import keys
-import tasks
 import server/scenarios
 import ./scene {
   Given, admin, aliases_of, candidate, dev_by_email, dev_by_phone, family_phone, is_conflict,
-  record, respellings, send_sql, standing, test_keys, try_correct, try_merge, with_two_offices,
+  race_all, record, respellings, send_sql, standing, test_keys, try_correct, try_merge,
+  with_two_offices,
 }
 
 with scenarios
@@ -25,7 +25,8 @@ test "applying again gives the same application, even after withdrawing" {
 test "applications that arrive together become one" {
   with_two_offices((north, _) => {
     job = north.advertise(["interview"])
-    expect Set.of(tasks.map_index(4, _ => north.apply(job, "amina"))).size == 1
+    replies = race_all(4, _ => north.try_apply(job, "amina"))
+    expect Set.of(replies.map(reply => reply.int_at("id"))).size == 1
   })
 }
 

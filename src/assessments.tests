@@ -1,10 +1,9 @@
 import json
 import keys
-import tasks
 import server/scenarios
 import ./scene {
-  admin, is_conflict, new_coordinator, new_panel_member, pass, record, standing, test_keys,
-  try_void, void_result, with_two_offices,
+  admin, is_conflict, new_coordinator, new_panel_member, pass, race, race_all, record, standing,
+  test_keys, try_void, void_result, with_two_offices,
 }
 
 with scenarios
@@ -45,17 +44,19 @@ test "a failure outlasts applying again, until a coordinator voids it" {
 test "of two results that arrive together, one is recorded" {
   with_two_offices((north, _) => {
     id = north.apply(north.advertise(["exam"]), "amina")
-    outcomes = ["passed", "failed"]
-    statuses = tasks.map_index(2, i => record(north.client, id, "exam", outcomes[i]).status())
-    expect statuses.sorted() == [201, 409]
+    statuses = race(
+      () => record(north.client, id, "exam", "passed"),
+      () => record(north.client, id, "exam", "failed"),
+    )
+    expect statuses == [201, 409]
   })
 }
 
 test "a check's failure is recorded when a pass arrives with it, and the pass only if it's first" {
   with_two_offices((north, _) => {
     id = north.apply(north.advertise(["medical"]), "amina")
-    outcomes = each(["passed", "failed"], ["failed", "passed"])
-    replies = tasks.map_index(2, i => record(north.client, id, "medical", outcomes[i]))
+    outcomes = ["passed", "failed"]
+    replies = race_all(2, at => record(north.client, id, "medical", outcomes[at]))
     saved = json.parse(admin().get("/applications/{id}").body)
       .at("assessments")
       .items()

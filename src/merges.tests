@@ -4,8 +4,8 @@ import ./access { ApplicationId }
 import ./saving { United }
 import ./scene {
   Given, Office, Person, admin, aliases_of, candidate, dev_by_email, dev_by_phone, family_phone,
-  is_conflict, merge_request, new_panel_member, pass, record, respellings, result_of, standing,
-  test_keys, try_correct, try_merge, try_unite, void_result, with_two_offices,
+  is_conflict, merge_request, new_panel_member, pass, race, record, respellings, result_of,
+  standing, test_keys, try_correct, try_merge, try_unite, void_result, with_two_offices,
 }
 
 with scenarios
@@ -671,5 +671,22 @@ test "a merge that's refused for a clash can be sent again under the same key" {
     _ = try_correct(bilal, Given { name: "Bilal Rai", contact: "bilal@example.org" })
     merged = try_merge(source, survivor, by: retrying)
     expect merged.status() == 200 and merged.json_at("united") == "[]"
+  })
+}
+
+test "of two opposite merges, one is made" {
+  with_two_offices((north, south) => {
+    (one, other) = (north.advertise(["medical"]), south.advertise(["medical"]))
+    expect race(() => try_merge(one, other), () => try_merge(other, one)) == [200, 409]
+  })
+}
+
+test "of two opposite unions, one is made" {
+  with_two_offices((north, _) => {
+    job = north.advertise(["medical"])
+    (dev, lama) = (north.ready(job, "dev"), north.apply(job, "lama"))
+    expect race(() => try_unite(dev, lama), () => try_unite(lama, dev)) == [200, 404]
+    left = admin().get("/applications")
+    expect left.int_at("items.size") == 1 and left.text_at("items.0.standing.status") == "ready"
   })
 }

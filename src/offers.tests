@@ -1,8 +1,8 @@
 import keys
-import tasks
 import server/scenarios
 import ./scene {
-  admin, is_conflict, pass, record, standing, test_keys, void_result, with_two_offices,
+  admin, is_conflict, pass, race, race_all, record, sorted_statuses, standing, test_keys,
+  void_result, with_two_offices,
 }
 
 with scenarios
@@ -67,7 +67,17 @@ test "of several offers for the last opening, one is made" {
   with_two_offices((north, _) => {
     job = north.advertise(["medical"])
     ids = ["amina", "bilal", "chen"].map(name => north.ready(job, name))
-    expect tasks.map_index(3, i => north.try_offer(ids[i]).status()).sorted() == [201, 409, 409]
+    expect sorted_statuses(race_all(3, at => north.try_offer(ids[at]))) == [201, 409, 409]
+  })
+}
+
+test "an acceptance that races an offer's withdrawal doesn't bring it back" {
+  with_two_offices((north, _) => {
+    id = north.ready(north.advertise(["medical"]), "amina")
+    (made, by_admin) = (north.offer(id), north.by(admin()))
+    statuses =
+      race(() => by_admin.settle(made, "accepted"), () => by_admin.settle(made, "withdrawn"))
+    expect statuses is [200, 200 | 409] and standing(id) == "ready"
   })
 }
 

@@ -5,6 +5,7 @@
 import json
 import keys { FakeKeys }
 import sql
+import tasks
 import server/db { Schema }
 import server/scenarios { Reply, TestClient, as_user }
 import server/test_db
@@ -35,6 +36,26 @@ pub fn admin() -> TestClient { with_token("admin", admin_token) }
 
 pub fn is_conflict(reply: Reply, code: Str) -> Bool {
   reply.status() == 409 and reply.text_at("code") == code
+}
+
+// ## Races
+
+// Sends requests 0 to `count - 1` at once, and returns their replies in that order. The test is run
+// again with each of them going first.
+pub fn race_all(count: Int, send: fn(Int) -> Reply) -> List<Reply> {
+  first = each(0..count)
+  replies = tasks.map_index(count, turn => send((first + turn) % count))
+  replies[count - first..] + replies[..count - first]
+}
+
+// Races two requests, and returns their statuses from the lowest.
+pub fn race(one: fn() -> Reply, other: fn() -> Reply) -> List<Int> {
+  sorted_statuses(race_all(2, at => if at == 0 { one() } else { other() }))
+}
+
+// From the lowest.
+pub fn sorted_statuses(replies: [Reply]) -> List<Int> {
+  replies.map(reply => reply.status()).sorted()
 }
 
 // ## Offices and accounts
@@ -235,13 +256,9 @@ pub fn Office.hire(self, job: Int, name: Str, steps: [Str]) -> (Int, Text) {
 
 // ## Uniting and merging
 
-pub fn unite_request(kept: Int, duplicate: Int, by: TestClient? = none) -> scenarios.Call {
-  body = json.object().put("duplicate_id", duplicate).finish()
-  (by else admin()).new_request("POST", "/applications/{kept}/unite", body)
-}
-
 pub fn try_unite(kept: Int, duplicate: Int, by: TestClient? = none) -> Reply {
-  unite_request(kept, duplicate, by).send()
+  body = json.object().put("duplicate_id", duplicate).finish()
+  (by else admin()).post("/applications/{kept}/unite", body)
 }
 
 data SentEquivalence is json.Json { step: Text, counts_as: Text }
