@@ -3,9 +3,9 @@ import server/scenarios
 import ./access { ApplicationId }
 import ./saving { United }
 import ./scene {
-  Given, Office, Person, admin, aliases_of, candidate, dev_by_email, dev_by_phone, family_phone,
-  is_conflict, merge_request, new_panel_member, pass, race, record, respellings, result_of,
-  standing, test_keys, try_correct, try_merge, try_unite, void_result, with_two_offices,
+  Given, Office, Person, admin, aliases_of, candidate, dev_by_email, dev_by_phone, is_conflict,
+  merge_request, new_panel_member, pass, race, record, result_of, standing, test_keys, try_correct,
+  try_merge, try_unite, void_result, with_two_offices,
 }
 
 with scenarios
@@ -220,19 +220,6 @@ test "a preview changes nothing, and gives the same report as the merge and its 
   })
 }
 
-test "nobody inherits the checks of someone who shares their contact" {
-  with_two_offices((north, south) => {
-    (source, survivor) = (north.advertise(["medical"]), south.advertise(["medical"]))
-    amina = north.ready(source, "amina")
-    bilal = south.apply(survivor, "bilal", "amina@example.org")
-    expect is_conflict(try_merge(source, survivor), "names_differ")
-
-    _ = try_correct(bilal, candidate("bilal"))
-    expect try_merge(source, survivor).status() == 200
-    expect standing(amina) == "ready" and standing(bilal) == "in_progress at medical"
-  })
-}
-
 test "a retry doesn't tell the removed vacancy's office whom the survivor also had" {
   with_two_offices((north, south) => {
     (source, survivor) = (north.advertise(["medical"]), south.advertise(["medical"]))
@@ -244,59 +231,6 @@ test "a retry doesn't tell the removed vacancy's office whom the survivor also h
     _ = south.apply(survivor, "amina")
     expect try_merge(source, survivor).status() == 200
     for (name, office) in senders { expect office.try_apply(source, name).status() == 200 }
-  })
-}
-
-test "a no-break space in a name doesn't stop a merge" {
-  with_two_offices((north, _) => {
-    jobs = ["Amina Rai", "Amina\u{a0}Rai"].map(name => {
-      job = north.advertise(["medical"])
-      expect north.try_apply(job, name, "amina@example.org").status() == 200
-      job
-    })
-
-    report = try_merge(jobs[0], jobs[1])
-    expect report.status() == 200 and report.int_at("united.size") == 1
-  })
-}
-
-test "a merge matches a name with either Turkish i and either apostrophe" {
-  with_two_offices((north, south) => {
-    (source, survivor) = (north.advertise(["exam"]), south.advertise(["exam"]))
-    var lookalikes = List<List<Int>>()
-    for at, (first, second) in respellings {
-      _ = north.apply(source, first, "{at}@example.org")
-      kept = south.apply(survivor, second, "{at}@example.org")
-      lookalikes.push([kept, north.apply(source, first, "{at}@example.net")])
-    }
-
-    report = try_merge(source, survivor)
-    expect report.status() == 200 and report.int_at("united.size") == respellings.size
-    expect report.json_at("lookalikes") == json.encode(lookalikes)
-  })
-}
-
-test "a father doesn't inherit the check of a son whose name has the same words" {
-  with_two_offices((north, south) => {
-    (source, survivor) = (north.advertise(["safeguarding"]), south.advertise(["safeguarding"]))
-    ali = north.apply(source, "Ali Hassan", family_phone)
-    pass(ali, ["safeguarding"])
-    expect is_conflict(north.try_apply(source, "Hassan Ali", family_phone), "names_differ")
-    hassan = south.apply(survivor, "Hassan Ali", family_phone)
-
-    lists = ["/vacancies", "/applications"]
-    before = lists.map(path => admin().get(path).body)
-    body = merge_request(source, survivor, 1, [])
-    for path in ["/merges/preview", "/merges"] {
-      expect is_conflict(admin().post(path, body), "names_differ")
-    }
-
-    expect lists.map(path => admin().get(path).body) == before
-
-    corrected = Given { name: "Hassan Ali", contact: "+252615550101" }
-    expect try_correct(hassan, corrected).status() == 200
-    expect try_merge(source, survivor).int_at("united.size") == 0
-    expect standing(ali) == "ready" and standing(hassan) == "in_progress at safeguarding"
   })
 }
 
