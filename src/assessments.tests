@@ -23,6 +23,30 @@ test "a candidate takes each step once, in order" {
   })
 }
 
+test "notes have up to 2,000 characters" {
+  with_two_offices((north, _) => {
+    path = "/applications/{north.apply(north.advertise(["exam"]), "amina")}/assessments"
+    for (size, status) in [(2_001, 400), (2_000, 201)] {
+      result = json.object().put("step", "exam").put("outcome", "passed")
+      expect north.client.post(path, result.put("notes", "é".repeat(size)).finish()).status()
+        == status
+    }
+  })
+}
+
+test "of two results that arrive together, one is recorded" {
+  with_two_offices((north, _) => {
+    id = north.apply(north.advertise(["exam"]), "amina")
+    statuses = race(
+      () => record(north.client, id, "exam", "passed"),
+      () => record(north.client, id, "exam", "failed"),
+    )
+    expect statuses == [201, 409]
+  })
+}
+
+// ## Voiding
+
 test "a failure outlasts applying again, until a coordinator voids it" {
   with_two_offices((north, _) => {
     job = north.advertise(["medical"])
@@ -41,34 +65,19 @@ test "a failure outlasts applying again, until a coordinator voids it" {
   })
 }
 
-test "of two results that arrive together, one is recorded" {
+test "a result that's voided twice keeps the first coordinator's id" {
   with_two_offices((north, _) => {
     id = north.apply(north.advertise(["exam"]), "amina")
-    statuses = race(
-      () => record(north.client, id, "exam", "passed"),
-      () => record(north.client, id, "exam", "failed"),
-    )
-    expect statuses == [201, 409]
-  })
-}
-
-test "a check's failure is recorded when a pass arrives with it, and the pass only if it's first" {
-  with_two_offices((north, _) => {
-    id = north.apply(north.advertise(["medical"]), "amina")
-    outcomes = ["passed", "failed"]
-    replies = race_all(2, at => record(north.client, id, "medical", outcomes[at]))
-    saved = json.parse(admin().get("/applications/{id}").body)
-      .at("assessments")
-      .items()
-      .map(taken => taken.at("outcome").text())
-    expect saved == ["passed", "failed"] or saved == ["failed"]
-    for at, reply in replies {
-      expect reply.status() == if saved.has(outcomes[at]) { 201 } else { 409 }
+    taken = record(north.client, id, "exam").int_at("id")
+    (first, second) = (new_coordinator("first"), new_coordinator("second"))
+    for coordinator in [first, second] {
+      voided = try_void(id, taken, by: coordinator.client)
+      expect voided.status() == 200 and voided.int_at("voided_by") == first.id
     }
-
-    expect standing(id) == "failed at medical"
   })
 }
+
+// ## A required check's late failure
 
 const both: [Str] = ["interview", "safeguarding"]
 
@@ -146,25 +155,20 @@ test "someone who has withdrawn can fail a check, unless the vacancy has been re
   })
 }
 
-test "a result that's voided twice keeps the first coordinator's id" {
+test "a check's failure is recorded when a pass arrives with it, and the pass only if it's first" {
   with_two_offices((north, _) => {
-    id = north.apply(north.advertise(["exam"]), "amina")
-    taken = record(north.client, id, "exam").int_at("id")
-    (first, second) = (new_coordinator("first"), new_coordinator("second"))
-    for coordinator in [first, second] {
-      voided = try_void(id, taken, by: coordinator.client)
-      expect voided.status() == 200 and voided.int_at("voided_by") == first.id
+    id = north.apply(north.advertise(["medical"]), "amina")
+    outcomes = ["passed", "failed"]
+    replies = race_all(2, at => record(north.client, id, "medical", outcomes[at]))
+    saved = json.parse(admin().get("/applications/{id}").body)
+      .at("assessments")
+      .items()
+      .map(taken => taken.at("outcome").text())
+    expect saved == ["passed", "failed"] or saved == ["failed"]
+    for at, reply in replies {
+      expect reply.status() == if saved.has(outcomes[at]) { 201 } else { 409 }
     }
-  })
-}
 
-test "notes have up to 2,000 characters" {
-  with_two_offices((north, _) => {
-    path = "/applications/{north.apply(north.advertise(["exam"]), "amina")}/assessments"
-    for (size, status) in [(2_001, 400), (2_000, 201)] {
-      result = json.object().put("step", "exam").put("outcome", "passed")
-      expect north.client.post(path, result.put("notes", "é".repeat(size)).finish()).status()
-        == status
-    }
+    expect standing(id) == "failed at medical"
   })
 }

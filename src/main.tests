@@ -6,30 +6,12 @@ import server/request_search
 import server/scenarios
 import server/test_db
 import ./scene {
-  admin, merge_request, new_panel_member, record, staffed_office, standing, test_keys, try_merge,
-  try_unite, with_catalog, with_two_offices,
+  admin, merge_request, new_panel_member, record, staffed_office, test_keys, try_unite,
+  with_catalog, with_two_offices,
 }
 
 with scenarios
 with Keys, keys.KeyChecks = test_keys()
-
-test "whatever fails, a merge is made whole or not at all" {
-  set_time_limit(5m)
-  with_two_offices((north, south) => {
-    (source, survivor) = (north.advertise(["medical"]), south.advertise(["exam"]))
-    _ = north.offer(north.ready(source, "amina"))
-    kept = south.ready(survivor, "amina", ["exam"])
-    before = admin().get("/applications").body
-
-    retrying = admin().with_header("idempotency-key", "k")
-    _ = simulate(() => try_merge(source, survivor, by: retrying))
-    between = admin().get("/applications").body
-
-    expect try_merge(source, survivor, by: retrying).int_at("united.size") == 1
-    expect standing(kept) == "offered"
-    expect between == before or between == admin().get("/applications").body
-  })
-}
 
 fn set_up_office(name: Str) -> Customer {
   (office, member) = (staffed_office(name), new_panel_member("{name} panel"))

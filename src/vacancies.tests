@@ -49,6 +49,8 @@ test "a vacancy can be changed until it's cancelled" {
   })
 }
 
+// ## Cancelling
+
 test "a vacancy isn't cancelled until a hire has passed the check that a merge gave them" {
   with_two_offices((north, south) => {
     (source, job) = (north.advertise(["exam"]), south.advertise(["exam", "medical"]))
@@ -211,6 +213,17 @@ test "a required check can be moved, but nobody can drop it to hire someone who 
   })
 }
 
+test "too few openings are refused before a dropped check is" {
+  with_two_offices((north, _) => {
+    job = north.advertise(["medical"], openings: 2)
+    for name in ["amina", "ben"] { _ = north.offer(north.ready(job, name)) }
+    for (openings, code) in [(1, "too_few_openings"), (2, "required_check")] {
+      body = json.object().put("steps", ["exam"]).put("openings", openings).finish()
+      expect is_conflict(north.client.patch("/vacancies/{job}", body), code)
+    }
+  })
+}
+
 test "a cancelled vacancy's steps can't be changed" {
   with_two_offices((north, _) => {
     job = north.advertise(["medical"])
@@ -236,16 +249,5 @@ test "a new list has up to 50 steps, and a vacancy that a merge took past that c
     expect renamed.status() == 200 and step_names(renamed) == names + ["medical"]
     expect north.try_set_steps(job, fifty + ["medical"]).status() == 400
     north.set_steps(job, fifty[1..] + ["medical"])
-  })
-}
-
-test "too few openings are refused before a dropped check is" {
-  with_two_offices((north, _) => {
-    job = north.advertise(["medical"], openings: 2)
-    for name in ["amina", "ben"] { _ = north.offer(north.ready(job, name)) }
-    for (openings, code) in [(1, "too_few_openings"), (2, "required_check")] {
-      body = json.object().put("steps", ["exam"]).put("openings", openings).finish()
-      expect is_conflict(north.client.patch("/vacancies/{job}", body), code)
-    }
   })
 }
