@@ -2,7 +2,7 @@ import keys
 import server/scenarios
 import ./scene {
   Given, admin, dev_by_email, dev_by_phone, family_phone, new_panel_member, record, test_keys,
-  try_correct, try_merge, with_two_offices,
+  try_correct, try_merge, unknown_id, with_two_offices,
 }
 
 with scenarios
@@ -41,7 +41,7 @@ test "withdrawing or cancelling ends a competition, except for someone who was h
     next = admin().get("/competition?limit=1").text_at("next")
     expect admin().get("/competition?after={next}").text_at("items.0.contact") == "chen@example.org"
     expect admin().get("/competition?vacancy_id={first}").int_at("items.size") == 2
-    expect admin().get("/competition?vacancy_id=99").int_at("items.size") == 0
+    expect admin().get("/competition?vacancy_id={unknown_id}").int_at("items.size") == 0
 
     north.cancel(first)
     left = admin().get("/competition")

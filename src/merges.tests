@@ -1,12 +1,9 @@
 // What a merge carries. merges/ has the tests of credit, matching, clashes and the report.
-import json
 import keys
 import server/scenarios
-import ./access { ApplicationId }
-import ./saving { United }
 import ./scene {
   admin, is_conflict, new_panel_member, pass, race, record, standing, test_keys, try_merge,
-  with_two_offices,
+  united_json, unknown_id, with_two_offices,
 }
 
 with scenarios
@@ -17,7 +14,7 @@ test "a merge takes a coordinator and two open vacancies" {
     (source, survivor) = (north.advertise(["exam"]), north.advertise(["exam"]))
     expect try_merge(source, survivor, by: north.client).status() == 403
     expect try_merge(source, source).status() == 400
-    expect try_merge(source, 99).status() == 404
+    expect try_merge(source, unknown_id).status() == 404
     expect try_merge(source, survivor).status() == 200
     expect is_conflict(try_merge(source, survivor), "vacancy_removed")
     expect is_conflict(try_merge(survivor, source), "vacancy_removed")
@@ -34,8 +31,7 @@ test "a merge unites repeat applications, and places everyone at the first step 
 
     report = try_merge(source, survivor, openings: 3)
     expect report.int_at("survivor.openings") == 3
-    expect report.json_at("united")
-      == json.encode([United { removed_id: ApplicationId(moved), kept_id: ApplicationId(kept) }])
+    expect report.json_at("united") == united_json([(moved, kept)])
     expect report.int_at("placements.size") == 2
     expect report.text_at("placements.0.standing.next_step") == "exam"
     expect north.client.get("/vacancies/{source}").int_at("merged_into") == survivor

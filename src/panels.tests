@@ -1,6 +1,6 @@
 import keys
 import server/scenarios
-import ./scene { new_panel_member, record, test_keys, with_two_offices }
+import ./scene { new_panel_member, record, test_keys, unknown_id, with_two_offices }
 
 with scenarios
 with Keys, keys.KeyChecks = test_keys()
@@ -32,6 +32,6 @@ test "only the vacancy's own recruiters choose its panels, from panel members" {
     expect pat.client.put("/applications/{id}/panel/{pat.id}", "").status() == 403
     expect south.client.put("/applications/{id}/panel/{pat.id}", "").status() == 404
     expect north.client.put("/applications/{id}/panel/1", "").status() == 400
-    expect north.client.put("/applications/{id}/panel/99", "").status() == 404
+    expect north.client.put("/applications/{id}/panel/{unknown_id}", "").status() == 404
   })
 }

@@ -34,6 +34,9 @@ pub fn with_token(name: Str, token: Str) -> TestClient {
 
 pub fn admin() -> TestClient { with_token("admin", admin_token) }
 
+// An id that no row has.
+pub const unknown_id = 9_999
+
 pub fn is_conflict(reply: Reply, code: Str) -> Bool {
   reply.status() == 409 and reply.text_at("code") == code
 }
@@ -288,4 +291,18 @@ pub fn try_merge(
     "/merges",
     merge_request(source, survivor, openings, equivalent, same_people),
   )
+}
+
+data ShownUnion is json.Json { removed_id: Int, kept_id: Int }
+
+// A report's `united`, from each removed id and the id that was kept.
+pub fn united_json(ids: [(Int, Int)]) -> Text {
+  json.encode(ids.map(((removed_id, kept_id)) => ShownUnion { removed_id, kept_id }))
+}
+
+data ShownClash is json.Json { code: Text, application_ids: List<Int> }
+
+// A refusal's `clashes`.
+pub fn clashes_json(clashes: [(Str, List<Int>)]) -> Text {
+  json.encode(clashes.map(((code, application_ids)) => ShownClash { code, application_ids }))
 }

@@ -1,9 +1,8 @@
-import json
 import keys
 import server/scenarios
 import ../scene {
-  Given, admin, aliases_of, is_conflict, merge_request, pass, standing, test_keys, try_correct,
-  try_merge, try_unite, with_two_offices,
+  Given, admin, aliases_of, clashes_json, is_conflict, merge_request, pass, standing, test_keys,
+  try_correct, try_merge, try_unite, united_json, with_two_offices,
 }
 
 with scenarios
@@ -35,61 +34,65 @@ test "two offers in one vacancy are listed as a clash by a merge, but not by uni
     expect is_conflict(not_united, "two_offers") and not not_united.contains("clashes")
 
     refused = try_merge(source, survivor, openings: 2, same_people: [[lama, dev]])
-    expect is_conflict(refused, "two_offers") and refused.int_at("clashes.size") == 1
-    expect refused.json_at("clashes.0.application_ids") == json.encode([dev, lama])
+    expect is_conflict(refused, "two_offers")
+    expect refused.json_at("clashes") == clashes_json([("two_offers", [dev, lama])])
   })
 }
 
 test "a refusal lists every clash in order of their ids, unless something else is wrong too" {
   with_two_offices((north, south) => {
     (source, survivor) = (north.advertise(["medical"]), south.advertise(["medical"]))
-    _ = south.offer(south.ready(survivor, "chen"))
-    for name in ["amina", "bilal"] { _ = north.apply(source, name) }
-    _ = north.offer(north.ready(source, "chen"))
-    for name in ["bilal", "amina"] { _ = south.apply(survivor, "relative", "{name}@example.org") }
+    chen = south.ready(survivor, "chen")
+    (amina, bilal) = (north.apply(source, "amina"), north.apply(source, "bilal"))
+    chen_again = north.ready(source, "chen")
+    _ = (south.offer(chen), north.offer(chen_again))
+    bilals_relative = south.apply(survivor, "relative", "bilal@example.org")
+    aminas_relative = south.apply(survivor, "relative", "amina@example.org")
 
     crowded = try_merge(source, survivor, openings: 1)
     expect is_conflict(crowded, "too_few_openings") and not crowded.contains("clashes")
     refused = try_merge(source, survivor, openings: 2)
-    expect is_conflict(refused, "two_offers") and refused.text_at("error").contains("1 and 4")
-    expect refused.json_at("clashes")
-      == `[{"code":"two_offers","application_ids":[1,4]},`
-        + `{"code":"names_differ","application_ids":[2,6]},`
-        + `{"code":"names_differ","application_ids":[3,5]}]`
+    expect is_conflict(refused, "two_offers")
+    expect refused.text_at("error").contains("{chen} and {chen_again}")
+    expect refused.json_at("clashes") == clashes_json([
+      ("two_offers", [chen, chen_again]),
+      ("names_differ", [amina, aminas_relative]),
+      ("names_differ", [bilal, bilals_relative]),
+    ])
   })
 }
 
 test "a coordinator settles every clash at once, and is shown who else looks alike" {
   with_two_offices((north, south) => {
     (source, survivor) = (north.advertise(["exam"]), south.advertise(["exam"]))
-    _ = north.apply(source, "Amina Rai", "amina@example.org")
-    _ = north.apply(source, "Ben Oro", "ben@example.org")
-    _ = north.apply(source, "Chen Wu", "chen@example.org")
-    _ = south.apply(survivor, "Amina K. Rai", "amina@example.org")
-    _ = south.apply(survivor, "Ben Oro", "ben@example.org")
-    _ = south.apply(survivor, "Wu, Chen", "+8613800000001")
-    for id in [2, 5] { pass(id, ["exam"]) }
-    (first_offer, _) = (north.offer(2), south.offer(5))
+    north_amina = north.apply(source, "Amina Rai", "amina@example.org")
+    north_ben = north.apply(source, "Ben Oro", "ben@example.org")
+    north_chen = north.apply(source, "Chen Wu", "chen@example.org")
+    amina = south.apply(survivor, "Amina K. Rai", "amina@example.org")
+    ben = south.apply(survivor, "Ben Oro", "ben@example.org")
+    chen = south.apply(survivor, "Wu, Chen", "+8613800000001")
+    for id in [north_ben, ben] { pass(id, ["exam"]) }
+    (first_offer, _) = (north.offer(north_ben), south.offer(ben))
 
     for path in ["/merges/preview", "/merges"] {
       refused = admin().post(path, merge_request(source, survivor, 2, []))
       expect is_conflict(refused, "names_differ")
       expect refused.json_at("clashes")
-        == `[{"code":"names_differ","application_ids":[1,4]},`
-          + `{"code":"two_offers","application_ids":[2,5]}]`
+        == clashes_json([("names_differ", [north_amina, amina]), ("two_offers", [north_ben, ben])])
     }
 
     expect north.settle(first_offer, "declined").status() == 200
-    previewed = admin().post("/merges/preview", merge_request(source, survivor, 2, [], [[1, 4]]))
-    expect previewed.json_at("united")
-      == `[{"removed_id":1,"kept_id":4},{"removed_id":2,"kept_id":5}]`
-    expect previewed.json_at("lookalikes") == "[[3,6]]"
-    expect admin().get("/applications/1").int_at("id") == 1
+    body = merge_request(source, survivor, 2, [], [[north_amina, amina]])
+    previewed = admin().post("/merges/preview", body)
+    expect previewed.json_at("united") == united_json([(north_amina, amina), (north_ben, ben)])
+    expect previewed.json_at("lookalikes") == "[[{north_chen},{chen}]]"
+    expect admin().get("/applications/{north_amina}").int_at("id") == north_amina
 
-    report = try_merge(source, survivor, same_people: [[1, 4], [3, 6]])
+    report = try_merge(source, survivor, same_people: [[north_amina, amina], [north_chen, chen]])
     expect report.int_at("placements.size") == 3 and report.json_at("lookalikes") == "[]"
-    expect [0, 1, 2].map(at => report.int_at("placements.{at}.application_id")) == [4, 5, 6]
-    expect [4, 5, 6].map(id => aliases_of(id).size) == [1, 0, 1]
+    kept = [amina, ben, chen]
+    expect [0, 1, 2].map(at => report.int_at("placements.{at}.application_id")) == kept
+    expect kept.map(id => aliases_of(id).size) == [1, 0, 1]
   })
 }
 

@@ -2,8 +2,9 @@
 import keys
 import server/scenarios
 import ../scene {
-  Given, admin, aliases_of, dev_by_email, dev_by_phone, is_conflict, pass, standing, test_keys,
-  try_correct, try_merge, try_unite, void_result, with_two_offices,
+  Given, admin, aliases_of, clashes_json, dev_by_email, dev_by_phone, family_phone, is_conflict,
+  pass, result_of, standing, test_keys, try_correct, try_merge, try_unite, united_json, unknown_id,
+  void_result, with_two_offices,
 }
 
 with scenarios
@@ -14,37 +15,48 @@ with Keys, keys.KeyChecks = test_keys()
 test "each list in same_people needs two different applications to the two vacancies" {
   with_two_offices((north, south) => {
     (source, survivor) = (north.advertise(["exam"]), south.advertise(["exam"], openings: 2))
-    for name in ["amina", "bilal"] { _ = south.offer(south.ready(survivor, name, ["exam"])) }
-    _ = north.apply(source, "chen")
+    (amina, bilal) =
+      (south.ready(survivor, "amina", ["exam"]), south.ready(survivor, "bilal", ["exam"]))
+    for id in [amina, bilal] { _ = south.offer(id) }
+    chen = north.apply(source, "chen")
     elsewhere = north.apply(north.advertise(["exam"]), "dawa")
     before = admin().get("/applications").body
-    lists: List<List<Int>> = [[], [1], [1, 1], [1, 99], [1, 3, elsewhere]]
-    for list in lists {
+    bad_lists: List<List<Int>> = [
+      [],
+      [amina],
+      [amina, amina],
+      [amina, unknown_id],
+      [amina, chen, elsewhere],
+    ]
+    for list in bad_lists {
+      // One opening is too few, but the 400 comes first.
       for openings in [1, 2] {
-        expect try_merge(source, survivor, openings, same_people: [[2, 3], list]).status() == 400
+        refused = try_merge(source, survivor, openings, same_people: [[bilal, chen], list])
+        expect refused.status() == 400
       }
     }
 
     expect admin().get("/applications").body == before
-    expect try_merge(source, survivor, 2, same_people: [[3, 3, 1]]).int_at("united.size") == 1
+    report = try_merge(source, survivor, 2, same_people: [[chen, chen, amina]])
+    expect report.int_at("united.size") == 1
   })
 }
 
 test "lists that overlap are one person, who keeps the survivor's lowest id or else the source's" {
   with_two_offices((north, south) => {
     (source, survivor) = (north.advertise(["essay"]), south.advertise(["exam", "essay"]))
-    for name in ["a", "b", "c"] { _ = north.apply(source, name) }
-    for name in ["d", "e", "a", "f", "g"] { _ = south.apply(survivor, name) }
-    pass(2, ["essay"])
-    pass(8, ["exam", "essay"])
-    void_result(8, 2)
+    (a, b, c) = (north.apply(source, "a"), north.apply(source, "b"), north.apply(source, "c"))
+    (d, e) = (south.apply(survivor, "d"), south.apply(survivor, "e"))
+    a_again = south.apply(survivor, "a")
+    (f, g) = (south.apply(survivor, "f"), south.apply(survivor, "g"))
+    pass(b, ["essay"])
+    pass(g, ["exam", "essay"])
+    void_result(g, result_of(g, "exam"))
 
-    same_people: List<List<Int>> = [[6, 5], [3, 2], [5, 4], [8, 7]]
+    same_people: List<List<Int>> = [[a_again, e], [c, b], [e, d], [g, f]]
     report = try_merge(source, survivor, equivalent: [("essay", "exam")], same_people: same_people)
-    expect report.json_at("united")
-      == `[{"removed_id":1,"kept_id":4},{"removed_id":3,"kept_id":2},`
-        + `{"removed_id":5,"kept_id":4},{"removed_id":6,"kept_id":4},{"removed_id":8,"kept_id":7}]`
-    expect standing(2) == "ready" and standing(7) == "in_progress at exam"
+    expect report.json_at("united") == united_json([(a, d), (c, b), (e, d), (a_again, d), (g, f)])
+    expect standing(b) == "ready" and standing(f) == "in_progress at exam"
   })
 }
 
@@ -54,9 +66,10 @@ test "an alias in the source unites two of the survivor's applications, unless b
   has_offers = each(false, true)
   with_two_offices((north, south) => {
     (source, survivor) = (north.advertise(["essay"]), south.advertise(["exam"], openings: 2))
-    for given in [dev_by_email, dev_by_phone] {
-      id = south.apply(survivor, given.name, given.contact)
-      if has_offers {
+    by_email = south.apply(survivor, dev_by_email.name, dev_by_email.contact)
+    by_phone = south.apply(survivor, dev_by_phone.name, dev_by_phone.contact)
+    if has_offers {
+      for id in [by_email, by_phone] {
         pass(id, ["exam"])
         _ = south.offer(id)
       }
@@ -69,11 +82,10 @@ test "an alias in the source unites two of the survivor's applications, unless b
     reply = try_merge(source, survivor, 2, [("essay", "exam")])
     if has_offers {
       expect is_conflict(reply, "two_offers")
-      expect reply.json_at("clashes") == `[{"code":"two_offers","application_ids":[1,2]}]`
+      expect reply.json_at("clashes") == clashes_json([("two_offers", [by_email, by_phone])])
     } else {
-      expect reply.json_at("united")
-        == `[{"removed_id":2,"kept_id":1},{"removed_id":3,"kept_id":1}]`
-      expect standing(1) == "ready" and aliases_of(1) == [dev_by_phone]
+      expect reply.json_at("united") == united_json([(by_phone, by_email), (moved, by_email)])
+      expect standing(by_email) == "ready" and aliases_of(by_email) == [dev_by_phone]
     }
   })
 }
@@ -91,12 +103,13 @@ test "an application that only moves takes its aliases along" {
 test "a father isn't matched by his son's alias, since that name goes with another contact" {
   with_two_offices((north, south) => {
     (source, survivor) = (north.advertise(["safeguarding"]), south.advertise(["safeguarding"]))
-    pass(north.apply(source, "Ali Hassan", "+252615550100"), ["safeguarding"])
-    expect try_unite(1, north.apply(source, "Hassan Ali", "ali@example.org")).status() == 200
-    father = south.apply(survivor, "Hassan Ali", "+252615550100")
+    son = north.apply(source, "Ali Hassan", family_phone)
+    pass(son, ["safeguarding"])
+    expect try_unite(son, north.apply(source, "Hassan Ali", "ali@example.org")).status() == 200
+    father = south.apply(survivor, "Hassan Ali", family_phone)
     refused = try_merge(source, survivor)
     expect is_conflict(refused, "names_differ")
-    expect refused.json_at("clashes") == `[{"code":"names_differ","application_ids":[1,3]}]`
+    expect refused.json_at("clashes") == clashes_json([("names_differ", [son, father])])
 
     _ = try_correct(father, Given { name: "Hassan Ali", contact: "+252615550101" })
     expect try_merge(source, survivor).json_at("united") == "[]"
