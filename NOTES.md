@@ -21,6 +21,7 @@ These are the ones that neither SPEC.md nor README.md gives.
 ### Decided by the owner
 Vacancies and results:
 - A list of steps has 1 to 50 different ones. It has to keep the required checks even if there are no candidates yet, so one that's added by mistake can only be shed by advertising again. A refused change to a vacancy changes nothing, not even the title.
+- Credit for a step that's dropped counts again if the step is put back.
 - An offer keeps its opening when its candidate comes to lack a step.
 - Cancelling gets 409 `outstanding_offer` while an offer is outstanding. Otherwise it gets 409 `steps_lacking` while anyone with an accepted offer isn't hired, even if they've failed.
 - When a required check is failed after it was passed, the pass stays on record. A second failure, while the first stands, gets 409 `not_in_progress`.
@@ -28,7 +29,7 @@ Vacancies and results:
 Names and contacts:
 - Extra spaces and invisible marks don't matter in a name. One with exactly one comma is read as the words after it, then those before it. In any other, commas count as spaces. Another script's comma, such as `،` or `，`, is part of a word. Names are stored and shown as typed.
 - A name that has nothing but commas, spaces and invisible marks gets 400: when applying, in a correction, and in an alias.
-- An email address keeps each small letter that was typed, so `a@faß.de` and `a@fass.de` are two contacts. One that was once saved with `ss` for `ß` is another contact until a coordinator corrects it.
+- An email address's capitals become small letters, and it keeps each small letter that was typed. So `a@faß.de` and `a@fass.de` are two contacts. One that was once saved with `ss` for `ß` is another contact until a coordinator corrects it.
 - +44 020… isn't the same number as +44 20…. Only a zero written as `(0)` is dropped, since some countries keep theirs.
 - Applying with a contact that the vacancy has under another name gets 409 `names_differ`. A correction to a contact that another of its applications has gets 409 `already_applied`.
 
@@ -43,7 +44,7 @@ Merging and uniting:
 - A removed id gets 404 from a write, from anyone who may not see the application that it became, and if it was removed before the service kept track of them.
 
 The competition list:
-- It has each contact that several vacancies have, including relatives who share one, and a candidate who has failed. It shows the name that's paired with the contact: the application's own if that is, or else its first such alias's.
+- It has each contact that several vacancies have, including relatives who share one, and a candidate who has failed. It leaves out a withdrawn application, and one to a cancelled vacancy unless its offer was accepted. It shows the name that's paired with the contact: the application's own if that is, or else its first such alias's.
 
 ### Chosen where the spec is silent
 Vacancies and offers:
@@ -55,7 +56,7 @@ Vacancies and offers:
 - A removed vacancy can still be read. All that can change in it is that a hire drops out or a panel member is unassigned.
 
 Credit:
-- Credit lasts through later merges, and belongs to the step that it was given for. If an essay was credited as the exam, dropping the essay leaves that credit counting, and so does dropping the exam and putting it back.
+- Credit lasts through later merges, and belongs to the step that it was given for. If an essay was credited as the exam, dropping the essay leaves that credit counting.
 - A failed step that isn't a required check stops mattering if the survivor has neither it nor an equivalent.
 
 Names and contacts:
